@@ -1,0 +1,14 @@
+// The power line that's being protected. It has a substation at each end.
+
+pub type End = a | b
+
+pub fn End.other(self) -> End {
+  if self is :a { :b } else { :a }
+}
+
+// One value for each end.
+pub data Both<T> { a: T, b: T }
+
+pub fn Both.at(self, end: End) -> edit T {
+  if end is :a { @a } else { @b }
+}

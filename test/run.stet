@@ -1,0 +1,23 @@
+// Checks the built relay over real sockets.
+import exec
+import net
+import settings
+
+fn main() {
+  program = Env.get("PROGRAM") else panic("PROGRAM isn't set")
+  port = settings.port("PORT") else panic("PORT isn't set")
+  command = exec.any_program(program, ["serve", "--listen", "127.0.0.1:{port}"])
+  :started(server) = exec.start(command, exec.Start { output: :pipe, error: :inherit })
+    else panic("the relay didn't start")
+  if Exec.stream(server, :output)?.next() is none { panic("the relay didn't start") }
+
+  var clients = List<net.Conn>(), seated = 0
+  for _ in 0..100 { clients.push(net.connect("127.0.0.1", port)) }
+  for client in clients { client.add("device a\n".bytes) }
+  for client in clients {
+    if (client.next() else panic("no reply")).starts_with("welcome") { seated += 1 }
+  }
+
+  if seated != 1 { panic("{seated} devices got the same seat") }
+  if exec.stop(server, :term, 10s) is not :exited(0) { panic("the relay didn't stop cleanly") }
+}
