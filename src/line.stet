@@ -12,3 +12,6 @@ pub data Both<T> { a: T, b: T }
 pub fn Both.at(self, end: End) -> edit T {
   if end is :a { @a } else { @b }
 }
+
+// An instantaneous current. It's positive when it flows from the substation into the line.
+pub type Amps = Int where -1_000_000 <= it <= 1_000_000

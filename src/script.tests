@@ -1,0 +1,88 @@
+const ring_lines = "main a 500us b\nbackup a 2ms hill 3ms mill 1.5ms b\n"
+const base = "duration 1s\nthreshold 300\n{ring_lines}"
+
+test "frequency, interval and deadline have defaults" {
+  expect parse(base).terms
+    == Terms { frequency: 50, interval: 250, samples: 4000, threshold: 300, deadline: 40_000 }
+  expect parse("{base}frequency 60 # hertz\n\n  interval 300us\r\ndeadline 0.1s").terms
+    == Terms { frequency: 60, interval: 300, samples: 3334, threshold: 300, deadline: 100_000 }
+}
+
+test "each direction is rerouted by itself" {
+  script = parse("{base}at 20ms reroute b main\nat 10ms reroute b backup")
+  expect script.from.a.fate(10_000) == :arrives(:main, 500)
+  expect script.from.b.fate(10_000) == :arrives(:backup, 6500)
+  expect script.from.b.fate(20_000) == :arrives(:main, 500)
+}
+
+test "a cut or a new delay affects one fiber of a span" {
+  script = parse("""
+    {base}
+    at 0ms reroute a backup
+    at 0ms reroute b backup
+    at 10ms delay backup hill mill 4ms
+    at 20ms cut backup hill a
+    at 30ms repair backup hill a
+    """)
+  expect script.from.a.fate(20_000) == :arrives(:backup, 7500)
+  expect script.from.b.fate(15_499) == :arrives(:backup, 6500)
+  expect script.from.b.fate(15_500) == :cut_off(:backup, 2)
+  expect script.from.b.fate(25_500) == :arrives(:backup, 6500)
+}
+
+test "one end's samples are dropped until they're resumed" {
+  script = parse("{base}at 1ms drop a\nat 2ms resume a")
+  expect script.from.a.fate(1000) == :dropped
+  expect script.from.b.fate(1000) == :arrives(:main, 500)
+  expect script.from.a.fate(2000) == :arrives(:main, 500)
+}
+
+const mistakes: List<(Text, Problem)> = [
+  ("speed 9", :unknown_line),
+  ("threshold 5", :repeated),
+  ("main a 1ms b", :repeated),
+  ("frequency 0", :bad_frequency),
+  ("interval 0us", :bad_interval),
+  ("deadline 40", :bad_time),
+  ("at -1ms drop a", :bad_time),
+  ("at 1ms", :unknown_event),
+  ("at 1ms drop c", :bad_end),
+  ("at 1ms reroute a north", :bad_way),
+  ("at 1ms cut backup a mill", :no_such_fiber),
+  ("at 1ms delay main a b 1.5us", :bad_delay),
+  ("at 1ms delay main a b 1001ms", :bad_delay),
+]
+
+test "a mistake is reported with its line" {
+  (line, problem) = mistakes[each(0..mistakes.size)]
+  expect parse("{base}{line}") fails Error { line_number: 5, problem }
+}
+
+test "a route has to lead from a to b through new sites" {
+  expect parse(
+    each("main", "main a", "main a 1ms", "main b 1ms a", "main a 1ms b 1ms")
+  ) fails Error { problem: :bad_route, .. }
+  expect parse("main a 1ms {each("a", "b", "x 1ms x", "x!")} 1ms b") fails Error {
+    problem: :bad_site,
+    ..,
+  }
+}
+
+test "a script has to be complete, and of a size that fits" {
+  left_out = base.lines()[each(0..4)]
+  expect parse(base.replace(left_out, "")) fails Error { line_number: none, problem: :incomplete }
+  expect parse(base.replace("1s", each("0s", "62.500001s"))) fails Error {
+    problem: :bad_duration,
+    ..,
+  }
+
+  expect parse(base.replace("1s", "62.5s")).terms.samples == 250_000
+}
+
+const vocabulary: List<Text> =
+  "at main backup a b hill 1ms 0 cut delay drop reroute \n".split(' ').map(word => word)
+
+test "no jumble of words makes the reader panic" (picks: List<u8>) {
+  text = picks.map(pick => vocabulary[pick % vocabulary.size]).join(" ")
+  _ = parse(each("", base) + text) catch _ { return }
+}

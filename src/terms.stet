@@ -1,0 +1,18 @@
+// The terms of a run, which the script sets and the relay tells both devices.
+// Times are in microseconds, and sample number n is taken at n * interval.
+
+pub const max_samples = 250_000
+
+pub type Hertz = Int where 1 <= it <= 1000
+pub type Interval = Int where 1 <= it <= 1_000_000
+pub type SampleCount = Int where 1 <= it <= max_samples
+pub type Threshold = Int where 1 <= it <= 2_000_000
+pub type Time = Int where 0 <= it <= max_samples * 1_000_000
+
+pub data Terms {
+  frequency: Hertz,
+  interval: Interval,
+  samples: SampleCount,
+  threshold: Threshold,  // A difference of this many amps, or more, is a fault.
+  deadline: Time,        // How long a device may take to act on a sample.
+}
