@@ -1,0 +1,80 @@
+// Both directions of the ring, as the devices see them.
+import ./lane { Lane, is_due }
+import ./line { Amps, Both, End }
+import ./script { Script }
+import ./terms { Terms }
+
+// `echoes.a[n]` is the delay of the last sample to have reached a when it takes sample n.
+pub type Link {
+  pub readonly terms: Terms,
+  pub readonly from: Both<Lane>,
+  echoes: Both<List<Size?>>,
+}
+  claim every end: End {
+    @from.at(end).interval == @terms.interval and @from.at(end).fates.size == @terms.samples
+  }
+
+pub fn Link.new(script: Script) -> Link {
+  claim result.terms == script.terms
+  claim every end: End {
+    every number in 0..script.terms.samples {
+      result.from.at(end).fates[number] == script.from.at(end).fate(number * script.terms.interval)
+    }
+  }
+
+  terms = script.terms
+  from = Both {
+    a: Lane(script.from.a, terms.interval, terms.samples),
+    b: Lane(script.from.b, terms.interval, terms.samples),
+  }
+
+  echoes = Both { a: latest_delays(from.b), b: latest_delays(from.a) }
+  Link { terms, from, echoes }
+}
+
+fn latest_delays(incoming: Lane) -> List<Size?> {
+  var delays = List<Size?>(), latest: Size? = none
+  for step in 0..incoming.fates.size {
+    delays.push(latest)
+    if incoming.arrivals(step).last() is some(arrival) { latest = arrival.delay }
+  }
+
+  delays
+}
+
+// The delay of the sample that the sender's one echoes, which is the other half of the round trip.
+// It's none until the sender has heard from the other end.
+pub fn Link.echo(self, sender: End, number: Size) -> Size? { @echoes.at(sender)[number] }
+
+// A device can time the round trip by an echo, but can't tell how it splits between the directions.
+pub data Delivery { number: Size, amps: Amps, arrived: Int, round_trip: Size? }
+
+// Returns what reaches the other end during the step. `sent` has the sender's samples so far.
+pub fn Link.deliveries(self, sender: End, step: Size, sent: [Amps]) -> List<Delivery> {
+  require step < @terms.samples and step < sent.size
+  spec fates = @from.at(sender).fates
+
+  // Values are never changed, and no sample comes from the future.
+  claim every delivery in result {
+    delivery.number <= step and delivery.amps == sent[delivery.number]
+  }
+
+  // Each sample is delivered once, in the step that it's due in, and a lost one never is.
+  claim every number: Int {
+    result.count(delivery => delivery.number == number)
+      == if is_due(fates, @terms.interval, number, step) { 1 } else { 0 }
+  }
+
+  claim every delivery in result {
+    fates[delivery.number] is :arrives(_, delay)
+      and delivery.arrived == delivery.number * @terms.interval + delay
+      and step * @terms.interval <= delivery.arrived < (step + 1) * @terms.interval
+  }
+
+  @from.at(sender).arrivals(step).map(arrival => Delivery {
+    number: arrival.number,
+    amps: sent[arrival.number],
+    arrived: arrival.time,
+    round_trip: @echo(sender, arrival.number).map(echo => arrival.delay + echo),
+  })
+}
