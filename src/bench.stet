@@ -1,22 +1,63 @@
-// The test bench, which all connections share. It has a seat for the device at each end.
-import shared_state { SharedState }
-import ./line { Both, End }
+// The test bench, which all connections share. It has a seat for the device at each end, and
+// records their samples. The devices advance in step, so neither is more than one sample ahead.
+import shared_state { Queue, SharedState, Tx, Visitor }
+import tasks
+import ./line { Amps, Both, End, Sample }
 
 pub shared port Shared = SharedState<Bench>
 
-type Seat = vacant | taken
+// Wakes a device that's waiting for the other one.
+pub const moved = tasks.Notify.new()
 
-pub type Bench { seats: Both<Seat> = Both { a: :vacant, b: :vacant } }
+// A seat that's left during a run stays empty, since a newcomer's samples wouldn't belong to it.
+type Seat = vacant | taken | left
+
+pub type Bench {
+  seats: Both<Seat> = Both { a: :vacant, b: :vacant },
+  samples: Both<Queue<Sample>> = Both { a: Queue(), b: Queue() },
+}
+
+fn Bench.visit_tables(edit self, edit visitor: Visitor) {
+  @samples.a.visit(edit visitor)
+  @samples.b.visit(edit visitor)
+}
+
+pub fn new() -> SharedState<Bench> { shared_state.new(Bench {}, Bench.visit_tables) }
 
 pub table Refusal | message: Str {
   seat_taken      | "that end already has a device"
+  run_over        | "the run is over"
 }
 
-pub fn new() -> SharedState<Bench> { shared_state.new(Bench {}) }
+// The number of samples that both devices have sent.
+fn Bench.steps(self) -> Size { min(@samples.a.size(), @samples.b.size()) }
 
 pub fn Bench.join(edit self, end: End) fails Refusal {
-  if @seats.at(end) is :taken { fail Refusal.seat_taken }
-  @seats.at(end) = :taken
+  match @seats.at(end) {
+    :vacant => @seats.at(end) = :taken
+    :taken => fail Refusal.seat_taken
+    :left => fail Refusal.run_over
+  }
 }
 
-pub fn Bench.leave(edit self, end: End) { @seats.at(end) = :vacant }
+pub fn Bench.leave(edit self, edit tx: Tx, end: End) {
+  if @steps() == 0 {
+    @seats.at(end) = :vacant
+    @samples.at(end) = Queue()
+  } else {
+    @seats.at(end) = :left
+    tx.wake_all(moved)
+  }
+}
+
+pub fn Bench.record(edit self, edit tx: Tx, end: End, sample: Sample) {
+  @samples.at(end).push_back(sample)
+  tx.wake_all(moved)
+}
+
+pub type Lookup = sent(Amps) | awaited | never_coming
+
+pub fn Bench.look_up(self, end: End, number: Size) -> Lookup {
+  if @samples.at(end).get(number) is some(sample) { return :sent(sample.amps) }
+  if @seats.at(end) is :left { :never_coming } else { :awaited }
+}

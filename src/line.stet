@@ -15,3 +15,9 @@ pub fn Both.at(self, end: End) -> edit T {
 
 // An instantaneous current. It's positive when it flows from the substation into the line.
 pub type Amps = Int where -1_000_000 <= it <= 1_000_000
+
+pub type Breaker = closed | open
+
+// What a device reports with each sample. A breaker that goes from closed to open is a
+// disconnection.
+pub data Sample { amps: Amps, breaker: Breaker }

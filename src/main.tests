@@ -1,9 +1,27 @@
 // These tests run the real main on a simulated network and clock.
 import tasks
-import server/scenarios { checkpoint, close, send_sigterm, wait, write_bytes }
+import server/scenarios { checkpoint, close, send_sigterm, wait, write_bytes, write_bytes_until }
+
+const serve_arguments: List<Text> = ["serve", "--listen", "127.0.0.1:8090", "--script", "ring.txt"]
+
+const short_script = """
+  duration 4ms
+  interval 1ms
+  threshold 300
+  main a 500us b
+  backup a 1ms hill 500us b
+  at 1ms reroute b backup
+  at 2ms drop a
+  at 3ms resume a
+  """
 
 fn with_relay(scene: fn()) {
-  scenarios.run(main, settings: ["serve", "--listen", "127.0.0.1:8090"], scene)
+  scenarios.run(
+    main,
+    settings: serve_arguments.map(word => word[..]),
+    files: [("ring.txt", short_script.bytes)],
+    scene,
+  )
 }
 
 // Sends text on the named connection, which stays open, and returns what arrives within a second.
@@ -13,7 +31,7 @@ fn send(connection: Str, text: Str) -> Text {
 
 fn receive(connection: Str) -> Text { send(connection, "") }
 
-const welcome = "welcome\n"
+const welcome = "welcome 50 1000 4 300 40000\n"
 const seat_taken = "error that end already has a device\n"
 
 test "each end has one seat, which is free again once its device hangs up" with scenarios {
@@ -57,5 +75,81 @@ test "a shutdown doesn't wait for an idle device" with scenarios {
     send_sigterm()
     expect since.exit_codes() == [0]
     expect checkpoint().at - since.at < 1000
+  })
+}
+
+const from_a =
+  "device a\nsample 0 10 closed\nsample 1 11 closed\nsample 2 12 closed\nsample 3 13 open\n"
+
+const from_b =
+  "device b\nsample 0 -10 closed\nsample 1 -11 closed\nsample 2 -12 closed\nsample 3 -13 closed\n"
+
+const to_a = "{welcome}remote 0 -10 500 -\nok 0\nok 1\nremote 1 -11 2500 2000\nok 2\nremote 2 -12 3500 2000\nok 3\ndone\n"
+const to_b = "{welcome}remote 0 10 500 -\nok 0\nremote 1 11 1500 1000\nok 1\nok 2\nremote 3 13 3500 2000\nok 3\ndone\n"
+
+test "a sample is answered once the other device has sent its own" with scenarios {
+  with_relay(() => {
+    expect send("a", "device a\nsample 0 1000000 closed\n") == welcome
+    wait(5m)
+    expect send("b", "device b\nsample 0 -1000000 closed\n")
+      == "{welcome}remote 0 1000000 500 -\nok 0\n"
+    expect receive("a") == "remote 0 -1000000 500 -\nok 0\n"
+  })
+}
+
+test "devices that run at once get the same samples, however their tasks interleave"
+    with scenarios {
+  with_relay(() => {
+    replies = simulate(only: [], () => tasks.map([from_a, from_b], lines => {
+      write_bytes_until(lines.lines()[0], lines, 10s, reply => reply.is_closed())
+        .bytes()
+        .utf8_lossy()
+    }))
+
+    expect replies == [to_a, to_b]
+    expect send("late", "device a\n") == "error the run is over\n"
+  })
+}
+
+test "a bad sample ends the run, and the other device is told" with scenarios {
+  with_relay(() => {
+    bad = each(
+      "sample 0 1 closed",
+      "sample 2 1 closed",
+      "sample 1 1000001 closed",
+      "sample 1 1.5 open",
+      "sample 1 1",
+    )
+    _ = send("a", from_a)
+    expect send("b", "device b\nsample 0 -10 closed\n{bad}\n")
+      .ends_with("ok 0\nerror expected `sample 1 AMPS closed|open`, up to 1000000 amps\n")
+    expect receive("a") == "remote 0 -10 500 -\nok 0\nerror the other device left\n"
+  })
+}
+
+test "a device that hangs up before the run starts leaves no sample behind" with scenarios {
+  with_relay(() => {
+    expect send("first", "device a\nsample 0 999 closed\n") == welcome
+    close("first")
+    expect send("a", from_a) == welcome
+    expect send("b", from_b) == to_b
+  })
+}
+
+test "a device waits ten minutes for the other" with scenarios {
+  with_relay(() => {
+    expect send("a", from_a) == welcome
+    wait(10m)
+    expect receive("a") == "error waited too long for the other device\n"
+  })
+}
+
+test "a shutdown tells a device that's waiting for the other" with scenarios {
+  with_relay(() => {
+    expect send("a", from_a) == welcome
+    since = checkpoint()
+    send_sigterm()
+    expect since.exit_codes() == [0]
+    expect receive("a") == "error the relay is shutting down\n"
   })
 }

@@ -3,20 +3,22 @@ import net
 import shared_state
 import server/listener
 import ./bench { Shared }
-import ./line { End }
+import ./line { Amps, End }
+import ./link { Link }
+import ./wire { max_line_size }
 
-const max_line_size = 256
+const max_wait_for_other_device = 10m
 
 pub const options: listener.Options = listener.Options {
   files_per_connection: 0,
   shutdown_timeout: 4s,
 }
 
-pub fn handle_connection(edit connection: listener.Connection) {
+pub fn handle_connection(edit connection: listener.Connection, link: Link) {
   connection.mark_idle()
   request = connection.read_line(max_line_size).utf8_lossy()
   match request.words().list() {
-    ["device", name] if End.from_name(name) is some(end) => serve_device(edit connection, end)
+    ["device", name] if End.from_name(name) is some(end) => serve_device(edit connection, link, end)
     else => refuse(edit connection, "expected `device a` or `device b`")
   }
 }
@@ -27,17 +29,63 @@ fn refuse(edit connection: listener.Connection, reason: Str) { connection.send("
 // However a device's connection ends, dropping this gives up its seat.
 unique type Seated { end: End } cleanup leave(end)
 
-fn leave(end: End) { shared_state.change(Shared, (state, _) => state.leave(end)) }
+fn leave(end: End) {
+  shared_state.change(Shared, (state, tx) => state.leave(edit tx, end))
+}
 
-fn serve_device(edit connection: listener.Connection, end: End) {
+fn serve_device(edit connection: listener.Connection, link: Link, end: End) {
   shared_state.change(Shared, (state, _) => state.join(end)) catch refusal {
     return refuse(edit connection, refusal.message)
   }
 
   _seated = Seated { end }
-  connection.send("welcome\n")
-  connection.mark_idle()
-  _ = connection.read_line(max_line_size)
+  connection.send(wire.welcome_line(link.terms))
+  var remote = List<Amps>()
+  for step in 0..link.terms.samples {
+    connection.mark_idle()
+    sample = wire.parse_sample(connection.read_line(max_line_size).utf8_lossy(), step)
+      else return refuse(
+        edit connection,
+        "expected `sample {step} AMPS closed|open`, up to 1000000 amps",
+      )
+
+    shared_state.change(Shared, (state, tx) => state.record(edit tx, end, sample))
+    match wait_for_sample(edit connection, end.other(), step) {
+      :sent(amps) => remote.push(amps)
+      :awaited => return refuse(edit connection, "waited too long for the other device")
+      :never_coming => return refuse(edit connection, "the other device left")
+    }
+
+    lines = link.deliveries(end.other(), step, remote).map(wire.delivery_line)
+    connection.send("{lines.join("")}ok {step}\n")
+  }
+
+  connection.send("done\n")
+}
+
+fn wait_for_sample(edit connection: listener.Connection, from: End, number: Size) -> bench.Lookup {
+  give_up_at = Clock.monotonic() + max_wait_for_other_device
+  loop {
+    found = look_up(from, number)
+    if found is not :awaited or Clock.monotonic() >= give_up_at { return found }
+    connection.flush()
+    connection.mark_idle()
+    if listener.is_draining() { fail listener.EndReason.draining }
+
+    // A device that plays a recording may close its sending side and go on reading. One that closes
+    // it with just its first sample sent has given up waiting, so its seat goes to the next.
+    waited = connection.wait_for(bench.moved, 500ms, () => look_up(from, number) is not :awaited)
+    if waited is :peer_closed
+        and number == 0
+        and connection.buffered_size() == 0
+        and look_up(from, number) is :awaited {
+      fail listener.EndReason.closed
+    }
+  }
+}
+
+fn look_up(from: End, number: Size) -> bench.Lookup {
+  shared_state.read(Shared, state => state.look_up(from, number))
 }
 
 pub fn send_goodbye(socket: net.Conn, reason: listener.EndReason) {

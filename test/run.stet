@@ -1,12 +1,15 @@
 // Checks the built relay over real sockets.
 import exec
+import io
 import net
 import settings
 
 fn main() {
   program = Env.get("PROGRAM") else panic("PROGRAM isn't set")
   port = settings.port("PORT") else panic("PORT isn't set")
-  command = exec.any_program(program, ["serve", "--listen", "127.0.0.1:{port}"])
+  io.save("ring.txt", "duration 1s\nthreshold 300\nmain a 1ms b\nbackup a 5ms b\n")
+  command =
+    exec.any_program(program, ["serve", "--listen", "127.0.0.1:{port}", "--script", "ring.txt"])
   :started(server) = exec.start(command, exec.Start { output: :pipe, error: :inherit })
     else panic("the relay didn't start")
   if Exec.stream(server, :output)?.next() is none { panic("the relay didn't start") }
