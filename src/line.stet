@@ -21,3 +21,16 @@ pub type Breaker = closed | open
 // What a device reports with each sample. A breaker that goes from closed to open is a
 // disconnection.
 pub data Sample { amps: Amps, breaker: Breaker }
+
+// The samples that both devices sent in a run.
+pub data Recording { from: Both<List<Sample>> } where from.a.size == from.b.size
+
+pub fn Recording.size(self) -> Size { @from.a.size }
+
+// What flows into a healthy line at one end flows out at the other, so the two samples of one
+// instant add up to nothing.
+pub fn Recording.aligned_difference(self, number: Size) -> Size {
+  require number < @size()
+
+  (@from.a[number].amps + @from.b[number].amps).abs()
+}

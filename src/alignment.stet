@@ -1,0 +1,75 @@
+// How unequal delays make a false difference. A device that times the link by echo takes each
+// direction to be half of the round trip. If they're unequal, it's wrong about when a remote sample
+// was taken by half of the imbalance, and compares it with its own current from another instant.
+import ./line { End, Recording, Sample }
+import ./link { Link }
+import ./terms { Interval }
+
+// When such a device believes that a sample was taken.
+pub fn assumed_time(arrived: Int, round_trip: Size) -> Int { arrived - round_trip / 2 }
+
+// Reads the current off a straight line between the samples on either side of that time.
+pub fn current_at(samples: [Sample], interval: Interval, time: Int) -> Int? {
+  if time < 0 { return none }
+  before = (try samples.get(time / interval)).amps
+  if time % interval == 0 { return before }
+  after = (try samples.get(time / interval + 1)).amps
+  before + (after - before) * (time % interval) / interval
+}
+
+// `delay` is that of the remote sample, and `echo` is that of the opposite direction.
+// `seen` is the difference that the device finds, and `false_difference` is the link's part in it.
+pub data Comparison { delay: Size, echo: Size, seen: Size, false_difference: Size }
+
+// Returns none if the receiver can't compare that remote sample: it was lost, there's no round trip
+// yet, or the instant that it's taken for is past the end of the recording.
+pub fn compare(link: Link, recording: Recording, receiver: End, number: Size) -> Comparison? {
+  require number < recording.size() <= link.terms.samples
+
+  // Equal delays never make a false difference, however long they are.
+  claim if link.from.at(receiver.other()).fates[number] is :arrives(_, delay)
+      and link.echo(receiver.other(), number) == delay {
+    result is some(found)
+      and found.false_difference == 0
+      and found.seen == recording.aligned_difference(number)
+  }
+
+  // What the device sees is never further from the truth than the false difference.
+  claim if result is some(found) {
+    (found.seen - recording.aligned_difference(number)).abs() <= found.false_difference
+  }
+
+  sender = receiver.other()
+  :arrives(_, delay) = link.from.at(sender).fates[number] else return none
+  echo = try link.echo(sender, number)
+  own = recording.from.at(receiver)
+  time = assumed_time(number * link.terms.interval + delay, delay + echo)
+  misaligned = try current_at(own, link.terms.interval, time)
+  Comparison {
+    delay,
+    echo,
+    seen: (misaligned + recording.from.at(sender)[number].amps).abs(),
+    false_difference: (misaligned - own[number].amps).abs(),
+  }
+}
+
+// A stretch of remote samples that share the same unequal delays, and its largest false difference.
+pub data Imbalance { first: Size, last: Size, delay: Size, echo: Size, false_difference: Size }
+
+pub fn imbalances(link: Link, recording: Recording, receiver: End) -> List<Imbalance> {
+  var found = List<Imbalance>()
+  for number in 0..recording.size() {
+    Comparison { delay, echo, false_difference, .. } =
+      compare(link, recording, receiver, number) else continue
+    if delay == echo { continue }
+    if edit found.last() is some(open)
+        and (open.last + 1, open.delay, open.echo) == (number, delay, echo) {
+      open.last = number
+      open.false_difference = max(open.false_difference, false_difference)
+    } else {
+      found.push(Imbalance { first: number, last: number, delay, echo, false_difference })
+    }
+  }
+
+  found
+}

@@ -1,0 +1,43 @@
+import math { pi }
+import ./fixtures { healthy, link_with }
+
+test "the current between two samples is interpolated" {
+  samples: List<Sample> = [
+    Sample { amps: 100, breaker: :closed },
+    Sample { amps: -100, breaker: :closed },
+  ]
+  expect [-1, 0, 50, 200, 201].map(time => current_at(samples, 200, time))
+    == [none, 100, 50, -100, none]
+}
+
+test "the false difference is the textbook's 2 I sin(pi f imbalance / 2)" {
+  imbalance = each(2, 100, 956, 3000, 6000, 10_000, 15_500, 20_000)
+  link = link_with("at 0ms delay main b a {500 + imbalance}us")
+  expected = (2.0 * 10_000.0 * (pi * 50.0 * F64(imbalance) / 2.0e6).sin()).abs()
+  [found] = imbalances(link, healthy(10_000), each(End.all)) else panic("expected one imbalance")
+  expect (found.delay - found.echo).abs() == imbalance
+
+  // Sampling 80 times a cycle can miss the crest, and interpolation cuts it, by 0.08% each.
+  expect (F64(found.false_difference) - expected).abs() <= 0.002 * expected + 2.0
+}
+
+test "long but equal delays make no imbalance" {
+  link = link_with("at 0ms reroute a backup\nat 0ms reroute b backup")
+  expect imbalances(link, healthy(1000), each(End.all)) == []
+}
+
+test "rerouting both directions at once is unbalanced until the echo catches up" {
+  link = link_with("at 100ms reroute a backup\nat 100ms reroute b backup")
+
+  // The stretch begins 27 degrees past the crest of 908 A, and ends before the next one.
+  expect imbalances(link, healthy(1000), each(End.all))
+    == [Imbalance { first: 400, last: 426, delay: 6500, echo: 500, false_difference: 809 }]
+}
+
+test "each imbalance is measured by itself" {
+  link = link_with("at 50ms delay main b a 700us\nat 100ms reroute b backup\nat 150ms drop b")
+  expect imbalances(link, healthy(1000), :a) == [
+    Imbalance { first: 200, last: 399, delay: 700, echo: 500, false_difference: 31 },
+    Imbalance { first: 400, last: 599, delay: 6500, echo: 500, false_difference: 908 },
+  ]
+}
