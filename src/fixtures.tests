@@ -27,3 +27,16 @@ pub fn healthy(peak: Amps) -> Recording {
     },
   }
 }
+
+// Has a feed this many more amps into the line, in the samples from `first` to `last`.
+pub fn with_fault(take recording: Recording, first: Size, last: Size, amps: Amps) -> Recording {
+  var from = recording.from
+  for number in first..=last { from.a[number].amps += amps }
+  Recording { from }
+}
+
+pub fn with_open(take recording: Recording, end: End, first: Size, last: Size) -> Recording {
+  var from = recording.from
+  for number in first..=last { from.at(end)[number].breaker = :open }
+  Recording { from }
+}

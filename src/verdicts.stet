@@ -1,0 +1,157 @@
+// Decides why each disconnection happened.
+import ./alignment { Comparison, compare }
+import ./line { End, Recording, Sample }
+import ./link { Link }
+import ./ring { Fate }
+
+// How the link could have misled a device about the remote sample with that number.
+pub type Cause = misaligned(number: Size, comparison: Comparison) | lost(number: Size)
+
+// A justified disconnection names a sample whose aligned difference reached the threshold.
+pub type Verdict = justified(number: Size) | link(Cause) | unexplained
+
+pub data Disconnection { number: Size, verdict: Verdict }
+
+// Breakers start out closed.
+fn opens(samples: [Sample], number: Size) -> Bool {
+  samples[number].breaker is :open and (number == 0 or samples[number - 1].breaker is :closed)
+}
+
+// When the two samples with that number have both left the ring. A lost one leaves at once.
+fn settled_at(link: Link, number: Size) -> Int {
+  require number < link.terms.samples
+
+  longer = max(time_on_ring(link.from.a.fates[number]), time_on_ring(link.from.b.fates[number]))
+  number * link.terms.interval + longer
+}
+
+fn time_on_ring(fate: Fate) -> Size {
+  if fate is :arrives(_, delay) { delay } else { 0 }
+}
+
+// Whether a device that opened at sample `opening` could have been acting on a fault at sample
+// `number`: it was taken, or was still on the ring, within the deadline before.
+spec fn justifies(link: Link, recording: Recording, number: Int, opening: Int) -> Bool {
+  0 <= number <= opening < recording.size() <= link.terms.samples
+    and recording.aligned_difference(number) >= link.terms.threshold
+    and settled_at(link, number) >= opening * link.terms.interval - link.terms.deadline
+}
+
+spec fn is_sound(
+  link: Link,
+  recording: Recording,
+  end: End,
+  opening: Int,
+  verdict: Verdict,
+) -> Bool {
+  match verdict {
+    :justified(number) => justifies(link, recording, number, opening)
+    :link(cause) => misleads(link, recording, end, cause)
+      and every number in 0..=opening { not justifies(link, recording, number, opening) }
+    :unexplained => every number in 0..=opening { not justifies(link, recording, number, opening) }
+  }
+}
+
+// A lost sample misleads a device that reads the gap as no current.
+spec fn misleads(link: Link, recording: Recording, end: End, cause: Cause) -> Bool {
+  match cause {
+    :misaligned(number, comparison) => number < recording.size() <= link.terms.samples
+      and compare(link, recording, end, number) == comparison
+      and comparison.delay != comparison.echo
+      and comparison.seen >= link.terms.threshold
+    :lost(number) => number < recording.size() <= link.terms.samples
+      and link.from.at(end.other()).fates[number] is not :arrives(_, _)
+      and recording.from.at(end)[number].amps.abs() >= link.terms.threshold
+  }
+}
+
+pub fn disconnections(link: Link, recording: Recording, end: End) -> List<Disconnection> {
+  require recording.size() <= link.terms.samples
+  spec own = recording.from.at(end)
+
+  // Every disconnection gets one verdict, and none is made up.
+  claim every number: Size {
+    result.count(each => each.number == number)
+      == if number < own.size and opens(own, number) { 1 } else { 0 }
+  }
+
+  claim every each in result { is_sound(link, recording, end, each.number, each.verdict) }
+
+  // The harm: nobody is sent to look at the link when the line itself was faulty.
+  claim every each in result {
+    every number in 0..recording.size() {
+      if each.verdict is :link(_)
+          and 0 <= (each.number - number) * link.terms.interval <= link.terms.deadline {
+        -link.terms.threshold
+          < recording.from.a[number].amps + recording.from.b[number].amps
+          < link.terms.threshold
+      }
+    }
+  }
+
+  var found = List<Disconnection>()
+  var fault: Size? = none  // Of the faulty samples so far, the one that settles last.
+  var clue: Clue? = none
+  for step in 0..recording.size() {
+    invariant every number: Size {
+      found.count(each => each.number == number)
+        == if number < step and opens(own, number) { 1 } else { 0 }
+    }
+
+    invariant every each in found { is_sound(link, recording, end, each.number, each.verdict) }
+    invariant if fault is some(known) {
+      known < step and recording.aligned_difference(known) >= link.terms.threshold
+    }
+
+    invariant every number in 0..step {
+      if recording.aligned_difference(number) >= link.terms.threshold {
+        fault is some(known) and settled_at(link, number) <= settled_at(link, known)
+      }
+    }
+
+    invariant if clue is some(known) { misleads(link, recording, end, known.cause) }
+
+    if recording.aligned_difference(step) >= link.terms.threshold
+        and not (fault is some(known) and settled_at(link, known) > settled_at(link, step)) {
+      fault = step
+    }
+
+    if opens(recording.from.at(end), step) {
+      since = step * link.terms.interval - link.terms.deadline
+      verdict: Verdict = if fault is some(known) and settled_at(link, known) >= since {
+        :justified(known)
+      } else if clue is some(known) and known.time >= since {
+        :link(known.cause)
+      } else {
+        :unexplained
+      }
+
+      found.push(Disconnection { number: step, verdict })
+    }
+
+    // A breaker is reported at the start of its step, so this only counts for later ones.
+    clue = latest_clue(link, recording, end, step) else clue
+  }
+
+  found
+}
+
+data Clue { time: Int, cause: Cause }
+
+// Returns the last thing in the step that could have misled the device.
+fn latest_clue(link: Link, recording: Recording, end: End, step: Size) -> Clue? {
+  require step < recording.size() <= link.terms.samples
+  claim if result is some(clue) { misleads(link, recording, end, clue.cause) }
+
+  incoming = link.from.at(end.other())
+  for _, arrival in reverse incoming.arrivals(step) {
+    comparison = compare(link, recording, end, arrival.number) else continue
+    if comparison.delay != comparison.echo and comparison.seen >= link.terms.threshold {
+      return Clue { time: arrival.time, cause: :misaligned(arrival.number, comparison) }
+    }
+  }
+
+  if incoming.fates[step] is :arrives(_, _) { return none }
+  if recording.from.at(end)[step].amps.abs() < link.terms.threshold { return none }
+  Clue { time: step * link.terms.interval, cause: :lost(step) }
+}

@@ -1,0 +1,55 @@
+import ./fixtures { healthy, link_with, with_fault, with_open }
+
+// The verdict on a's opening at that sample.
+fn verdict(events: Str, recording: Recording, opening: Size) -> Verdict {
+  [only] = disconnections(link_with(events), with_open(recording, :a, opening, 799), :a)
+    else panic("expected one disconnection")
+  only.verdict
+}
+
+const unbalanced = "at 0ms reroute b backup"
+
+test "the link is blamed when its imbalance reaches the threshold on a healthy line" {
+  expect verdict(unbalanced, healthy(1000), 400)
+    is :link(:misaligned(_, Comparison { delay: 6500, echo: 500, .. }))
+  expect verdict(unbalanced, healthy(300), 400) == :unexplained
+  expect verdict("", healthy(1000), 400) == :unexplained
+}
+
+test "a real fault justifies a disconnection, however bad the link is" {
+  expect verdict(
+    each("", unbalanced, "at 0ms drop b"),
+    with_fault(healthy(1000), 390, 390, each(300, -300)),
+    400,
+  ) == :justified(390)
+  expect verdict(unbalanced, with_fault(healthy(1000), 390, 390, 299), 400) is :link(_)
+}
+
+test "a fault counts until the deadline after its samples arrive" {
+  faulty = with_fault(healthy(1000), 100, 100, 5000)
+  expect verdict("", faulty, 99) == :unexplained
+  expect verdict("", faulty, 100) == :justified(100)
+  expect verdict("", faulty, 262) == :justified(100)
+  expect verdict("", faulty, 263) == :unexplained
+  expect verdict("at 0ms delay main b a 100ms", faulty, 660) == :justified(100)
+  expect verdict("at 0ms delay main b a 100ms", faulty, 661) is not :justified(_)
+}
+
+test "an imbalance explains nothing before its samples arrive, or long after it's gone" {
+  events = "at 50ms reroute b backup\nat 50.25ms reroute b main"
+  expect verdict(events, healthy(1000), 226) == :unexplained
+  expect verdict(events, healthy(1000), each(227, 386)) is :link(:misaligned(200, _))
+  expect verdict(events, healthy(1000), 500) == :unexplained
+}
+
+test "lost samples explain a disconnection if the load reaches the threshold" {
+  expect verdict("at 50ms drop b", healthy(1000), 221) == :link(:lost(220))
+  expect verdict("at 50ms drop b", healthy(299), 221) == :unexplained
+  expect verdict("at 50ms drop a", healthy(1000), 221) == :unexplained
+}
+
+test "each opening is a disconnection, even at the first sample" {
+  recording = with_open(with_open(healthy(0), :b, 0, 5), :b, 7, 7)
+  expect disconnections(link_with(""), recording, :b).map(each => each.number) == [0, 7]
+  expect disconnections(link_with(""), recording, :a) == []
+}
