@@ -16,3 +16,6 @@ pub data Terms {
   threshold: Threshold,  // A difference of this many amps, or more, is a fault.
   deadline: Time,        // How long a device may take to act on a sample.
 }
+
+// The length of one cycle of the line's current.
+pub fn Terms.cycle(self) -> Int { 1_000_000 / @frequency }

@@ -1,0 +1,135 @@
+// Finds the real faults in the correctly aligned samples, and whether each device acted on them.
+import ./line { End, Recording, Sample }
+import ./terms { Terms }
+
+// `first` and `last` are samples whose aligned difference reached the threshold.
+pub data Fault { first: Size, last: Size, peak: Size }
+
+fn is_faulty(terms: Terms, recording: Recording, number: Size) -> Bool {
+  recording.aligned_difference(number) >= terms.threshold
+}
+
+// An alternating current passes through zero, so a fault only ends after more than a quiet cycle.
+pub fn find(terms: Terms, recording: Recording) -> List<Fault> {
+  claim every number in 0..recording.size() {
+    if is_faulty(terms, recording, number) {
+      result.any(fault => fault.first <= number <= fault.last)
+    }
+  }
+
+  claim every fault in result {
+    fault.first <= fault.last < recording.size() and is_faulty(terms, recording, fault.first)
+  }
+
+  var found = List<Fault>()
+  for number in 0..recording.size() {
+    invariant every earlier in 0..number {
+      if is_faulty(terms, recording, earlier) {
+        found.any(fault => fault.first <= earlier <= fault.last)
+      }
+    }
+
+    invariant every fault in found {
+      fault.first <= fault.last < number and is_faulty(terms, recording, fault.first)
+    }
+
+    if not is_faulty(terms, recording, number) { continue }
+    difference = recording.aligned_difference(number)
+    if edit found.last() is some(fault)
+        and (number - fault.last - 1) * terms.interval <= terms.cycle() {
+      fault.last = number
+      fault.peak = max(fault.peak, difference)
+    } else {
+      found.push(Fault { first: number, last: number, peak: difference })
+    }
+  }
+
+  found
+}
+
+// `missed` names the first faulty sample that the device sat through. It's `undecided` if the
+// recording ends before the deadline does, with the breaker still closed.
+pub type Response = opened | missed(number: Size) | undecided
+
+// Whether the breaker stayed closed from a faulty sample until the deadline had run out.
+spec fn sat_through(terms: Terms, recording: Recording, end: End, number: Int) -> Bool {
+  last_chance = number + terms.deadline / terms.interval
+  0 <= number
+    and last_chance < recording.size()
+    and is_faulty(terms, recording, number)
+    and every later in number..=last_chance { recording.from.at(end)[later].breaker is :closed }
+}
+
+// Every faulty sample counts, so a device that closes again while the fault lasts can still miss
+// it.
+pub fn responses(terms: Terms, recording: Recording, end: End, faults: [Fault]) -> List<Response> {
+  require every fault in faults { fault.last < recording.size() }
+  claim result.size == faults.size
+  claim every index, fault in faults { is_fair(terms, recording, end, fault, result[index]) }
+
+  next_open = next_open_samples(recording.from.at(end))
+  faults.map(fault => response(terms, recording, end, next_open, fault))
+}
+
+spec fn is_fair(
+  terms: Terms,
+  recording: Recording,
+  end: End,
+  fault: Fault,
+  response: Response,
+) -> Bool {
+  if response is :missed(number) {
+    fault.first <= number <= fault.last and sat_through(terms, recording, end, number)
+  } else {
+    every number in fault.first..=fault.last { not sat_through(terms, recording, end, number) }
+  }
+}
+
+fn response(
+  terms: Terms,
+  recording: Recording,
+  end: End,
+  next_open: [Size],
+  fault: Fault,
+) -> Response {
+  require fault.last < recording.size()
+  proved require lists_next_open(recording.from.at(end), next_open, 0)
+  claim is_fair(terms, recording, end, fault, result)
+
+  for number in fault.first..fault.last + 1 {
+    invariant every earlier in fault.first..number {
+      not sat_through(terms, recording, end, earlier)
+    }
+
+    if not is_faulty(terms, recording, number) { continue }
+    last_chance = number + terms.deadline / terms.interval
+    if next_open[number] > last_chance { return :missed(number) }
+    if next_open[number] == recording.size() { return :undecided }
+  }
+
+  :opened
+}
+
+spec fn lists_next_open(samples: [Sample], next_open: [Size], from: Int) -> Bool {
+  next_open.size == samples.size and every number in max(from, 0)..samples.size {
+    number <= next_open[number] <= samples.size
+      and (next_open[number] == samples.size or samples[next_open[number]].breaker is :open)
+      and every between in number..next_open[number] { samples[between].breaker is :closed }
+  }
+}
+
+// For each sample, the first from there on whose breaker is open, or else the number of samples.
+fn next_open_samples(samples: [Sample]) -> List<Size> {
+  claim lists_next_open(samples, result, 0)
+
+  var next_open = List.filled(samples.size, Size(0)), next: Size = samples.size
+  for number in reverse 0..samples.size {
+    invariant lists_next_open(samples, next_open, number)
+    invariant next == if number == samples.size { samples.size } else { next_open[number] }
+
+    if samples[number].breaker is :open { next = number }
+    next_open[number] = next
+  }
+
+  next_open
+}

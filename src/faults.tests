@@ -1,0 +1,34 @@
+import ./fixtures { healthy, link_with, with_fault, with_open }
+
+fn usual_terms() -> Terms { link_with("").terms }
+
+fn responses_at_a(recording: Recording) -> List<Response> {
+  responses(usual_terms(), recording, :a, find(usual_terms(), recording))
+}
+
+test "a fault starts at the threshold, and ends after more than a quiet cycle" {
+  expect find(usual_terms(), with_fault(healthy(1000), 0, 799, 299)) == []
+  first = with_fault(healthy(1000), 100, 110, 300)
+  expect find(usual_terms(), with_fault(first, 191, 195, -900))
+    == [Fault { first: 100, last: 195, peak: 900 }]
+  expect find(usual_terms(), with_fault(first, 192, 195, -900))
+    == [Fault { first: 100, last: 110, peak: 300 }, Fault { first: 192, last: 195, peak: 900 }]
+}
+
+test "a breaker has to be open at some time from the fault to the deadline" {
+  faulty = with_fault(healthy(1000), 100, 110, 5000)
+  expect responses_at_a(with_open(faulty, :a, each(0, 110, 260), 799)) == [:opened]
+  expect responses_at_a(with_open(faulty, :a, 261, 799)) == [:missed(100)]
+  expect responses_at_a(with_open(faulty, :a, 0, 99)) == [:missed(100)]
+  expect responses_at_a(with_open(faulty, :b, 100, 799)) == [:missed(100)]
+}
+
+test "a device that closes onto a lasting fault misses it" {
+  faulty = with_fault(healthy(1000), 100, 500, 5000)
+  expect responses_at_a(with_open(faulty, :a, 105, 200)) == [:missed(201)]
+}
+
+test "a fault isn't called missed if the recording ends before its deadline" {
+  expect responses_at_a(with_fault(healthy(1000), 639, 700, 5000)) == [:missed(639)]
+  expect responses_at_a(with_fault(healthy(1000), 640, 700, 5000)) == [:undecided]
+}
