@@ -1,12 +1,14 @@
 // Both directions of the ring, as the devices see them.
 import ./lane { Lane, is_due }
 import ./line { Amps, Both, End }
+import ./ring { Direction }
 import ./script { Script }
 import ./terms { Terms }
 
 // `echoes.a[n]` is the delay of the last sample to have reached a when it takes sample n.
 pub type Link {
   pub readonly terms: Terms,
+  pub readonly ring: Both<Direction>,
   pub readonly from: Both<Lane>,
   echoes: Both<List<Size?>>,
 }
@@ -29,7 +31,7 @@ pub fn Link.new(script: Script) -> Link {
   }
 
   echoes = Both { a: latest_delays(from.b), b: latest_delays(from.a) }
-  Link { terms, from, echoes }
+  Link { terms, ring: script.from, from, echoes }
 }
 
 fn latest_delays(incoming: Lane) -> List<Size?> {
