@@ -2,7 +2,7 @@
 // records their samples. The devices advance in step, so neither is more than one sample ahead.
 import shared_state { Queue, SharedState, Tx, Visitor }
 import tasks
-import ./line { Amps, Both, End, Sample }
+import ./line { Amps, Both, End, Recording, Sample }
 
 pub shared port Shared = SharedState<Bench>
 
@@ -26,11 +26,12 @@ pub fn new() -> SharedState<Bench> { shared_state.new(Bench {}, Bench.visit_tabl
 
 pub table Refusal | message: Str {
   seat_taken      | "that end already has a device"
-  run_over        | "the run is over"
+  run_over        | "the run is over; `reset` clears it"
+  in_use          | "a device is still connected"
 }
 
 // The number of samples that both devices have sent.
-fn Bench.steps(self) -> Size { min(@samples.a.size(), @samples.b.size()) }
+pub fn Bench.steps(self) -> Size { min(@samples.a.size(), @samples.b.size()) }
 
 pub fn Bench.join(edit self, end: End) fails Refusal {
   match @seats.at(end) {
@@ -60,4 +61,26 @@ pub type Lookup = sent(Amps) | awaited | never_coming
 pub fn Bench.look_up(self, end: End, number: Size) -> Lookup {
   if @samples.at(end).get(number) is some(sample) { return :sent(sample.amps) }
   if @seats.at(end) is :left { :never_coming } else { :awaited }
+}
+
+pub type Stage = waiting | running | finished | stopped
+
+pub fn Bench.stage(self, samples_in_run: Size) -> Stage {
+  if @steps() == 0 { return :waiting }
+  if @steps() == samples_in_run { return :finished }
+  if End.all.any(end => @seats.at(end) is :left) { :stopped } else { :running }
+}
+
+pub fn Bench.recording(self) -> Recording {
+  Recording { from: Both { a: @shared_samples(:a), b: @shared_samples(:b) } }
+}
+
+// Leaves out a sample that the other device hasn't matched yet.
+fn Bench.shared_samples(self, end: End) -> List<Sample> {
+  List.filled_by(@steps(), number => @samples.at(end).get(number) else panic("it was sent"))
+}
+
+pub fn Bench.reset(edit self) fails Refusal {
+  if End.all.any(end => @seats.at(end) is :taken) { fail Refusal.in_use }
+  self = Bench {}
 }

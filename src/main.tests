@@ -107,7 +107,7 @@ test "devices that run at once get the same samples, however their tasks interle
     }))
 
     expect replies == [to_a, to_b]
-    expect send("late", "device a\n") == "error the run is over\n"
+    expect send("late", "device a\n") == "error the run is over; `reset` clears it\n"
   })
 }
 
@@ -151,5 +151,78 @@ test "a shutdown tells a device that's waiting for the other" with scenarios {
     send_sigterm()
     expect since.exit_codes() == [0]
     expect receive("a") == "error the relay is shutting down\n"
+  })
+}
+
+// Makes a request on a connection of its own.
+fn ask(request: Str) -> Text {
+  reply = send("engineer", "{request}\n")
+  close("engineer")
+  reply
+}
+
+const short_timeline = """
+  run finished: 4 of 4 samples, threshold 300 A
+       0.000ms  route        a to b: 2 samples by main, delay 0.500ms
+       0.000ms  route        b to a: 1 sample by main, delay 0.500ms
+       1.000ms  route        b to a: 3 samples by backup, delay 1.500ms
+       1.000ms  imbalance    at a: 1.500ms in, 0.500ms out, until 2.000ms; false difference 0 A
+       2.000ms  loss         a to b: 1 sample dropped
+       3.000ms  route        a to b: 1 sample by main, delay 0.500ms
+       3.000ms  imbalance    at b: 0.500ms in, 1.500ms out, until 3.000ms; false difference 1 A
+       3.000ms  UNEXPLAINED  a disconnects: neither the line nor the link gave it a reason
+  total justified=0 link=0 missed=0 unexplained=1 undecided=0
+
+  """
+
+test "the timeline shows how far the run has got, and outlasts the devices" with scenarios {
+  with_relay(() => {
+    _ = send("a", from_a)
+    expect ask("timeline").starts_with("run waiting: 0 of 4 samples")
+    _ = send("b", "device b\nsample 0 -10 closed\n")
+    expect ask("timeline").starts_with("run running: 1 of 4 samples")
+    close("b")
+    expect ask("timeline").starts_with("run stopped: 1 of 4 samples")
+  })
+}
+
+test "a reset waits for the devices to leave, and clears the bench for another run" with scenarios {
+  with_relay(() => {
+    for run in 0..2 {
+      expect send("a{run}", from_a) == welcome
+      expect ask("reset") == "error a device is still connected\n"
+      expect send("b{run}", from_b) == to_b
+      expect ask("timeline") == short_timeline
+      expect ask("reset") == "ok\n"
+      expect ask("timeline").starts_with("run waiting: 0 of 4 samples")
+    }
+  })
+}
+
+test "engineers who look on during a run change nothing in it" with scenarios {
+  with_relay(() => {
+    requests = [from_a, from_b, "timeline\n", "timeline\n"]
+    replies = simulate(only: [], () => tasks.map_index(requests.size, i => {
+      write_bytes_until("client-{i}", requests[i], 10s, reply => reply.is_closed())
+        .bytes()
+        .utf8_lossy()
+    }))
+
+    expect replies[..2] == [to_a, to_b]
+    expect replies[2..].all(reply => reply.starts_with("run ") and reply.ends_with("undecided=0\n"))
+    expect ask("timeline") == short_timeline
+  })
+}
+
+test "a reset that races with the devices never cuts into their run" with scenarios {
+  with_relay(() => {
+    requests = [from_a, "reset\n", from_b]
+    replies = simulate(only: [], () => tasks.map_index(requests.size, i => {
+      write_bytes_until("client-{i}", requests[i], 10s, reply => reply.is_closed())
+        .bytes()
+        .utf8_lossy()
+    }))
+
+    expect (replies[0], replies[2]) == (to_a, to_b)
   })
 }

@@ -1,13 +1,16 @@
 // Handles one connection. README.md describes the protocol.
+import cores
 import net
 import shared_state
 import server/listener
 import ./bench { Shared }
 import ./line { Amps, End }
 import ./link { Link }
+import ./timeline
 import ./wire { max_line_size }
 
 const max_wait_for_other_device = 10m
+const timeline_bytes_per_step = 400  // The most that it takes, when every step has events.
 
 pub const options: listener.Options = listener.Options {
   files_per_connection: 0,
@@ -19,12 +22,40 @@ pub fn handle_connection(edit connection: listener.Connection, link: Link) {
   request = connection.read_line(max_line_size).utf8_lossy()
   match request.words().list() {
     ["device", name] if End.from_name(name) is some(end) => serve_device(edit connection, link, end)
-    else => refuse(edit connection, "expected `device a` or `device b`")
+    ["timeline"] => send_timeline(edit connection, link)
+    ["reset"] => reset(edit connection)
+    else => refuse(edit connection, "expected `device a`, `device b`, `timeline` or `reset`")
   }
 }
 
 // Every error is the connection's last line, since the client may be speaking some other protocol.
 fn refuse(edit connection: listener.Connection, reason: Str) { connection.send("error {reason}\n") }
+
+fn send_timeline(edit connection: listener.Connection, link: Link) {
+  connection.reserve_memory(
+    shared_state.read(Shared, state => state.steps()) * timeline_bytes_per_step
+  )
+  (stage, recording) =
+    shared_state.read(Shared, state => (state.stage(link.terms.samples), state.recording()))
+  entries = cores.compute(() => Frozen.of(timeline.build(link, recording)))
+    else fail listener.EndReason.full
+  connection.send(
+    "run {stage}: {recording.size()} of {link.terms.samples} samples, threshold {link.terms.threshold} A\n"
+  )
+  for chunk in entries.chunks(500) {
+    connection.send(chunk.map(entry => entry.line(link, recording)).join(""))
+  }
+
+  connection.send(timeline.totals_line(entries))
+}
+
+fn reset(edit connection: listener.Connection) {
+  shared_state.change(Shared, (state, _) => state.reset()) catch refusal {
+    return refuse(edit connection, refusal.message)
+  }
+
+  connection.send("ok\n")
+}
 
 // However a device's connection ends, dropping this gives up its seat.
 unique type Seated { end: End } cleanup leave(end)
