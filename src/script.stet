@@ -25,6 +25,7 @@ pub table Problem | message: LogLine {
   no_such_fiber   | "no fiber on that way leads from the first site to the second"
   incomplete      | "a script needs duration, threshold, main and backup"
   bad_duration    | "the duration has to cover 1 to 250000 samples"
+  short_deadline  | "the deadline has to be at least one interval, or no device could meet it"
 }
 
 pub data Error { line_number: Int?, problem: Problem }
@@ -123,6 +124,7 @@ fn Draft.finish(take self) -> Script {
   threshold = @threshold else fail Problem.incomplete
   if not (@given.has("main") and @given.has("backup")) { fail Problem.incomplete }
   samples = SampleCount.of(duration.ceil_div(@interval)) else fail Problem.bad_duration
+  if @deadline < @interval { fail Problem.short_deadline }
   Script {
     terms: Terms {
       frequency: @frequency,

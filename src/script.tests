@@ -86,3 +86,8 @@ test "no jumble of words makes the reader panic" (picks: List<u8>) {
   text = picks.map(pick => vocabulary[pick % vocabulary.size]).join(" ")
   _ = parse(each("", base) + text) catch _ { return }
 }
+
+test "a deadline has to leave a device time to report" {
+  expect parse("{base}deadline 249us") fails Error { problem: :short_deadline, .. }
+  expect parse("{base}deadline 250us").terms.deadline == 250
+}
