@@ -1,10 +1,14 @@
 import cli
 import io
 import net
+import settings
 import tasks
 import server/config
 import server/listener
 import ./bench { Shared }
+import ./client
+import ./device { Infeed, Setup, Timing }
+import ./line { Amps, End }
 import ./link { Link }
 import ./script
 import ./talk
@@ -13,18 +17,47 @@ const max_script_size = 1 << 20
 
 // Shows when unequal delays on a fiber ring make a healthy power line look faulty.
 type Command =
-  | serve(ServeOptions)  // run the relay
+  | serve(ServeOptions)              // run the relay
+  | device(end: End, DeviceOptions)  // dial in as the simulated device at one end
+  | timeline(ClientOptions)          // print the run's timeline
+  | reset(ClientOptions)             // clear the run, ready for another
 
 data ServeOptions {
   listen: net.Address,  // where devices and engineers connect
   script: cli.File,     // the ring, and what happens to it
 }
 
+data DeviceOptions {
+  relay: settings.Peer,                     // where the relay listens
+  load: Amps = 1000,                        // the peak current that flows from a to b
+  fault: List<(Duration, Duration, Amps)>,  // feed a fault from this end, with that peak current
+  timing: Timing = :echo,                   // how it tells when a remote sample was taken
+}
+
+data ClientOptions {
+  relay: settings.Peer,  // where the relay listens
+}
+
 Command is cli.Cli
+
+DeviceOptions is cli.Cli {
+  load as "--load AMPS", fault as "--fault START LENGTH AMPS", timing as "--timing"
+}
 
 fn main() {
   match cli.read<Command>("relay") {
     :serve(options) => serve(options.listen, load(options.script.path()))
+    :device(end, options) => {
+      infeeds = options.fault.map(((start, length, amps)) => Infeed { start, length, amps })
+      client.run_device(options.relay, Setup {
+        end,
+        load: options.load,
+        infeeds,
+        timing: options.timing,
+      })
+    }
+    :timeline(options) => client.print_timeline(options.relay)
+    :reset(options) => client.reset(options.relay)
   }
 }
 

@@ -6,6 +6,7 @@ pub const max_samples = 250_000
 pub type Hertz = Int where 1 <= it <= 1000
 pub type Interval = Int where 1 <= it <= 1_000_000
 pub type SampleCount = Int where 1 <= it <= max_samples
+pub type SampleNumber = Int where 0 <= it < max_samples
 pub type Threshold = Int where 1 <= it <= 2_000_000
 pub type Time = Int where 0 <= it <= max_samples * 1_000_000
 

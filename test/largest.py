@@ -1,0 +1,66 @@
+#!/usr/bin/env python3
+"""Plays the longest run through the built relay, on the largest ring, with an event in every step."""
+import os
+import socket
+import subprocess
+import time
+from concurrent.futures import ThreadPoolExecutor
+
+SAMPLES = 250_000
+PORT = int(os.environ["PORT"])
+
+
+def route(name):
+    return f"{name} a " + "".join(f"10ms {name}{site} " for site in range(99)) + "10ms b\n"
+
+
+def script():
+    text = f"frequency 1000\ninterval 2ms\nduration 500s\nthreshold 300\n{route('main')}{route('backup')}"
+    # Nearly a megabyte of events, latest first, that leave the delays as they were.
+    return text + "".join(f"at {ms}ms delay main a main0 10ms\n" for ms in range(280_000, 0, -10))
+
+
+def exchange(request):
+    """Sends everything, closes the sending side and returns the reply's lines."""
+    with socket.create_connection(("127.0.0.1", PORT), timeout=300) as connection:
+        with ThreadPoolExecutor(1) as pool:
+            reply = pool.submit(lambda: connection.makefile().read())
+            connection.sendall(request.encode())
+            connection.shutdown(socket.SHUT_WR)
+            return reply.result().splitlines()
+
+
+def amps(end, number):
+    """Every other sample is a fault of its own."""
+    return number + 1000 * (number % 2) if end == "a" else -number
+
+
+def play(end):
+    breaker = lambda number: "open" if number % 2 else "closed"
+    lines = (f"sample {n} {amps(end, n)} {breaker(n)}\n" for n in range(SAMPLES))
+    reply = exchange(f"device {end}\n" + "".join(lines))
+    assert reply[-1] == "done", reply[-1]
+    other = "b" if end == "a" else "a"
+    delivered = [line.split()[1:4] for line in reply if line.startswith("remote ")]
+    expected = [[str(n), str(amps(other, n)), str(n * 2000 + 1_000_000)] for n in range(SAMPLES - 500)]
+    assert delivered == expected
+
+
+with open("ring.txt", "w") as file:
+    file.write(script())
+
+started = time.monotonic()
+command = [os.environ["PROGRAM"], "serve", "--listen", f"127.0.0.1:{PORT}", "--script", "ring.txt"]
+with subprocess.Popen(command, stdout=subprocess.PIPE) as relay:
+    try:
+        assert relay.stdout.readline().startswith(b"listening")
+        print(f"ready after {time.monotonic() - started:.1f} s")
+        with ThreadPoolExecutor(4) as pool:
+            list(pool.map(play, "ab"))
+            print(f"played after {time.monotonic() - started:.1f} s")
+            totals = set(pool.map(lambda _: exchange("timeline\n")[-1], range(4)))
+        print(f"four timelines after {time.monotonic() - started:.1f} s")
+        assert totals == {f"total justified={SAMPLES} link=0 missed=0 unexplained=0 undecided=0"}, totals
+    finally:
+        relay.terminate()
+assert relay.returncode == 0
