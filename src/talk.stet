@@ -3,6 +3,7 @@ import cores
 import net
 import shared_state
 import server/listener
+import server/slots
 import ./bench { Shared }
 import ./line { Amps, End }
 import ./link { Link }
@@ -11,6 +12,9 @@ import ./wire { max_line_size }
 
 const max_wait_for_other_device = 10m
 const timeline_bytes_per_step = 400  // The most that it takes, when every step has events.
+
+// A timeline stays in memory until its reader has taken all of it, however slowly.
+const max_timelines_at_once = 4
 
 pub const options: listener.Options = listener.Options {
   files_per_connection: 0,
@@ -22,7 +26,14 @@ pub fn handle_connection(edit connection: listener.Connection, link: Link) {
   request = connection.read_line(max_line_size).utf8_lossy()
   match request.words().list() {
     ["device", name] if End.from_name(name) is some(end) => serve_device(edit connection, link, end)
-    ["timeline"] => send_timeline(edit connection, link)
+    ["timeline"] => {
+      slots.run_when_free(
+        "timeline",
+        () => max_timelines_at_once,
+        30s,
+        () => send_timeline(edit connection, link),
+      ) else fail listener.EndReason.full
+    }
     ["reset"] => reset(edit connection)
     else => refuse(edit connection, "expected `device a`, `device b`, `timeline` or `reset`")
   }

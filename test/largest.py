@@ -55,11 +55,11 @@ with subprocess.Popen(command, stdout=subprocess.PIPE) as relay:
     try:
         assert relay.stdout.readline().startswith(b"listening")
         print(f"ready after {time.monotonic() - started:.1f} s")
-        with ThreadPoolExecutor(4) as pool:
+        with ThreadPoolExecutor(8) as pool:
             list(pool.map(play, "ab"))
             print(f"played after {time.monotonic() - started:.1f} s")
-            totals = set(pool.map(lambda _: exchange("timeline\n")[-1], range(4)))
-        print(f"four timelines after {time.monotonic() - started:.1f} s")
+            totals = set(pool.map(lambda _: exchange("timeline\n")[-1], range(8)))
+        print(f"eight timelines at once after {time.monotonic() - started:.1f} s")
         assert totals == {f"total justified={SAMPLES} link=0 missed=0 unexplained=0 undecided=0"}, totals
     finally:
         relay.terminate()
