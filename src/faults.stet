@@ -6,6 +6,12 @@ import ./terms { Terms }
 pub data Fault { first: Size, last: Size, peak: Size }
 
 fn is_faulty(terms: Terms, recording: Recording, number: Size) -> Bool {
+  require number < recording.size()
+  claim result
+    == not (-terms.threshold
+      < recording.from.a[number].amps + recording.from.b[number].amps
+      < terms.threshold)
+
   recording.aligned_difference(number) >= terms.threshold
 }
 

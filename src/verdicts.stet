@@ -14,6 +14,9 @@ pub data Disconnection { number: Size, verdict: Verdict }
 
 // Breakers start out closed.
 fn opens(samples: [Sample], number: Size) -> Bool {
+  require number < samples.size
+  claim result == (samples[number].breaker is :open and samples[..number].last()?.breaker != :open)
+
   samples[number].breaker is :open and (number == 0 or samples[number - 1].breaker is :closed)
 }
 
