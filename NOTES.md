@@ -16,3 +16,18 @@
 5. A disconnection is never blamed on the link if the correctly aligned samples reached the threshold.
 6. Every disconnection gets one verdict, and no fault that a device sat through goes unreported.
 7. The same script and samples give the same timeline, however fast either device runs.
+
+## Other rules that a user would notice
+
+- A sample keeps to the way that it set out on, so after a reroute later samples can overtake it.
+- A cut doesn't reroute anything by itself.
+- A script is at most 1 MiB. Its events may be in any order, but one that names a fiber has to come after that route's line. Of two changes to one thing at one time, the later line wins.
+- A script is refused if a time has a part of a microsecond, or if the deadline is shorter than one interval.
+- A device learns of a change in its outgoing delay only when that's echoed. So rerouting both directions at once still makes a short imbalance.
+- Faulty samples belong to one fault until more than a whole cycle is quiet. One sample is enough to make a fault.
+- Breakers start closed. One that's already open when a fault comes hasn't missed it, and one that opens late gets both MISSED and a verdict.
+- The simulated device opens on a single sample that reaches the threshold, closes again after a quiet cycle, and ignores lost samples.
+- A run starts once both devices have sent sample 0. A device that leaves after that stops the run, and the timeline stays until a reset. A reset is refused while a device is connected.
+- A device may be silent for a minute, and waits up to ten for the other. One that hangs up after sending samples ahead keeps its seat until the other dials in or that wait ends.
+- Four timelines are sent at once. Other readers wait up to 30 s, and are then told that the relay is full.
+- The exit code is 2 for a bad option or script, and 1 for any other failure.

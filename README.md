@@ -1,3 +1,93 @@
 # Unequal Delays, False Alarms
 
 A test relay that carries two simulated substations' current samples around a fiber ring, and shows when unequal delays make a healthy line look faulty.
+
+The devices at a line's ends, `a` and `b`, compare their currents. To line the samples up, a device times the round trip and takes half. If one direction is rerouted and the other isn't, it's off by half of the imbalance. At 50 Hz, an imbalance of 6 ms turns a healthy 1000 A load into a difference of 908 A.
+
+## Try it
+
+Build it with `stet build`, and then:
+
+    tmp/main serve --listen 127.0.0.1:8787 --script scripts/reroute.txt &
+    sleep 1
+    tmp/main device a --relay 127.0.0.1:8787 --fault 600ms 60ms 4000 --fault 800ms 60ms 4000 &
+    tmp/main device b --relay 127.0.0.1:8787
+    tmp/main timeline --relay 127.0.0.1:8787
+
+Among the timeline's lines are these:
+
+       210.000ms  route        b to a: 760 samples by backup, delay 6.500ms
+       210.000ms  imbalance    at a: 6.500ms in, 0.500ms out, until 399.750ms; false difference 908 A, enough to disconnect
+       216.750ms  LINK         a disconnects: misaligned samples differed by 809 A at 210.000ms; aligned, they differ by 0 A
+       600.250ms  fault        aligned samples differ by up to 4000 A, until 659.750ms
+       601.000ms  JUSTIFIED    a disconnects: aligned samples differed by 1236 A at 601.000ms
+       780.000ms  loss         a to b: 480 samples dropped
+       800.250ms  MISSED       b stays closed for the whole deadline of 40.000ms
+    total justified=3 link=2 missed=1 unexplained=0 undecided=0
+
+`tmp/main reset --relay 127.0.0.1:8787` clears the run. Play it again with `--timing gps` on both devices, and the false alarms are gone. `tmp/main device --help` has the other options.
+
+The relay keeps one run, in memory. Anyone who can reach it may play a device or reset it, so keep it on a private address.
+
+## The timeline
+
+A line is faulty when the two samples of one instant add up to the threshold or more, in either direction.
+
+| Outcome | Meaning |
+|-|-|
+| JUSTIFIED | A device disconnected, and faulty samples were taken, or were still on the ring, within the deadline before. |
+| LINK | There were none. But in that time a sample arrived whose misalignment took the difference to the threshold, or one was lost while the device's own current reached it. |
+| UNEXPLAINED | Neither holds, so suspect the device. |
+| MISSED | A breaker stayed closed from a faulty sample until the deadline ran out. It's listed once for each fault and device. |
+| UNDECIDED | The breaker is still closed after a fault, but the samples end before the deadline. |
+
+An imbalance's false difference is the most that the misalignment shifts the device's own current, in the samples of that stretch.
+
+## The script
+
+Times have units, as in `250us` or `1.5ms`, and `#` begins a comment. [scripts/reroute.txt](scripts/reroute.txt) is an example.
+
+| Line | Meaning |
+|-|-|
+| `duration 1s` | The length of the run, up to 250,000 samples. Required. |
+| `threshold 300` | The difference, in amps, that is a fault. Required. |
+| `main a 500us b` | One way around the ring, as sites and the delays between them. Required. |
+| `backup a 2ms hill 3ms b` | The other way. Required. Each has up to 100 spans of up to 1 s. |
+| `frequency 50`, `interval 250us`, `deadline 40ms` | The line's hertz, the time between samples, and how long a device has to act. These are the defaults. |
+| `at 210ms reroute b backup` | The samples that b sends from then on take that way. Both ends start on `main`. |
+| `at 100ms delay backup hill a 4ms` | Sets the delay of the one fiber from hill to a. Each span has a fiber for each direction. |
+| `at 200ms cut main b a`, `at 350ms repair main b a` | Samples that enter that fiber while it's cut are lost. |
+| `at 780ms drop a`, `at 900ms resume a` | The samples that a sends in between are lost. |
+
+## The protocol
+
+It's lines of text over TCP. A connection begins with `timeline`, `reset`, `device a` or `device b`. An error is the line `error REASON`, and closes the connection. A timeline ends with its `total` line, and a reset is answered by `ok`.
+
+Time is simulated, and is written in microseconds. Both devices take sample N at N × INTERVAL.
+
+| From | Line | Meaning |
+|-|-|-|
+| relay | `welcome FREQUENCY INTERVAL SAMPLES THRESHOLD DEADLINE` | The device is seated. |
+| device | `sample N AMPS closed` or `… open` | N counts from 0. AMPS is the whole number of amps flowing into the line, within ±1,000,000. Opening the breaker is a disconnection. |
+| relay | `remote N AMPS ARRIVED ROUND_TRIP` | One of the other device's samples, which arrives before this one takes its next. There may be none, or several. |
+| relay | `ok N` | Both devices have sent sample N, and nothing more arrives in this step. |
+| relay | `done` | That was the last sample. |
+
+ROUND_TRIP is the sample's delay plus that of the last sample to have reached its sender, or `-` if none had. A device may send samples ahead, as long as it keeps reading.
+
+## What's proved, and what's only tested
+
+These are proved of the functions that work them out, for calls that return:
+
+- A delivery has the value that was sent. Each sample that isn't lost is delivered once, in the step that it's due in, unless the run ends first. A lost one never is.
+- A sample's delay is the sum of the delays on its route, each as it stood when the sample entered that fiber. It's lost exactly when it's dropped or meets a cut.
+- Equal delays make no false difference.
+- Every disconnection gets one verdict, which is JUSTIFIED exactly when the table above says so. So the link is never blamed if aligned samples reached the threshold within the deadline before. A LINK verdict names a sample that was really lost or misaligned.
+- Every faulty sample is part of a reported fault, and a device is said to have missed a fault exactly when it sat through one of its samples.
+
+The rest is only tested:
+
+- Reading the script, round trips, the choice between LINK and UNEXPLAINED, and gathering the outcomes into the timeline are compared with a slow model on random runs.
+- The size of a false difference is compared with the formula 2 I sin(π f × imbalance / 2).
+- The protocol, passing samples between connections, and getting the same timeline however the devices interleave are tested on a simulated network. The example above and the largest run are played through the built program.
+- The simulated device, the UNDECIDED outcome and the timeline's wording have examples.
