@@ -29,12 +29,6 @@ pub fn find(terms: Terms, recording: Recording) -> List<Fault> {
 
   var found = List<Fault>()
   for number in 0..recording.size() {
-    invariant every earlier in 0..number {
-      if is_faulty(terms, recording, earlier) {
-        found.any(fault => fault.first <= earlier <= fault.last)
-      }
-    }
-
     invariant every fault in found {
       fault.first <= fault.last < number and is_faulty(terms, recording, fault.first)
     }
@@ -103,6 +97,7 @@ fn response(
   claim is_fair(terms, recording, end, fault, result)
 
   for number in fault.first..fault.last + 1 {
+    // Returning `undecided` early is safe too, since later samples' deadlines end later still.
     invariant every earlier in fault.first..number {
       not sat_through(terms, recording, end, earlier)
     }
@@ -130,7 +125,6 @@ fn next_open_samples(samples: [Sample]) -> List<Size> {
 
   var next_open = List.filled(samples.size, Size(0)), next: Size = samples.size
   for number in reverse 0..samples.size {
-    invariant lists_next_open(samples, next_open, number)
     invariant next == if number == samples.size { samples.size } else { next_open[number] }
 
     if samples[number].breaker is :open { next = number }

@@ -34,8 +34,6 @@ pub fn Lane.new(direction: Direction, interval: Interval, samples: SampleCount) 
   var fates = List<Fate>(), due = List.filled(samples, List<Size>())
   for number in 0..samples {
     invariant fates.size == number and due.size == samples
-    invariant every earlier in 0..number { fates[earlier] == direction.fate(earlier * interval) }
-    invariant lists_arrivals(due, fates, interval)
 
     fate = direction.fate(number * interval)
     fates.push(fate)

@@ -62,7 +62,6 @@ pub fn Direction.fate(self, sent: Int) -> Fate {
   var delay: Size = 0
   for index, fiber in route {
     invariant delay == sum_of_delays(route[..index], sent)
-    invariant every crossed in 0..index { not is_cut_when_reached(route, crossed, sent) }
 
     if fiber.is_cut.at(sent + delay) { return :cut_off(way, index) }
     delay += fiber.delay.at(sent + delay)

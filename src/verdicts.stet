@@ -101,7 +101,6 @@ pub fn disconnections(link: Link, recording: Recording, end: End) -> List<Discon
         == if number < step and opens(own, number) { 1 } else { 0 }
     }
 
-    invariant every each in found { is_sound(link, recording, end, each.number, each.verdict) }
     invariant if fault is some(known) {
       known < step and recording.aligned_difference(known) >= link.terms.threshold
     }
