@@ -81,7 +81,7 @@ These are proved of the functions that work them out, for calls that return:
 
 - A delivery has the value that was sent. Each sample that isn't lost is delivered once, in the step that it's due in, unless the run ends first. A lost one never is.
 - A sample's delay is the sum of the delays on its route, each as it stood when the sample entered that fiber. It's lost exactly when it's dropped or meets a cut.
-- Equal delays make no false difference.
+- A sample makes no false difference if the two halves of its round trip are equal.
 - Every disconnection gets one verdict, which is JUSTIFIED exactly when the table above says so. So the link is never blamed if aligned samples reached the threshold within the deadline before. A LINK verdict names a sample that was really lost or misaligned.
 - Every faulty sample is part of a reported fault, and a device is said to have missed a fault exactly when it sat through one of its samples.
 
