@@ -1,6 +1,7 @@
 import ./fixtures { link_with }
 import ./line { Both, Recording }
 import ./link { Link }
+import ./script
 import ./timeline
 
 // Runs two devices against each other, with a feeding the faults.
@@ -44,6 +45,39 @@ test "both devices clear a fault, unless one of them can't hear the other" {
   expect outcomes(link_with(""), 1000, [fault], timing) == ["JUSTIFIED", "JUSTIFIED"]
   expect outcomes(link_with("at 90ms cut main a b"), 1000, [fault], timing)
     == ["MISSED", "JUSTIFIED"]
+}
+
+// This imbalance is too small to disconnect a healthy line, but lets a device see a fault early.
+fn slightly_unbalanced() -> Link {
+  Link(script.parse("""
+    duration 200ms
+    threshold 300
+    main a 500us b
+    backup a 2ms b
+    at 0ms delay main b a 2ms
+    """))
+}
+
+test "a fault justifies the disconnections that come before its samples reach the threshold" {
+  link = slightly_unbalanced()
+  recording = play(link, 1000, [Infeed { start: 100ms, length: 60ms, amps: 400 }], :echo)
+  entries = timeline.build(link, recording)
+  lines = entries
+    .filter(entry => entry.event is :disconnection(_, _))
+    .map(entry => entry.line(link, recording))
+  expect lines == [
+    "   101.500ms  JUSTIFIED    b disconnects: aligned samples differed by 305 A at 102.750ms\n",
+    "   102.250ms  JUSTIFIED    a disconnects: aligned samples differed by 305 A at 102.750ms\n",
+  ]
+  expect timeline.totals_line(entries)
+    == "total justified=2 link=0 missed=0 unexplained=0 undecided=0\n"
+}
+
+test "the link isn't blamed for a fault, wherever in the cycle it begins" {
+  link = slightly_unbalanced()
+  expect outcomes(link, 1000, [], :echo) == []
+  infeed = Infeed { start: each(100..120) * 1ms, length: 60ms, amps: 400 }
+  expect outcomes(link, 1000, [infeed], :echo) == ["JUSTIFIED", "JUSTIFIED"]
 }
 
 test "a current beyond the protocol's range is an error" {

@@ -15,11 +15,13 @@ const short_script = """
   at 3ms resume a
   """
 
-fn with_relay(scene: fn()) {
+fn with_relay(scene: fn()) { with_relay_for(short_script, scene) }
+
+fn with_relay_for(ring: Str, scene: fn()) {
   scenarios.run(
     main,
     settings: serve_arguments.map(word => word[..]),
-    files: [("ring.txt", short_script.bytes)],
+    files: [("ring.txt", ring.bytes)],
     scene,
   )
 }
@@ -183,6 +185,50 @@ test "the timeline shows how far the run has got, and outlasts the devices" with
     expect ask("timeline").starts_with("run running: 1 of 4 samples")
     close("b")
     expect ask("timeline").starts_with("run stopped: 1 of 4 samples")
+  })
+}
+
+const lossy_script = """
+  duration 100ms
+  interval 1ms
+  threshold 300
+  main a 1ms b
+  backup a 2ms b
+  at 20ms drop a
+  """
+
+// Has b send its whole run ahead, and a its first 40 samples. b opens at sample 30, and its sample
+// 40 is faulty.
+fn play_until_the_fault() {
+  var a = "device a\n", b = "device b\n"
+  for number in 0..40 { a.add("sample {number} 1000 closed\n") }
+  for number in 0..100 {
+    amps = if number == 40 { -700 } else { -1000 }
+    b.add("sample {number} {amps} {if number < 30 { "closed" } else { "open" }}\n")
+  }
+
+  _ = send("b", b)
+  expect send("a", a).ends_with("ok 39\n")
+}
+
+test "a sample that only one device sent justifies nothing" with scenarios {
+  with_relay_for(lossy_script, () => {
+    play_until_the_fault()
+    close("a")
+    text = ask("timeline")
+    expect text.starts_with("run stopped: 40 of 100 samples")
+    expect text.contains("30.000ms  LINK         b disconnects")
+  })
+}
+
+test "a verdict can change until the half cycle after it is recorded" with scenarios {
+  with_relay_for(lossy_script, () => {
+    play_until_the_fault()
+    expect ask("timeline").contains("30.000ms  LINK         b disconnects")
+    _ = send("a", "sample 40 1000 closed\n")
+    text = ask("timeline")
+    expect text.starts_with("run running: 41 of 100 samples")
+    expect text.contains("30.000ms  JUSTIFIED    b disconnects")
   })
 }
 

@@ -1,4 +1,6 @@
 import ./fixtures { healthy, link_with, with_fault, with_open }
+import ./line { Amps, Both, Sample }
+import ./script
 
 fn text_of(link: Link, recording: Recording) -> Text {
   entries = build(link, recording)
@@ -38,5 +40,57 @@ test "every kind of event is worded, in order of time" {
 }
 
 test "a run with no samples has an empty timeline" {
-  expect build(link_with(""), Recording { from: line.Both { a: [], b: [] } }) == []
+  expect build(link_with(""), Recording { from: Both { a: [], b: [] } }) == []
+}
+
+// The timeline of a steady 1000 A, with a sample each millisecond, in which b opens at 30 ms.
+// `changes` replaces some of b's samples.
+fn with_b_opening(script_lines: Str, changes: [(Size, Amps)]) -> Text {
+  link = Link(script.parse("""
+    duration 100ms
+    interval 1ms
+    threshold 300
+    main a 1ms b
+    backup a 2ms b
+    {script_lines}
+    """))
+  var from = Both {
+    a: List.filled(100, Sample { amps: 1000, breaker: :closed }),
+    b: List.filled(100, Sample { amps: -1000, breaker: :closed }),
+  }
+
+  for (number, amps) in changes { from.b[number].amps = amps }
+  text_of(link, with_open(Recording { from }, :b, 30, 99))
+}
+
+fn justified_by(evidence: Str) -> Text {
+  "30.000ms  JUSTIFIED    b disconnects: aligned samples differed by {evidence}\n"
+}
+
+const drop = "at 20ms drop a"
+const blames_the_loss = "30.000ms  LINK         b disconnects: the line was healthy, but the remote sample of 29.000ms was lost\n"
+
+test "a fault up to half a cycle after a disconnection outranks the link" {
+  text = with_b_opening(drop, [(40, -700)])
+  expect text.contains(justified_by("300 A at 40.000ms"))
+  expect text.ends_with("total justified=1 link=0 missed=1 unexplained=0 undecided=0\n")
+  expect with_b_opening(drop, [(40, -701)]).contains(blames_the_loss)
+  expect with_b_opening(drop, [(41, -700)]).contains(blames_the_loss)
+}
+
+test "the half cycle is that of the script's frequency" {
+  lines = "{drop}\nfrequency 60"
+  expect with_b_opening(lines, [(38, -700)]).contains(justified_by("300 A at 38.000ms"))
+  expect with_b_opening(lines, [(39, -700)]).contains(blames_the_loss)
+}
+
+test "a fault up to half a cycle later justifies what nothing else explains" {
+  expect with_b_opening("", [(40, -700)]).contains(justified_by("300 A at 40.000ms"))
+  expect with_b_opening("", [(41, -700)]).contains("30.000ms  UNEXPLAINED  b disconnects")
+}
+
+test "a verdict names the first faulty sample after it, unless one before it counts" {
+  expect with_b_opening(drop, [(33, -600), (35, -500)]).contains(justified_by("400 A at 33.000ms"))
+  expect with_b_opening(drop, [(25, -650), (33, -600), (35, -500)])
+    .contains(justified_by("350 A at 25.000ms"))
 }
