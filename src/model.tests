@@ -5,11 +5,13 @@ import ./link { Link }
 import ./script
 import ./timeline
 
-// Times are in microseconds.
-const interval = 4
+const frequency = 1000
 const samples = 24
 const threshold = 10
-const deadline = 9
+
+// A script's times are in ticks, each of which is `tick` microseconds.
+const interval_ticks = 4
+const deadline_ticks = 9
 const usual_delays: [Int; 3] = [2, 5, 6]  // The span on main, and the two on backup.
 
 type Span = Int where 0 <= it < 3
@@ -22,12 +24,12 @@ type Current = Int where -15 <= it <= 15
 type Action = reroute(to_backup: Bool) | drop(Bool) | cut(Span, Bool) | delay(Span, Lag)
 data Event { time: When, sender: End, action: Action }
 
-fn Event.line(self) -> Text {
-  "at {@time}us " + match @action {
+fn Event.line(self, tick: Int) -> Text {
+  "at {@time * tick}us " + match @action {
     :reroute(to_backup) => "reroute {@sender} {if to_backup { "backup" } else { "main" }}"
     :drop(starts) => "{if starts { "drop" } else { "resume" }} {@sender}"
     :cut(span, starts) => "{if starts { "cut" } else { "repair" }} {fiber_name(@sender, span)}"
-    :delay(span, lag) => "delay {fiber_name(@sender, span)} {lag}us"
+    :delay(span, lag) => "delay {fiber_name(@sender, span)} {lag * tick}us"
   }
 }
 
@@ -46,8 +48,9 @@ fn actions_until(events: [Event], sender: End, time: Int) -> List<Action> {
     .map(event => event.action)
 }
 
+// In ticks.
 fn arrival(events: [Event], sender: End, number: Int) -> Int? {
-  var time = number * interval, on_backup = false, is_dropped = false
+  var time = number * interval_ticks, on_backup = false, is_dropped = false
   for action in actions_until(events, sender, time) {
     if action is :reroute(to_backup) { on_backup = to_backup }
     if action is :drop(starts) { is_dropped = starts }
@@ -69,18 +72,19 @@ fn arrival(events: [Event], sender: End, number: Int) -> Int? {
   time
 }
 
-data Model { arrivals: Both<List<Int?>>, sent: Both<List<Sample>> }
+// Its times are in microseconds.
+data Model { interval: Int, deadline: Int, arrivals: Both<List<Int?>>, sent: Both<List<Sample>> }
 
 fn Model.round_trip(self, sender: End, number: Int) -> Int? {
   var heard_at = -1, echo: Int? = none
   for other, arrival in @arrivals.at(sender.other()) {
-    if arrival is some(time) and heard_at <= time < number * interval {
+    if arrival is some(time) and heard_at <= time < number * @interval {
       heard_at = time
-      echo = time - other * interval
+      echo = time - other * @interval
     }
   }
 
-  (try @arrivals.at(sender)[number]) - number * interval + (try echo)
+  (try @arrivals.at(sender)[number]) - number * @interval + (try echo)
 }
 
 fn Model.is_faulty(self, number: Int) -> Bool {
@@ -90,21 +94,26 @@ fn Model.is_faulty(self, number: Int) -> Bool {
 fn Model.misleads(self, end: End, number: Int, now: Int) -> Bool {
   own = @sent.at(end)
   arrived = @arrivals.at(end.other())[number]
-    else return now - deadline <= number * interval < now and own[number].amps.abs() >= threshold
+    else return now - @deadline <= number * @interval < now and own[number].amps.abs() >= threshold
 
-  if not (now - deadline <= arrived < now) { return false }
+  if not (now - @deadline <= arrived < now) { return false }
   time = arrived - (@round_trip(end.other(), number) else return false) / 2
-  (before, after) = (own[time / interval].amps, own[time / interval + 1].amps)
+  (before, after) = (own[time / @interval].amps, own[time / @interval + 1].amps)
   (
-    before + (after - before) * (time % interval) / interval + @sent.at(end.other())[number].amps
+    before + (after - before) * (time % @interval) / @interval + @sent.at(end.other())[number].amps
   ).abs() >= threshold
 }
 
 fn Model.verdict(self, end: End, opening: Int) -> Str {
-  now = opening * interval
+  now = opening * @interval
   for number in 0..=opening {
-    times = [number * interval, @arrivals.a[number] else 0, @arrivals.b[number] else 0]
-    if @is_faulty(number) and times.any(time => time >= now - deadline) { return "JUSTIFIED" }
+    times = [number * @interval, @arrivals.a[number] else 0, @arrivals.b[number] else 0]
+    if @is_faulty(number) and times.any(time => time >= now - @deadline) { return "JUSTIFIED" }
+  }
+
+  for number in opening + 1..samples {
+    cycles_later = F64((number * @interval - now) * frequency) / 1.0e6
+    if @is_faulty(number) and cycles_later <= 0.5 { return "JUSTIFIED" }
   }
 
   for number in 0..opening {
@@ -116,8 +125,8 @@ fn Model.verdict(self, end: End, opening: Int) -> Str {
 
 // The run is shorter than a cycle, so it has one fault at most.
 fn Model.first_miss(self, end: End) -> Int? {
-  for number in 0..samples - deadline / interval {
-    breakers = @sent.at(end)[number..number + deadline / interval + 1]
+  for number in 0..samples - @deadline / @interval {
+    breakers = @sent.at(end)[number..number + @deadline / @interval + 1]
     if @is_faulty(number) and breakers.all(sample => sample.breaker is :closed) { return number }
   }
 
@@ -148,6 +157,9 @@ test "deliveries, verdicts and missed faults agree with a slow model" (
   faults: List<(Number, Current)>,
   open: [(Bool, Bool); samples],
 ) {
+  // Short ticks show an error of one microsecond, and long ones let the run outlast half a cycle.
+  tick = each(1, 10)
+  (interval, deadline) = (interval_ticks * tick, deadline_ticks * tick)
   var sent = Both { a: List<Sample>(), b: List<Sample>() }
   for number, (at_a, at_b) in open {
     sent.a.push(Sample { amps: load[number], breaker: if at_a { :open } else { :closed } })
@@ -156,19 +168,20 @@ test "deliveries, verdicts and missed faults agree with a slow model" (
 
   for (number, amps) in faults { sent.b[number].amps = amps }
   arrivals = Both {
-    a: List.filled_by(samples, number => arrival(events, :a, number)),
-    b: List.filled_by(samples, number => arrival(events, :b, number)),
+    a: List.filled_by(samples, number => arrival(events, :a, number).map(time => time * tick)),
+    b: List.filled_by(samples, number => arrival(events, :b, number).map(time => time * tick)),
   }
 
-  model = Model { arrivals, sent }
+  model = Model { interval, deadline, arrivals, sent }
   link = Link(script.parse("""
+    frequency {frequency}
     interval {interval}us
     duration {samples * interval}us
     threshold {threshold}
     deadline {deadline}us
-    main a 2us b
-    backup a 5us x 6us b
-    {events.map(event => event.line()).join("\n")}
+    main a {2 * tick}us b
+    backup a {5 * tick}us x {6 * tick}us b
+    {events.map(event => event.line(tick)).join("\n")}
     """))
 
   for end in End.all {

@@ -32,12 +32,17 @@ fn time_on_ring(fate: Fate) -> Size {
   if fate is :arrives(_, delay) { delay } else { 0 }
 }
 
-// Whether a device that opened at sample `opening` could have been acting on a fault at sample
-// `number`: it was taken, or was still on the ring, within the deadline before.
+// Whether sample `number` is faulty, and counts for a device that opened at sample `opening`. It
+// was taken, or was still on the ring, within the deadline before, or it was taken within half a
+// cycle after.
 spec fn justifies(link: Link, recording: Recording, number: Int, opening: Int) -> Bool {
-  0 <= number <= opening < recording.size() <= link.terms.samples
+  0 <= number < recording.size() <= link.terms.samples
     and recording.aligned_difference(number) >= link.terms.threshold
-    and settled_at(link, number) >= opening * link.terms.interval - link.terms.deadline
+    and if number <= opening {
+      settled_at(link, number) >= opening * link.terms.interval - link.terms.deadline
+    } else {
+      2 * (number - opening) * link.terms.interval * link.terms.frequency <= 1_000_000
+    }
 }
 
 spec fn is_sound(
@@ -48,11 +53,17 @@ spec fn is_sound(
   verdict: Verdict,
 ) -> Bool {
   match verdict {
+    // A sample from after the opening is only named if it's the first that counts.
     :justified(number) => justifies(link, recording, number, opening)
+      and (number <= opening or none_justifies(link, recording, opening, number))
     :link(cause) => misleads(link, recording, end, cause)
-      and every number in 0..=opening { not justifies(link, recording, number, opening) }
-    :unexplained => every number in 0..=opening { not justifies(link, recording, number, opening) }
+      and none_justifies(link, recording, opening, recording.size())
+    :unexplained => none_justifies(link, recording, opening, recording.size())
   }
+}
+
+spec fn none_justifies(link: Link, recording: Recording, opening: Int, before: Int) -> Bool {
+  every number in 0..before { not justifies(link, recording, number, opening) }
 }
 
 // A lost sample misleads a device that reads the gap as no current.
@@ -80,11 +91,13 @@ pub fn disconnections(link: Link, recording: Recording, end: End) -> List<Discon
 
   claim every each in result { is_sound(link, recording, end, each.number, each.verdict) }
 
-  // The harm: nobody is sent to look at the link when the line itself was faulty.
+  // The harm: nobody is sent to look at the link when the line itself was faulty, at any time from
+  // the deadline before the disconnection to half a cycle after it.
   claim every each in result {
     every number in 0..recording.size() {
       if each.verdict is :link(_)
-          and 0 <= (each.number - number) * link.terms.interval <= link.terms.deadline {
+          and (each.number - number) * link.terms.interval <= link.terms.deadline
+          and 2 * (number - each.number) * link.terms.interval * link.terms.frequency <= 1_000_000 {
         -link.terms.threshold
           < recording.from.a[number].amps + recording.from.b[number].amps
           < link.terms.threshold
