@@ -20,3 +20,12 @@ pub data Terms {
 
 // The length of one cycle of the line's current.
 pub fn Terms.cycle(self) -> Int { 1_000_000 / @frequency }
+
+// The most intervals that fit in half a cycle.
+pub fn Terms.half_cycle_steps(self) -> Int {
+  claim every steps: Int {
+    (steps <= result) == (2 * steps * @interval * @frequency <= 1_000_000)
+  }
+
+  1_000_000 / (2 * @interval * @frequency)
+}

@@ -107,6 +107,7 @@ pub fn disconnections(link: Link, recording: Recording, end: End) -> List<Discon
 
   var found = List<Disconnection>()
   var fault: Size? = none  // Of the faulty samples so far, the one that settles last.
+  var coming = first_fault_from(link, recording, 0)  // The first that's still to come.
   var clue: Clue? = none
   for step in 0..recording.size() {
     invariant every number: Size {
@@ -124,6 +125,14 @@ pub fn disconnections(link: Link, recording: Recording, end: End) -> List<Discon
       }
     }
 
+    invariant if coming is some(next) {
+      step <= next < recording.size() and recording.aligned_difference(next) >= link.terms.threshold
+    }
+
+    invariant every number in step..(coming else recording.size()) {
+      recording.aligned_difference(number) < link.terms.threshold
+    }
+
     invariant if clue is some(known) { misleads(link, recording, end, known.cause) }
 
     if recording.aligned_difference(step) >= link.terms.threshold
@@ -131,16 +140,22 @@ pub fn disconnections(link: Link, recording: Recording, end: End) -> List<Discon
       fault = step
     }
 
+    if coming == step { coming = first_fault_from(link, recording, step + 1) }
+
     if opens(recording.from.at(end), step) {
       since = step * link.terms.interval - link.terms.deadline
       verdict: Verdict = if fault is some(known) and settled_at(link, known) >= since {
         :justified(known)
+      } else if coming is some(next) and next - step <= link.terms.half_cycle_steps() {
+        // Misaligned samples can show a fault before the aligned ones reach the threshold.
+        :justified(next)
       } else if clue is some(known) and known.time >= since {
         :link(known.cause)
       } else {
         :unexplained
       }
 
+      prove is_sound(link, recording, end, step, verdict)
       found.push(Disconnection { number: step, verdict })
     }
 
@@ -149,6 +164,14 @@ pub fn disconnections(link: Link, recording: Recording, end: End) -> List<Discon
   }
 
   found
+}
+
+fn first_fault_from(link: Link, recording: Recording, from: Size) -> Size? {
+  for number in from..recording.size() {
+    if recording.aligned_difference(number) >= link.terms.threshold { return number }
+  }
+
+  none
 }
 
 data Clue { time: Int, cause: Cause }

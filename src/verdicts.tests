@@ -25,14 +25,22 @@ test "a real fault justifies a disconnection, however bad the link is" {
   expect verdict(unbalanced, with_fault(healthy(1000), 390, 390, 299), 400) is :link(_)
 }
 
-test "a fault counts until the deadline after its samples arrive" {
+test "a fault counts from half a cycle before it until the deadline after its samples arrive" {
   faulty = with_fault(healthy(1000), 100, 100, 5000)
-  expect verdict("", faulty, 99) == :unexplained
+  expect verdict("", faulty, 59) == :unexplained
+  expect verdict("", faulty, each(60, 99)) == :justified(100)
   expect verdict("", faulty, 100) == :justified(100)
   expect verdict("", faulty, 262) == :justified(100)
   expect verdict("", faulty, 263) == :unexplained
   expect verdict("at 0ms delay main b a 100ms", faulty, 660) == :justified(100)
   expect verdict("at 0ms delay main b a 100ms", faulty, 661) is not :justified(_)
+}
+
+test "each disconnection looks ahead to its own next fault" {
+  var recording = with_fault(with_fault(healthy(1000), 100, 100, 5000), 500, 510, 5000)
+  for opening in [70, 90, 400, 480] { recording = with_open(recording, :a, opening, opening) }
+  expect disconnections(link_with(""), recording, :a).map(each => each.verdict)
+    == [:justified(100), :justified(100), :unexplained, :justified(500)]
 }
 
 test "an imbalance explains nothing before its samples arrive, or long after it's gone" {
