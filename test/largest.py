@@ -1,10 +1,11 @@
 #!/usr/bin/env python3
-"""Plays the longest run through the built relay, on the largest ring, with an event in every step."""
+"""Plays the longest runs through the built relay: on the largest ring, and with the longest look ahead."""
 import os
 import socket
 import subprocess
 import time
 from concurrent.futures import ThreadPoolExecutor
+from contextlib import contextmanager
 
 SAMPLES = 250_000
 PORT = int(os.environ["PORT"])
@@ -35,8 +36,11 @@ def amps(end, number):
     return number + 1000 * (number % 2) if end == "a" else -number
 
 
+def breaker(number):
+    return "open" if number % 2 else "closed"
+
+
 def play(end):
-    breaker = lambda number: "open" if number % 2 else "closed"
     lines = (f"sample {n} {amps(end, n)} {breaker(n)}\n" for n in range(SAMPLES))
     reply = exchange(f"device {end}\n" + "".join(lines))
     assert reply[-1] == "done", reply[-1]
@@ -46,21 +50,42 @@ def play(end):
     assert delivered == expected
 
 
-with open("ring.txt", "w") as file:
-    file.write(script())
+@contextmanager
+def serving(ring):
+    with open("ring.txt", "w") as file:
+        file.write(ring)
+    command = [os.environ["PROGRAM"], "serve", "--listen", f"127.0.0.1:{PORT}", "--script", "ring.txt"]
+    with subprocess.Popen(command, stdout=subprocess.PIPE) as relay:
+        try:
+            assert relay.stdout.readline().startswith(b"listening")
+            yield
+        finally:
+            relay.terminate()
+    assert relay.returncode == 0
 
+
+def play_with_one_late_fault(end):
+    lines = (f"sample {n} {150 * (n == SAMPLES - 1)} {breaker(n)}\n" for n in range(SAMPLES))
+    assert exchange(f"device {end}\n" + "".join(lines))[-1] == "done"
+
+
+all_justified = f"total justified={SAMPLES} link=0 missed=0 unexplained=0 undecided=0"
+
+# The largest ring, with an event in every step.
 started = time.monotonic()
-command = [os.environ["PROGRAM"], "serve", "--listen", f"127.0.0.1:{PORT}", "--script", "ring.txt"]
-with subprocess.Popen(command, stdout=subprocess.PIPE) as relay:
-    try:
-        assert relay.stdout.readline().startswith(b"listening")
-        print(f"ready after {time.monotonic() - started:.1f} s")
-        with ThreadPoolExecutor(8) as pool:
-            list(pool.map(play, "ab"))
-            print(f"played after {time.monotonic() - started:.1f} s")
-            totals = set(pool.map(lambda _: exchange("timeline\n")[-1], range(8)))
-        print(f"eight timelines at once after {time.monotonic() - started:.1f} s")
-        assert totals == {f"total justified={SAMPLES} link=0 missed=0 unexplained=0 undecided=0"}, totals
-    finally:
-        relay.terminate()
-assert relay.returncode == 0
+with serving(script()), ThreadPoolExecutor(8) as pool:
+    print(f"ready after {time.monotonic() - started:.1f} s")
+    list(pool.map(play, "ab"))
+    print(f"played after {time.monotonic() - started:.1f} s")
+    totals = set(pool.map(lambda _: exchange("timeline\n")[-1], range(8)))
+    print(f"eight timelines at once after {time.monotonic() - started:.1f} s")
+    assert totals == {all_justified}, totals
+
+# The whole run fits in half a cycle, so every disconnection looks ahead to the last sample.
+ring = "frequency 1\ninterval 1us\nduration 250ms\nthreshold 300\nmain a 1us b\nbackup a 1us b\n"
+with serving(ring), ThreadPoolExecutor(2) as pool:
+    list(pool.map(play_with_one_late_fault, "ab"))
+    started = time.monotonic()
+    total = exchange("timeline\n")[-1]
+    print(f"the longest look ahead took {time.monotonic() - started:.1f} s")
+    assert total == all_justified, total
