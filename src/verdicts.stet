@@ -23,6 +23,14 @@ fn opens(samples: [Sample], number: Size) -> Bool {
 // When the two samples with that number have both left the ring. A lost one leaves at once.
 fn settled_at(link: Link, number: Size) -> Int {
   require number < link.terms.samples
+  spec taken = number * link.terms.interval
+  claim result >= taken and every end: End {
+    if link.from.at(end).fates[number] is :arrives(_, delay) { result >= taken + delay }
+  }
+
+  claim result == taken or any end: End {
+    link.from.at(end).fates[number] is :arrives(_, delay) and result == taken + delay
+  }
 
   longer = max(time_on_ring(link.from.a.fates[number]), time_on_ring(link.from.b.fates[number]))
   number * link.terms.interval + longer
