@@ -35,11 +35,16 @@ A line is faulty when the two samples of one instant add up to the threshold or 
 
 | Outcome | Meaning |
 |-|-|
-| JUSTIFIED | A device disconnected, and faulty samples were taken, or were still on the ring, within the deadline before. |
-| LINK | There were none. But in that time a sample arrived whose misalignment took the difference to the threshold, or one was lost while the device's own current reached it. |
+| JUSTIFIED | A device disconnected, and faulty samples were taken, or were still on the ring, within the deadline before. Or one was taken after it, by half a cycle of the script's frequency or less. |
+| LINK | There were none. But within the deadline before, a sample arrived whose misalignment took the difference to the threshold, or one was lost while the device's own current reached it. |
 | UNEXPLAINED | Neither holds, so suspect the device. |
 | MISSED | A breaker stayed closed from a faulty sample until the deadline ran out. It's listed once for each fault and device. |
 | UNDECIDED | The breaker is still closed after a fault, but the samples end before the deadline. |
+
+Samples can't show exactly when a fault began, and misaligned ones can show it before the aligned ones reach the threshold. That's why the half cycle after a disconnection counts. If no earlier sample justifies it, its line names the first faulty one in that half cycle. The rule has two limits:
+
+- A false alarm just before an unrelated fault counts as justified.
+- A verdict can change until that half cycle has been recorded. Only samples that both devices have sent count, so a run that's unfinished, or ends sooner, is judged on those.
 
 An imbalance's false difference is the most that the misalignment shifts the device's own current, in the samples of that stretch.
 
@@ -82,12 +87,12 @@ These are proved of the functions that work them out, for calls that return:
 - A delivery has the value that was sent. Each sample that isn't lost is delivered once, in the step that it's due in, unless the run ends first. A lost one never is.
 - A sample's delay is the sum of the delays on its route, each as it stood when the sample entered that fiber. It's lost exactly when it's dropped or meets a cut.
 - A sample makes no false difference if the two halves of its round trip are equal.
-- Every disconnection gets one verdict, which is JUSTIFIED exactly when the table above says so. So the link is never blamed if aligned samples reached the threshold within the deadline before. A LINK verdict names a sample that was really lost or misaligned.
+- Every disconnection gets one verdict, which is JUSTIFIED exactly when the table above says so. So the link is never blamed if the recorded samples, aligned, reach the threshold from the deadline before a disconnection to half a cycle after it. A JUSTIFIED verdict names a faulty sample that counts, and names a later one only if it's the first that does. A LINK verdict names a sample that was really lost or misaligned.
 - Every faulty sample is part of a reported fault, and a device is said to have missed a fault exactly when it sat through one of its samples.
 
 The rest is only tested:
 
 - Reading the script, round trips, the choice between LINK and UNEXPLAINED, and gathering the outcomes into the timeline are compared with a slow model on random runs.
 - The size of a false difference is compared with the formula 2 I sin(π f × imbalance / 2).
-- The protocol, passing samples between connections, and getting the same timeline however the devices interleave are tested on a simulated network. The example above and the largest run are played through the built program.
-- The simulated device, the UNDECIDED outcome and the timeline's wording have examples.
+- The protocol, passing samples between connections, and getting the same timeline however the devices interleave are tested on a simulated network. The example above and the largest runs are played through the built program.
+- Recording just the samples that both devices sent, which of several earlier faulty samples is named, the simulated device, the UNDECIDED outcome and the timeline's wording have examples.
