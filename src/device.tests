@@ -2,6 +2,7 @@ import ./fixtures { link_with }
 import ./line { Both, Recording }
 import ./link { Link }
 import ./script
+import ./terms { Hertz }
 import ./timeline
 
 // Runs two devices against each other, with a feeding the faults.
@@ -82,6 +83,70 @@ test "the link isn't blamed for a fault, wherever in the cycle it begins" {
 
 test "a current beyond the protocol's range is an error" {
   expect play(link_with(""), 999_000, [fault], :echo) fails TooMuchCurrent {}
+}
+
+// A device at a, which takes a sample each millisecond and disconnects at 300 A.
+fn lone_device(frequency: Hertz, load: Amps, infeeds: List<Infeed>, timing: Timing) -> Device {
+  Device(
+    Setup { end: :a, load, infeeds, timing },
+    Terms { frequency, interval: 1000, samples: 100, threshold: 300, deadline: 40_000 },
+  )
+}
+
+fn Device.take_currents(edit self, count: Size) -> List<Amps> {
+  var currents = List<Amps>()
+  for _ in 0..count { currents.push(@take_sample([]).amps) }
+  currents
+}
+
+test "the wave has the script's frequency" {
+  var slow = lone_device(125, 1000, [], :echo), usual = lone_device(60, 1000, [], :echo)
+  expect slow.take_currents(10) == [0, 707, 1000, 707, 0, -707, -1000, -707, 0, 707]
+  expect usual.take_currents(10) == [0, 368, 685, 905, 998, 951, 771, 482, 125, -249]
+}
+
+test "faults add to the load from their start until just before their end" {
+  infeeds: List<Infeed> = [
+    Infeed { start: 1ms, length: 4ms, amps: 200 },
+    Infeed { start: 3ms, length: 5ms, amps: 30 },
+  ]
+  var device = lone_device(250, 1000, infeeds, :echo)
+  expect device.take_currents(10) == [0, 1200, 0, -1230, 0, 1030, 0, -1030, 0, 1000]
+}
+
+// The breaker of a device whose sample 1 is 1000 A, between two of 0 A, when it hears of the
+// remote sample 1 after 500 us.
+fn breaker_after(timing: Timing, amps: Amps, round_trip: Size?) -> Breaker {
+  var device = lone_device(250, 1000, [], timing)
+  _ = device.take_currents(2)
+  device.take_sample([Delivery { number: 1, amps, arrived: 1500, round_trip }]).breaker
+}
+
+test "a device opens when the difference equals the threshold, in either direction" {
+  timing = each(Timing.all)
+  expect breaker_after(timing, each(-700, -1300), 1000) == :open
+  expect breaker_after(timing, each(-701, -1299), 1000) == :closed
+}
+
+test "only a device that times by echo needs a round trip, and is misled by it" {
+  expect breaker_after(:echo, 5000, none) == :closed
+  expect breaker_after(:gps, 5000, none) == :open
+  expect breaker_after(:echo, -1000, 1598) == :closed
+  expect breaker_after(:echo, -1000, 1600) == :open
+  expect breaker_after(:gps, -1000, 1600) == :closed
+}
+
+test "a device closes again after a quiet cycle of the script's frequency" {
+  (frequency, quiet_samples) = each((50, 20), (60, 16), (250, 4))
+  var device = lone_device(frequency, 0, [], :gps), open = List<Int>()
+  for number in 0..50 {
+    // The second alarm starts the wait again, and a healthy sample beside it doesn't hide it.
+    alarm: Amps = if number is 1 | 3 { 300 } else { 0 }
+    received = [0, alarm].map(amps => Delivery { number: 0, amps, arrived: 0, round_trip: none })
+    if device.take_sample(received).breaker is :open { open.push(number) }
+  }
+
+  expect open == List.filled_by(3 + quiet_samples, index => 1 + index)
 }
 
 type Change = reroute(End, Bool) | delay(End, u16) | drop(End, Bool)

@@ -15,6 +15,15 @@ test "a fault starts at the threshold, and ends after more than a quiet cycle" {
     == [Fault { first: 100, last: 110, peak: 300 }, Fault { first: 192, last: 195, peak: 900 }]
 }
 
+test "the quiet cycle is that of the script's frequency" {
+  (hertz, quiet_samples) = each((25, 160), (60, 66), (1000, 4))
+  terms = link_with("frequency {hertz}").terms
+  first = with_fault(healthy(0), 100, 100, 300)
+  next = 101 + quiet_samples
+  expect find(terms, with_fault(first, next, next, 300)).size == 1
+  expect find(terms, with_fault(first, next + 1, next + 1, 300)).size == 2
+}
+
 test "a breaker has to be open at some time from the fault to the deadline" {
   faulty = with_fault(healthy(1000), 100, 110, 5000)
   expect responses_at_a(with_open(faulty, :a, each(0, 110, 260), 799)) == [:opened]

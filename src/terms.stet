@@ -19,7 +19,11 @@ pub data Terms {
 }
 
 // The length of one cycle of the line's current.
-pub fn Terms.cycle(self) -> Int { 1_000_000 / @frequency }
+pub fn Terms.cycle(self) -> Int {
+  claim every micros: Int { (micros <= result) == (micros * @frequency <= 1_000_000) }
+
+  1_000_000 / @frequency
+}
 
 // The most intervals that fit in half a cycle.
 pub fn Terms.half_cycle_steps(self) -> Int {
