@@ -56,7 +56,47 @@ pub fn compare(link: Link, recording: Recording, receiver: End, number: Size) ->
 // A stretch of remote samples that share the same unequal delays, and its largest false difference.
 pub data Imbalance { first: Size, last: Size, delay: Size, echo: Size, false_difference: Size }
 
+// Whether the receiver can compare that sample, and it has the stretch's delays and no larger a
+// false difference.
+spec fn fits(comparison: Comparison?, stretch: Imbalance) -> Bool {
+  comparison is some(found)
+    and found.delay == stretch.delay
+    and found.echo == stretch.echo
+    and found.false_difference <= stretch.false_difference
+}
+
+spec fn are_apart(earlier: Imbalance, later: Imbalance) -> Bool {
+  earlier.last < later.first
+    and (earlier.last + 1 < later.first
+      or earlier.delay != later.delay
+      or earlier.echo != later.echo)
+}
+
 pub fn imbalances(link: Link, recording: Recording, receiver: End) -> List<Imbalance> {
+  require recording.size() <= link.terms.samples
+
+  // Every sample that's compared across unequal delays is in a stretch.
+  claim every number in 0..recording.size() {
+    if compare(link, recording, receiver, number) is some(found) and found.delay != found.echo {
+      result.any(stretch => stretch.first <= number <= stretch.last)
+    }
+  }
+
+  // A stretch has no gap and no change of either delay, and its false difference is its largest.
+  claim every stretch in result {
+    stretch.first <= stretch.last < recording.size()
+      and stretch.delay != stretch.echo
+      and (every number in stretch.first..=stretch.last {
+        fits(compare(link, recording, receiver, number), stretch)
+      })
+      and any number in stretch.first..=stretch.last {
+        compare(link, recording, receiver, number)?.false_difference == stretch.false_difference
+      }
+  }
+
+  // Stretches are in order, and are only split by a gap or a change.
+  claim every index in 1..result.size { are_apart(result[index - 1], result[index]) }
+
   var found = List<Imbalance>()
   for number in 0..recording.size() {
     Comparison { delay, echo, false_difference, .. } =

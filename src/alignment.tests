@@ -34,6 +34,18 @@ test "rerouting both directions at once is unbalanced until the echo catches up"
     == [Imbalance { first: 400, last: 426, delay: 6500, echo: 500, false_difference: 809 }]
 }
 
+test "a lost sample ends an imbalance, though the delays after it are the same" {
+  link = link_with("at 0ms delay main b a 700us\nat 50ms drop b\nat 50.25ms resume b")
+  expect imbalances(link, healthy(1000), :a).map(each => (each.first, each.last))
+    == [(3, 199), (201, 798)]
+}
+
+test "a change in the outgoing delay alone ends an imbalance" {
+  link = link_with("at 0ms reroute b backup\nat 50ms delay main a b 1ms")
+  expect imbalances(link, healthy(1000), :a).map(each => (each.first, each.last, each.echo))
+    == [(3, 204, 500), (205, 788, 1000)]
+}
+
 test "each imbalance is measured by itself" {
   link = link_with("at 50ms delay main b a 700us\nat 100ms reroute b backup\nat 150ms drop b")
   expect imbalances(link, healthy(1000), :a) == [

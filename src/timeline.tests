@@ -39,6 +39,13 @@ test "every kind of event is worded, in order of time" {
     """
 }
 
+test "a false difference that equals the threshold is enough to disconnect" {
+  link = link_with("at 0ms reroute b backup")
+  expect text_of(link, with_fault(healthy(0), 400, 400, 300))
+    .contains("false difference 300 A, enough to disconnect\n")
+  expect text_of(link, with_fault(healthy(0), 400, 400, 299)).contains("false difference 299 A\n")
+}
+
 test "a run with no samples has an empty timeline" {
   expect build(link_with(""), Recording { from: Both { a: [], b: [] } }) == []
 }
