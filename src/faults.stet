@@ -15,6 +15,39 @@ fn is_faulty(terms: Terms, recording: Recording, number: Size) -> Bool {
   recording.aligned_difference(number) >= terms.threshold
 }
 
+// Whether the samples between those two last for more than a whole cycle.
+spec fn is_over_a_cycle(terms: Terms, before: Int, after: Int) -> Bool {
+  (after - before - 1) * terms.interval * terms.frequency > 1_000_000
+}
+
+spec fn is_quiet_between(terms: Terms, recording: Recording, before: Int, after: Int) -> Bool {
+  0 <= before < after < recording.size()
+    and every number in before + 1..after { not is_faulty(terms, recording, number) }
+}
+
+// Whether it begins and ends with a faulty sample, and its peak is its largest difference.
+spec fn is_measured(terms: Terms, recording: Recording, fault: Fault) -> Bool {
+  fault.first <= fault.last < recording.size()
+    and is_faulty(terms, recording, fault.first)
+    and is_faulty(terms, recording, fault.last)
+    and (every number in fault.first..=fault.last {
+      recording.aligned_difference(number) <= fault.peak
+    })
+    and any number in fault.first..=fault.last {
+      recording.aligned_difference(number) == fault.peak
+    }
+}
+
+spec fn has_no_quiet_cycle(terms: Terms, recording: Recording, fault: Fault) -> Bool {
+  every before in fault.first..=fault.last {
+    every after in fault.first..=fault.last {
+      if is_quiet_between(terms, recording, before, after) {
+        not is_over_a_cycle(terms, before, after)
+      }
+    }
+  }
+}
+
 // An alternating current passes through zero, so a fault only ends after more than a quiet cycle.
 pub fn find(terms: Terms, recording: Recording) -> List<Fault> {
   claim every number in 0..recording.size() {
@@ -23,14 +56,22 @@ pub fn find(terms: Terms, recording: Recording) -> List<Fault> {
     }
   }
 
-  claim every fault in result {
-    fault.first <= fault.last < recording.size() and is_faulty(terms, recording, fault.first)
+  claim every fault in result { is_measured(terms, recording, fault) }
+
+  // A miss is listed once for each fault, so joining two could hide one.
+  claim every fault in result { has_no_quiet_cycle(terms, recording, fault) }
+
+  // The faults are in order, and none is split in two.
+  claim every index in 1..result.size {
+    is_over_a_cycle(terms, result[index - 1].last, result[index].first)
   }
 
   var found = List<Fault>()
   for number in 0..recording.size() {
-    invariant every fault in found {
-      fault.first <= fault.last < number and is_faulty(terms, recording, fault.first)
+    invariant every fault in found { fault.last < number and is_measured(terms, recording, fault) }
+    invariant every fault in found { has_no_quiet_cycle(terms, recording, fault) }
+    invariant if found.last() is some(fault) {
+      every later in fault.last + 1..number { not is_faulty(terms, recording, later) }
     }
 
     if not is_faulty(terms, recording, number) { continue }
@@ -47,8 +88,8 @@ pub fn find(terms: Terms, recording: Recording) -> List<Fault> {
   found
 }
 
-// `missed` names the first faulty sample that the device sat through. It's `undecided` if the
-// recording ends before the deadline does, with the breaker still closed.
+// `missed` names the first faulty sample that the device sat through. Otherwise it's `undecided` if
+// the recording ends before a deadline does, with the breaker still closed.
 pub type Response = opened | missed(number: Size) | undecided
 
 // Whether the breaker stayed closed from a faulty sample until the deadline had run out.
@@ -58,6 +99,13 @@ spec fn sat_through(terms: Terms, recording: Recording, end: End, number: Int) -
     and last_chance < recording.size()
     and is_faulty(terms, recording, number)
     and every later in number..=last_chance { recording.from.at(end)[later].breaker is :closed }
+}
+
+// Whether the breaker is closed from a faulty sample to the end of the recording.
+spec fn never_opens(terms: Terms, recording: Recording, end: End, number: Int) -> Bool {
+  0 <= number < recording.size()
+    and is_faulty(terms, recording, number)
+    and every later in number..recording.size() { recording.from.at(end)[later].breaker is :closed }
 }
 
 // Every faulty sample counts, so a device that closes again while the fault lasts can still miss
@@ -78,10 +126,17 @@ spec fn is_fair(
   fault: Fault,
   response: Response,
 ) -> Bool {
-  if response is :missed(number) {
-    fault.first <= number <= fault.last and sat_through(terms, recording, end, number)
-  } else {
-    every number in fault.first..=fault.last { not sat_through(terms, recording, end, number) }
+  match response {
+    :missed(number) => fault.first <= number <= fault.last
+      and sat_through(terms, recording, end, number)
+      and every earlier in fault.first..number { not sat_through(terms, recording, end, earlier) }
+    :undecided => (every number in fault.first..=fault.last {
+      not sat_through(terms, recording, end, number)
+    }) and any number in fault.first..=fault.last { never_opens(terms, recording, end, number) }
+    :opened => every number in fault.first..=fault.last {
+      not sat_through(terms, recording, end, number)
+        and not never_opens(terms, recording, end, number)
+    }
   }
 }
 
@@ -100,6 +155,7 @@ fn response(
     // Returning `undecided` early is safe too, since later samples' deadlines end later still.
     invariant every earlier in fault.first..number {
       not sat_through(terms, recording, end, earlier)
+        and not never_opens(terms, recording, end, earlier)
     }
 
     if not is_faulty(terms, recording, number) { continue }

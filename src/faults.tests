@@ -37,6 +37,12 @@ test "a device that closes onto a lasting fault misses it" {
   expect responses_at_a(with_open(faulty, :a, 105, 200)) == [:missed(201)]
 }
 
+test "each of two faults is missed by itself" {
+  faulty = with_fault(with_fault(healthy(1000), 100, 110, 5000), 192, 200, 5000)
+  expect responses_at_a(faulty) == [:missed(100), :missed(192)]
+  expect responses_at_a(with_open(faulty, :a, 110, 191)) == [:opened, :missed(192)]
+}
+
 test "a fault isn't called missed if the recording ends before its deadline" {
   expect responses_at_a(with_fault(healthy(1000), 639, 700, 5000)) == [:missed(639)]
   expect responses_at_a(with_fault(healthy(1000), 640, 700, 5000)) == [:undecided]
