@@ -21,6 +21,15 @@ pub fn current_at(samples: [Sample], interval: Interval, time: Int) -> Int? {
 // `seen` is the difference that the device finds, and `false_difference` is the link's part in it.
 pub data Comparison { delay: Size, echo: Size, seen: Size, false_difference: Size }
 
+// Whether every sample that arrives, in either direction, takes that long.
+spec fn has_one_delay(link: Link, delay: Size) -> Bool {
+  every end: End {
+    every fate in link.from.at(end).fates {
+      if fate is :arrives(_, taken) { taken == delay }
+    }
+  }
+}
+
 // Returns none if the receiver can't compare that remote sample: it was lost, there's no round trip
 // yet, or the instant that it's taken for is past the end of the recording.
 pub fn compare(link: Link, recording: Recording, receiver: End, number: Size) -> Comparison? {
@@ -32,6 +41,16 @@ pub fn compare(link: Link, recording: Recording, receiver: End, number: Size) ->
     result is some(found)
       and found.false_difference == 0
       and found.seen == recording.aligned_difference(number)
+  }
+
+  // The harm, without trusting the echo: a ring with one delay both ways, whatever it loses, never
+  // makes a device see anything but the truth.
+  claim every delay: Size {
+    if has_one_delay(link, delay) and result is some(found) {
+      found.delay == found.echo
+        and found.false_difference == 0
+        and found.seen == recording.aligned_difference(number)
+    }
   }
 
   // What the device sees is never further from the truth than the false difference.

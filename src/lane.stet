@@ -47,6 +47,17 @@ pub fn Lane.new(direction: Direction, interval: Interval, samples: SampleCount) 
   Lane { interval, fates, due }
 }
 
+// When the sample with that number arrives, if it does so before the step begins.
+pub spec fn Lane.heard_at(self, number: Int, step: Int) -> Int? {
+  if 0 <= number < @fates.size
+      and @fates[number] is :arrives(_, delay)
+      and number * @interval + delay < step * @interval {
+    number * @interval + delay
+  } else {
+    none
+  }
+}
+
 pub data Arrival { number: Size, delay: Size, time: Int }
 
 // Returns the samples that arrive during the step, in the order that they do.
@@ -63,6 +74,10 @@ pub fn Lane.arrivals(self, step: Size) -> List<Arrival> {
       and arrival.delay == delay
       and arrival.time == arrival.number * @interval + delay
       and step * @interval <= arrival.time < (step + 1) * @interval
+  }
+
+  claim every i in 0..result.size {
+    every j in i..result.size { result[i].time <= result[j].time }
   }
 
   arrivals = @due[step].map(number => @arrival(number))

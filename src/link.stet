@@ -16,6 +16,28 @@ pub type Link {
     @from.at(end).interval == @terms.interval and @from.at(end).fates.size == @terms.samples
   }
 
+  claim lists_echoes(@echoes.a, @from.b) and lists_echoes(@echoes.b, @from.a)
+
+// Whether that's the delay of the last sample to arrive before the step, or none if none has.
+pub spec fn is_echo(echo: Size?, incoming: Lane, step: Int) -> Bool {
+  if echo is some(delay) {
+    any number in 0..step { is_last_heard(incoming, number, delay, step) }
+  } else {
+    every number in 0..step { incoming.heard_at(number, step) is none }
+  }
+}
+
+spec fn is_last_heard(incoming: Lane, number: Int, delay: Int, step: Int) -> Bool {
+  incoming.heard_at(number, step) is some(time)
+    and time == number * incoming.interval + delay
+    and every other in 0..step { (incoming.heard_at(other, step) else 0) <= time }
+}
+
+spec fn lists_echoes(echoes: [Size?], incoming: Lane) -> Bool {
+  echoes.size == incoming.fates.size
+    and every step in 0..echoes.size { is_echo(echoes[step], incoming, step) }
+}
+
 pub fn Link.new(script: Script) -> Link {
   claim result.terms == script.terms
   claim every end: End {
@@ -35,10 +57,36 @@ pub fn Link.new(script: Script) -> Link {
 }
 
 fn latest_delays(incoming: Lane) -> List<Size?> {
+  claim lists_echoes(result, incoming)
+
   var delays = List<Size?>(), latest: Size? = none
   for step in 0..incoming.fates.size {
+    invariant delays.size == step and is_echo(latest, incoming, step)
+    invariant every earlier in 0..step { is_echo(delays[earlier], incoming, earlier) }
+
     delays.push(latest)
-    if incoming.arrivals(step).last() is some(arrival) { latest = arrival.delay }
+    arrivals = incoming.arrivals(step)
+    prove every number in 0..=step {
+      incoming.heard_at(number, step + 1) == incoming.heard_at(number, step)
+        or is_due(incoming.fates, incoming.interval, number, step)
+    }
+
+    prove every number in 0..=step {
+      if is_due(incoming.fates, incoming.interval, number, step) {
+        arrivals.any(arrival => arrival.number == number)
+      }
+    }
+
+    if arrivals.last() is some(arrival) {
+      prove is_last_heard(incoming, arrival.number, arrival.delay, step + 1)
+      latest = arrival.delay
+    } else {
+      prove every number in 0..step {
+        if latest is some(delay) and is_last_heard(incoming, number, delay, step) {
+          is_last_heard(incoming, number, delay, step + 1)
+        }
+      }
+    }
   }
 
   delays
@@ -46,7 +94,12 @@ fn latest_delays(incoming: Lane) -> List<Size?> {
 
 // The delay of the sample that the sender's one echoes, which is the other half of the round trip.
 // It's none until the sender has heard from the other end.
-pub fn Link.echo(self, sender: End, number: Size) -> Size? { @echoes.at(sender)[number] }
+pub fn Link.echo(self, sender: End, number: Size) -> Size? {
+  require number < @terms.samples
+  claim is_echo(result, @from.at(sender.other()), number)
+
+  @echoes.at(sender)[number]
+}
 
 // A device can time the round trip by an echo, but can't tell how it splits between the directions.
 pub data Delivery { number: Size, amps: Amps, arrived: Int, round_trip: Size? }
@@ -71,6 +124,12 @@ pub fn Link.deliveries(self, sender: End, step: Size, sent: [Amps]) -> List<Deli
     fates[delivery.number] is :arrives(_, delay)
       and delivery.arrived == delivery.number * @terms.interval + delay
       and step * @terms.interval <= delivery.arrived < (step + 1) * @terms.interval
+  }
+
+  // The round trip is the sample's delay, plus that of the last one to have reached its sender.
+  claim every delivery in result {
+    fates[delivery.number] is :arrives(_, delay)
+      and delivery.round_trip == @echo(sender, delivery.number).map(echo => delay + echo)
   }
 
   @from.at(sender).arrivals(step).map(arrival => Delivery {
