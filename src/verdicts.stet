@@ -65,8 +65,12 @@ spec fn is_sound(
     :justified(number) => justifies(link, recording, number, opening)
       and (number <= opening or none_justifies(link, recording, opening, number))
     :link(cause) => misleads(link, recording, end, cause)
+      and explains(link, recording, end, cause.number(), opening)
       and none_justifies(link, recording, opening, recording.size())
     :unexplained => none_justifies(link, recording, opening, recording.size())
+      and every number in 0..recording.size() {
+        not explains(link, recording, end, number, opening)
+      }
   }
 }
 
@@ -85,6 +89,32 @@ spec fn misleads(link: Link, recording: Recording, end: End, cause: Cause) -> Bo
       and link.from.at(end.other()).fates[number] is not :arrives(_, _)
       and recording.from.at(end)[number].amps.abs() >= link.terms.threshold
   }
+}
+
+spec fn Cause.number(self) -> Int {
+  match self {
+    :misaligned(number, _) | :lost(number) => number
+  }
+}
+
+// When the remote sample with that number misleads the device, if it does. That's when it arrives,
+// or for a lost one, when it was taken.
+spec fn misled_at(link: Link, recording: Recording, end: End, number: Int) -> Int? {
+  if not (0 <= number < recording.size() <= link.terms.samples) { return none }
+  taken = number * link.terms.interval
+  :arrives(_, delay) = link.from.at(end.other()).fates[number] else {
+    return if misleads(link, recording, end, :lost(number)) { taken } else { none }
+  }
+
+  comparison = try compare(link, recording, end, number)
+  if misleads(link, recording, end, :misaligned(number, comparison)) { taken + delay } else { none }
+}
+
+// Whether that sample misled the device within the deadline before it opened.
+spec fn explains(link: Link, recording: Recording, end: End, number: Int, opening: Int) -> Bool {
+  opened = opening * link.terms.interval
+  misled_at(link, recording, end, number) is some(time)
+    and opened - link.terms.deadline <= time < opened
 }
 
 pub fn disconnections(link: Link, recording: Recording, end: End) -> List<Disconnection> {
@@ -110,6 +140,13 @@ pub fn disconnections(link: Link, recording: Recording, end: End) -> List<Discon
           < recording.from.a[number].amps + recording.from.b[number].amps
           < link.terms.threshold
       }
+    }
+  }
+
+  // Nor is the link blamed for a sample that showed a real fault, however long it was on the ring.
+  claim every each in result {
+    if each.verdict is :link(cause) {
+      recording.aligned_difference(cause.number()) < link.terms.threshold
     }
   }
 
@@ -141,7 +178,7 @@ pub fn disconnections(link: Link, recording: Recording, end: End) -> List<Discon
       recording.aligned_difference(number) < link.terms.threshold
     }
 
-    invariant if clue is some(known) { misleads(link, recording, end, known.cause) }
+    invariant is_latest(clue, link, recording, end, 0, step)
 
     if recording.aligned_difference(step) >= link.terms.threshold
         and not (fault is some(known) and settled_at(link, known) > settled_at(link, step)) {
@@ -184,10 +221,32 @@ fn first_fault_from(link: Link, recording: Recording, from: Size) -> Size? {
 
 data Clue { time: Int, cause: Cause }
 
+// Whether the clue is the last thing that misled the device in the steps from `from` up to `until`.
+spec fn is_latest(
+  clue: Clue?,
+  link: Link,
+  recording: Recording,
+  end: End,
+  from: Int,
+  until: Int,
+) -> Bool {
+  (start, stop) = (from * link.terms.interval, until * link.terms.interval)
+  (if clue is some(known) {
+    misleads(link, recording, end, known.cause)
+      and misled_at(link, recording, end, known.cause.number()) == known.time
+      and start <= known.time < stop
+  })
+    and every number in 0..recording.size() {
+      if misled_at(link, recording, end, number) is some(time) and start <= time < stop {
+        clue is some(known) and time <= known.time
+      }
+    }
+}
+
 // Returns the last thing in the step that could have misled the device.
 fn latest_clue(link: Link, recording: Recording, end: End, step: Size) -> Clue? {
   require step < recording.size() <= link.terms.samples
-  claim if result is some(clue) { misleads(link, recording, end, clue.cause) }
+  claim is_latest(result, link, recording, end, step, step + 1)
 
   incoming = link.from.at(end.other())
   for _, arrival in reverse incoming.arrivals(step) {
