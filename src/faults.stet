@@ -38,9 +38,10 @@ spec fn is_measured(terms: Terms, recording: Recording, fault: Fault) -> Bool {
     }
 }
 
-spec fn has_no_quiet_cycle(terms: Terms, recording: Recording, fault: Fault) -> Bool {
-  every before in fault.first..=fault.last {
-    every after in fault.first..=fault.last {
+// Whether those two samples have no more than a cycle of quiet at any point between them.
+pub spec fn is_one_fault(terms: Terms, recording: Recording, first: Int, last: Int) -> Bool {
+  first <= last and every before in first..=last {
+    every after in first..=last {
       if is_quiet_between(terms, recording, before, after) {
         not is_over_a_cycle(terms, before, after)
       }
@@ -48,18 +49,21 @@ spec fn has_no_quiet_cycle(terms: Terms, recording: Recording, fault: Fault) -> 
   }
 }
 
-// An alternating current passes through zero, so a fault only ends after more than a quiet cycle.
-pub fn find(terms: Terms, recording: Recording) -> List<Fault> {
-  claim every number in 0..recording.size() {
+pub spec fn holds_every_faulty_sample(terms: Terms, recording: Recording, faults: [Fault]) -> Bool {
+  every number in 0..recording.size() {
     if is_faulty(terms, recording, number) {
-      result.any(fault => fault.first <= number <= fault.last)
+      faults.any(fault => fault.first <= number <= fault.last)
     }
   }
+}
 
+// An alternating current passes through zero, so a fault only ends after more than a quiet cycle.
+pub fn find(terms: Terms, recording: Recording) -> List<Fault> {
+  claim holds_every_faulty_sample(terms, recording, result)
   claim every fault in result { is_measured(terms, recording, fault) }
 
   // A miss is listed once for each fault, so joining two could hide one.
-  claim every fault in result { has_no_quiet_cycle(terms, recording, fault) }
+  claim every fault in result { is_one_fault(terms, recording, fault.first, fault.last) }
 
   // The faults are in order, and none is split in two.
   claim every index in 1..result.size {
@@ -69,7 +73,7 @@ pub fn find(terms: Terms, recording: Recording) -> List<Fault> {
   var found = List<Fault>()
   for number in 0..recording.size() {
     invariant every fault in found { fault.last < number and is_measured(terms, recording, fault) }
-    invariant every fault in found { has_no_quiet_cycle(terms, recording, fault) }
+    invariant every fault in found { is_one_fault(terms, recording, fault.first, fault.last) }
     invariant if found.last() is some(fault) {
       every later in fault.last + 1..number { not is_faulty(terms, recording, later) }
     }
@@ -93,7 +97,7 @@ pub fn find(terms: Terms, recording: Recording) -> List<Fault> {
 pub type Response = opened | missed(number: Size) | undecided
 
 // Whether the breaker stayed closed from a faulty sample until the deadline had run out.
-spec fn sat_through(terms: Terms, recording: Recording, end: End, number: Int) -> Bool {
+pub spec fn sat_through(terms: Terms, recording: Recording, end: End, number: Int) -> Bool {
   last_chance = number + terms.deadline / terms.interval
   0 <= number
     and last_chance < recording.size()

@@ -1,10 +1,11 @@
 // Puts everything that happened in a run in order, and words it for engineers.
 import ./alignment { Imbalance }
-import ./faults { Fault }
+import ./faults { Fault, is_one_fault, sat_through }
 import ./line { End, Recording }
 import ./link { Link }
 import ./ring { Fate }
-import ./verdicts { Verdict }
+import ./terms { Terms }
+import ./verdicts { Verdict, is_sound, opens }
 
 pub type Event =
   | samples(from: End, fate: Fate, count: Size)  // a stretch of samples that share one fate
@@ -17,7 +18,87 @@ pub type Event =
 // `number` is the sample that the event begins at.
 pub data Entry { number: Size, event: Event }
 
+spec fn Entry.is_disconnection(self, end: End, number: Int) -> Bool {
+  @number == number and @event is :disconnection(at, _) and at == end
+}
+
+// Whether the recording bears it out, if it's a verdict or a miss.
+spec fn Entry.is_borne_out(self, link: Link, recording: Recording) -> Bool {
+  match @event {
+    :disconnection(end, verdict) => is_sound(link, recording, end, @number, verdict)
+    :missed(end) => sat_through(link.terms, recording, end, @number)
+    else => true
+  }
+}
+
+// Whether each faulty sample that the device sat through has a miss listed for that same fault.
+spec fn lists_misses(entries: [Entry], terms: Terms, recording: Recording, end: End) -> Bool {
+  every number in 0..recording.size() {
+    if sat_through(terms, recording, end, number) {
+      any entry in entries {
+        entry.event == :missed(end) and is_one_fault(terms, recording, entry.number, number)
+      }
+    }
+  }
+}
+
 pub fn build(link: Link, recording: Recording) -> List<Entry> {
+  require recording.size() <= link.terms.samples
+
+  // Every disconnection is listed once, under its own device, and none is made up.
+  claim every end: End {
+    every number: Size {
+      result.count(entry => entry.is_disconnection(end, number))
+        == if number < recording.size() and opens(recording.from.at(end), number) { 1 } else { 0 }
+    }
+  }
+
+  claim every entry in result { entry.is_borne_out(link, recording) }
+
+  // The harm: no fault that a device sat through goes unreported, or hides behind another.
+  claim every end: End { lists_misses(result, link.terms, recording, end) }
+  claim every index in 1..result.size { result[index - 1].number <= result[index].number }
+
+  found = faults.find(link.terms, recording)
+  var entries = causes(link, recording, found)
+  entries.append(failures_to_open(link.terms, recording, :a, found))
+  entries.append(failures_to_open(link.terms, recording, :b, found))
+  prove every end: End {
+    every number: Size {
+      entries.count(entry => entry.is_disconnection(end, number)) == 0
+    }
+  }
+
+  entries.append(disconnections(link, recording, :a))
+  prove every number: Size {
+    entries.count(entry => entry.is_disconnection(:b, number)) == 0
+  }
+
+  prove every number: Size {
+    entries.count(entry => entry.is_disconnection(:a, number))
+      == if number < recording.size() and opens(recording.from.a, number) { 1 } else { 0 }
+  }
+
+  entries.append(disconnections(link, recording, :b))
+  prove every entry in entries { entry.is_borne_out(link, recording) }
+  prove every end: End {
+    every number: Size {
+      entries.count(entry => entry.is_disconnection(end, number))
+        == if number < recording.size() and opens(recording.from.at(end), number) { 1 } else { 0 }
+    }
+  }
+
+  // The sort is stable, so at one instant the causes stay ahead of their effects.
+  entries.sort_by_int(entry => entry.number)
+  entries
+}
+
+// What the ring and the line did.
+fn causes(link: Link, recording: Recording, found: [Fault]) -> List<Entry> {
+  claim every entry in result {
+    entry.event is :samples(_, _, _) | :imbalance(_, _) | :fault(_)
+  }
+
   var entries = List<Entry>()
   for end in End.all {
     add_stretches(edit entries, end, link.from.at(end).fates[..recording.size()])
@@ -29,15 +110,10 @@ pub fn build(link: Link, recording: Recording) -> List<Entry> {
     }
   }
 
-  add_faults(edit entries, link, recording)
-  for end in End.all {
-    for each in verdicts.disconnections(link, recording, end) {
-      entries.push(Entry { number: each.number, event: :disconnection(end, each.verdict) })
-    }
+  for fault in found {
+    entries.push(Entry { number: fault.first, event: :fault(fault) })
   }
 
-  // The sort is stable, so at one instant the causes stay ahead of their effects.
-  entries.sort_by_int(entry => entry.number)
   entries
 }
 
@@ -50,21 +126,63 @@ fn add_stretches(edit entries: List<Entry>, from: End, fates: [Fate]) {
   }
 }
 
-fn add_faults(edit entries: List<Entry>, link: Link, recording: Recording) {
-  found = faults.find(link.terms, recording)
-  for fault in found {
-    entries.push(Entry { number: fault.first, event: :fault(fault) })
+fn failures_to_open(terms: Terms, recording: Recording, end: End, found: [Fault]) -> List<Entry> {
+  proved require faults.holds_every_faulty_sample(terms, recording, found)
+  proved require every fault in found { is_one_fault(terms, recording, fault.first, fault.last) }
+  claim lists_misses(result, terms, recording, end)
+  claim every entry in result {
+    entry.event == :undecided(end)
+      or (entry.event == :missed(end) and sat_through(terms, recording, end, entry.number))
   }
 
-  for end in End.all {
-    for index, response in faults.responses(link.terms, recording, end, found) {
-      match response {
-        :opened => {}
-        :missed(number) => entries.push(Entry { number, event: :missed(end) })
-        :undecided => entries.push(Entry { number: found[index].first, event: :undecided(end) })
+  var entries = List<Entry>()
+  responses = faults.responses(terms, recording, end, found)
+  for index, response in responses {
+    invariant every earlier in 0..index {
+      if responses[earlier] is :missed(number) {
+        entries.has(Entry { number, event: :missed(end) })
+      }
+    }
+
+    match response {
+      :opened => {}
+      :missed(number) => entries.push(Entry { number, event: :missed(end) })
+      :undecided => entries.push(Entry { number: found[index].first, event: :undecided(end) })
+    }
+  }
+
+  prove every index, fault in found {
+    every number in fault.first..=fault.last {
+      if sat_through(terms, recording, end, number) {
+        responses[index] is :missed(first) and is_one_fault(terms, recording, first, number)
       }
     }
   }
+
+  prove every number in 0..recording.size() {
+    if sat_through(terms, recording, end, number) {
+      found.any(fault => fault.first <= number <= fault.last)
+    }
+  }
+
+  entries
+}
+
+fn disconnections(link: Link, recording: Recording, end: End) -> List<Entry> {
+  require recording.size() <= link.terms.samples
+  claim every entry in result {
+    entry.event is :disconnection(at, verdict)
+      and at == end
+      and is_sound(link, recording, end, entry.number, verdict)
+  }
+
+  claim every number: Size {
+    result.count(entry => entry.is_disconnection(end, number))
+      == if number < recording.size() and opens(recording.from.at(end), number) { 1 } else { 0 }
+  }
+
+  verdicts.disconnections(link, recording, end)
+    .map(each => Entry { number: each.number, event: :disconnection(end, each.verdict) })
 }
 
 // The timeline's second column. Capitals mark the outcomes among their causes.

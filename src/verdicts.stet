@@ -13,7 +13,7 @@ pub type Verdict = justified(number: Size) | link(Cause) | unexplained
 pub data Disconnection { number: Size, verdict: Verdict }
 
 // Breakers start out closed.
-fn opens(samples: [Sample], number: Size) -> Bool {
+pub fn opens(samples: [Sample], number: Size) -> Bool {
   require number < samples.size
   claim result == (samples[number].breaker is :open and samples[..number].last()?.breaker != :open)
 
@@ -53,13 +53,14 @@ spec fn justifies(link: Link, recording: Recording, number: Int, opening: Int) -
     }
 }
 
-spec fn is_sound(
+pub spec fn is_sound(
   link: Link,
   recording: Recording,
   end: End,
   opening: Int,
   verdict: Verdict,
 ) -> Bool {
+  opaque
   match verdict {
     // A sample from after the opening is only named if it's the first that counts.
     :justified(number) => justifies(link, recording, number, opening)
