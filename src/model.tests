@@ -1,9 +1,12 @@
 // Compares the whole analysis with a slow model, on small random runs. The model is written from
 // README.md, and calls none of the program's rules.
+import ./alignment { Imbalance }
+import ./faults { Fault }
 import ./line { Both, Breaker, End, Recording, Sample }
 import ./link { Link }
+import ./ring { Fate, Way }
 import ./script
-import ./timeline
+import ./timeline { Entry }
 
 const frequency = 1000
 const samples = 24
@@ -48,66 +51,88 @@ fn actions_until(events: [Event], sender: End, time: Int) -> List<Action> {
     .map(event => event.action)
 }
 
-// In ticks.
-fn arrival(events: [Event], sender: End, number: Int) -> Int? {
-  var time = number * interval_ticks, on_backup = false, is_dropped = false
+fn fate(events: [Event], tick: Int, sender: End, number: Int) -> Fate {
+  var time = number * interval_ticks, way = Way.main, is_dropped = false
   for action in actions_until(events, sender, time) {
-    if action is :reroute(to_backup) { on_backup = to_backup }
+    if action is :reroute(to_backup) {
+      way = if to_backup { :backup } else { :main }
+    }
+
     if action is :drop(starts) { is_dropped = starts }
   }
 
-  if is_dropped { return none }
-  route: List<Int> = if not on_backup { [0] } else if sender is :a { [1, 2] } else { [2, 1] }
-  for span in route {
+  if is_dropped { return :dropped }
+  route: List<Int> = if way is :main { [0] } else if sender is :a { [1, 2] } else { [2, 1] }
+  for crossed, span in route {
     var delay = usual_delays[span], is_cut = false
     for action in actions_until(events, sender, time) {
       if action is :delay(changed, lag) and changed == span { delay = lag }
       if action is :cut(changed, starts) and changed == span { is_cut = starts }
     }
 
-    if is_cut { return none }
+    if is_cut { return :cut_off(way, crossed) }
     time += delay
   }
 
-  time
+  :arrives(way, (time - number * interval_ticks) * tick)
 }
 
 // Its times are in microseconds.
-data Model { interval: Int, deadline: Int, arrivals: Both<List<Int?>>, sent: Both<List<Sample>> }
+data Model { interval: Int, deadline: Int, fates: Both<List<Fate>>, sent: Both<List<Sample>> }
 
-fn Model.round_trip(self, sender: End, number: Int) -> Int? {
+fn Model.delay(self, sender: End, number: Int) -> Int? {
+  if @fates.at(sender)[number] is :arrives(_, delay) { delay } else { none }
+}
+
+fn Model.arrival(self, sender: End, number: Int) -> Int? {
+  number * @interval + (try @delay(sender, number))
+}
+
+fn Model.echo(self, sender: End, number: Int) -> Int? {
   var heard_at = -1, echo: Int? = none
-  for other, arrival in @arrivals.at(sender.other()) {
-    if arrival is some(time) and heard_at <= time < number * @interval {
+  for other in 0..samples {
+    if @arrival(sender.other(), other) is some(time) and heard_at <= time < number * @interval {
       heard_at = time
       echo = time - other * @interval
     }
   }
 
-  (try @arrivals.at(sender)[number]) - number * @interval + (try echo)
+  echo
 }
 
-fn Model.is_faulty(self, number: Int) -> Bool {
-  (@sent.a[number].amps + @sent.b[number].amps).abs() >= threshold
+fn Model.round_trip(self, sender: End, number: Int) -> Int? {
+  (try @delay(sender, number)) + (try @echo(sender, number))
+}
+
+fn Model.difference(self, number: Int) -> Int {
+  (@sent.a[number].amps + @sent.b[number].amps).abs()
+}
+
+fn Model.is_faulty(self, number: Int) -> Bool { @difference(number) >= threshold }
+
+// The device's own current at the instant that it takes the remote sample for.
+fn Model.misaligned(self, end: End, number: Int) -> Int? {
+  time = (try @arrival(end.other(), number)) - (try @round_trip(end.other(), number)) / 2
+  if not (0 <= time <= (samples - 1) * @interval) { return none }
+  own = @sent.at(end)
+  (before, after) = (own[time / @interval].amps, own[time.ceil_div(@interval)].amps)
+  before + (after - before) * (time % @interval) / @interval
 }
 
 fn Model.misleads(self, end: End, number: Int, now: Int) -> Bool {
-  own = @sent.at(end)
-  arrived = @arrivals.at(end.other())[number]
-    else return now - @deadline <= number * @interval < now and own[number].amps.abs() >= threshold
+  arrived = @arrival(end.other(), number)
+    else return now - @deadline <= number * @interval < now
+      and @sent.at(end)[number].amps.abs() >= threshold
 
-  if not (now - @deadline <= arrived < now) { return false }
-  time = arrived - (@round_trip(end.other(), number) else return false) / 2
-  (before, after) = (own[time / @interval].amps, own[time / @interval + 1].amps)
-  (
-    before + (after - before) * (time % @interval) / @interval + @sent.at(end.other())[number].amps
-  ).abs() >= threshold
+  now - @deadline <= arrived < now
+    and @misaligned(end, number) is some(own)
+    and (own + @sent.at(end.other())[number].amps).abs() >= threshold
 }
 
 fn Model.verdict(self, end: End, opening: Int) -> Str {
   now = opening * @interval
   for number in 0..=opening {
-    times = [number * @interval, @arrivals.a[number] else 0, @arrivals.b[number] else 0]
+    times = [number * @interval, @arrival(:a, number) else 0, @arrival(:b, number) else 0]
     if @is_faulty(number) and times.any(time => time >= now - @deadline) { return "JUSTIFIED" }
   }
 
@@ -123,11 +148,32 @@ fn Model.verdict(self, end: End, opening: Int) -> Str {
   "UNEXPLAINED"
 }
 
-// The run is shorter than a cycle, so it has one fault at most.
-fn Model.first_miss(self, end: End) -> Int? {
-  for number in 0..samples - @deadline / @interval {
-    breakers = @sent.at(end)[number..number + @deadline / @interval + 1]
-    if @is_faulty(number) and breakers.all(sample => sample.breaker is :closed) { return number }
+const numbers: List<Int> = List.filled_by(samples, number => number)
+
+// The faulty samples of each fault. A new one begins if there were none in the cycle before.
+fn Model.faults(self) -> List<List<Int>> {
+  var found = List<List<Int>>()
+  faulty = numbers.filter(number => @is_faulty(number))
+  for number in faulty {
+    if not faulty.any(
+      earlier => earlier < number and (number - earlier - 1) * @interval * frequency <= 1_000_000
+    ) {
+      found.push([])
+    }
+
+    found[found.size - 1].push(number)
+  }
+
+  found
+}
+
+fn Model.failure_to_open(self, end: End, fault: [Int]) -> (Int, End, Text)? {
+  for number in fault {
+    in_time = numbers.filter(later => 0 <= (later - number) * @interval <= @deadline)
+    if in_time.all(later => @sent.at(end)[later].breaker is :closed) {
+      has_run_out = (samples - number) * @interval > @deadline
+      return if has_run_out { (number, end, "MISSED") } else { (fault[0], end, "UNDECIDED") }
+    }
   }
 
   none
@@ -145,20 +191,68 @@ fn Model.outcomes(self) -> List<(Int, End, Text)> {
       before = sample.breaker
     }
 
-    if @first_miss(end) is some(number) { found.push((number, end, "MISSED")) }
+    found.append(@faults().filter_map(fault => @failure_to_open(end, fault)))
   }
 
   found
 }
 
-test "deliveries, verdicts and missed faults agree with a slow model" (
+// The delays in and out, if the device can compare that sample and they're unequal.
+fn Model.unequal_delays(self, end: End, number: Int) -> (Int, Int)? {
+  _ = try @misaligned(end, number)
+  delays = (try @delay(end.other(), number), try @echo(end.other(), number))
+  if delays.0 == delays.1 { none } else { delays }
+}
+
+fn Model.imbalance(self, end: End, stretch: [Int]) -> Imbalance? {
+  (delay, echo) = try @unequal_delays(end, stretch[0])
+  shifts = stretch.filter_map(
+    number => ((try @misaligned(end, number)) - @sent.at(end)[number].amps).abs()
+  )
+  Imbalance {
+    first: stretch[0],
+    last: try stretch.last(),
+    delay,
+    echo,
+    false_difference: try shifts.max(),
+  }
+}
+
+// The timeline's route, loss, imbalance and fault lines.
+fn Model.causes(self) -> List<Entry> {
+  var found = List<Entry>()
+  for end in End.all {
+    for stretch in numbers.chunks_by(number => @fates.at(end)[number]) {
+      first = stretch[0]
+      found.push(Entry { number: first, event: :samples(end, @fates.at(end)[first], stretch.size) })
+    }
+  }
+
+  for end in End.all {
+    for stretch in numbers.chunks_by(number => @unequal_delays(end, number)) {
+      imbalance = @imbalance(end, stretch) else continue
+      found.push(Entry { number: stretch[0], event: :imbalance(end, imbalance) })
+    }
+  }
+
+  for faulty in @faults() {
+    peak = faulty.map(number => @difference(number)).max() else panic("a fault has a sample")
+    fault = Fault { first: faulty[0], last: faulty[faulty.size - 1], peak }
+    found.push(Entry { number: fault.first, event: :fault(fault) })
+  }
+
+  found.sorted_by(entry => entry.number)
+}
+
+test "deliveries and every kind of line on the timeline agree with a slow model" (
   events: List<Event>,
   load: [Current; samples],
-  faults: List<(Number, Current)>,
+  faulty: List<(Number, Current)>,
   open: [(Bool, Bool); samples],
 ) {
-  // Short ticks show an error of one microsecond, and long ones let the run outlast half a cycle.
-  tick = each(1, 10)
+  // Short ticks show an error of one microsecond, and longer ones let the run outlast half a cycle.
+  // With the longest, five samples make a cycle, so a run can hold several faults.
+  tick = each(1, 10, 50)
   (interval, deadline) = (interval_ticks * tick, deadline_ticks * tick)
   var sent = Both { a: List<Sample>(), b: List<Sample>() }
   for number, (at_a, at_b) in open {
@@ -166,13 +260,13 @@ test "deliveries, verdicts and missed faults agree with a slow model" (
     sent.b.push(Sample { amps: -load[number], breaker: if at_b { :open } else { :closed } })
   }
 
-  for (number, amps) in faults { sent.b[number].amps = amps }
-  arrivals = Both {
-    a: List.filled_by(samples, number => arrival(events, :a, number).map(time => time * tick)),
-    b: List.filled_by(samples, number => arrival(events, :b, number).map(time => time * tick)),
+  for (number, amps) in faulty { sent.b[number].amps = amps }
+  fates = Both {
+    a: numbers.map(number => fate(events, tick, :a, number)),
+    b: numbers.map(number => fate(events, tick, :b, number)),
   }
 
-  model = Model { interval, deadline, arrivals, sent }
+  model = Model { interval, deadline, fates, sent }
   link = Link(script.parse("""
     frequency {frequency}
     interval {interval}us
@@ -191,7 +285,7 @@ test "deliveries, verdicts and missed faults agree with a slow model" (
         delivered.push((each.arrived, each.number, each.amps, each.round_trip))
       }
 
-      if arrivals.at(end)[step] is some(time) and time < samples * interval {
+      if model.arrival(end, step) is some(time) and time < samples * interval {
         expected.push((time, step, sent.at(end)[step].amps, model.round_trip(end, step)))
       }
     }
@@ -199,12 +293,16 @@ test "deliveries, verdicts and missed faults agree with a slow model" (
     expect delivered == expected.sorted_by(each => each.0)
   }
 
-  var outcomes = List<(Int, End, Text)>()
+  var causes = List<Entry>(), outcomes = List<(Int, End, Text)>()
   for entry in timeline.build(link, Recording { from: sent }) {
-    if entry.event is :disconnection(end, _) | :missed(end) {
+    if entry.event is :disconnection(end, _) | :missed(end) | :undecided(end) {
       outcomes.push((entry.number, end, entry.event.label()))
+    } else {
+      causes.push(entry)
     }
   }
 
-  expect outcomes.sorted_by(each => (each.1 is :b, each.2 == "MISSED", each.0)) == model.outcomes()
+  expect causes == model.causes()
+  expect outcomes.sorted_by(each => (each.1 is :b, each.2 is "MISSED" | "UNDECIDED", each.0))
+    == model.outcomes()
 }
