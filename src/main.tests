@@ -272,3 +272,54 @@ test "a reset that races with the devices never cuts into their run" with scenar
     expect (replies[0], replies[2]) == (to_a, to_b)
   })
 }
+
+const long_script = "duration 1s\nthreshold 300\nmain a 500us b\nbackup a 2ms b\n"
+const long_total = "total justified=0 link=0 missed=0 unexplained=4000 undecided=0\n"
+
+fn read_to_end(connection: Str, text: Str, timeout: Duration) -> Text {
+  write_bytes_until(connection, text, timeout, reply => reply.is_closed()).bytes().utf8_lossy()
+}
+
+// Plays a run whose timeline is too long for a connection's buffer, and has that many readers ask
+// for it and then stop reading.
+fn stall_readers(count: Size) {
+  lines = List.filled_by(4000, n => "sample {n} 0 {if n % 2 == 0 { "open" } else { "closed" }}\n")
+  _ = tasks.map(["device a", "device b"], name => read_to_end(name, "{name}\n{lines.join("")}", 9s))
+  for reader in 0..count { _ = write_bytes("reader-{reader}", "timeline\n", 0s) }
+  wait(1s)
+}
+
+test "three stalled readers hold up nobody" with scenarios {
+  with_relay_for(long_script, () => {
+    stall_readers(3)
+    expect ask("timeline").ends_with(long_total)
+  })
+}
+
+test "a fifth reader is told after 30 s that the relay is full" with scenarios {
+  with_relay_for(long_script, () => {
+    stall_readers(4)
+    expect read_to_end("fifth", "timeline\n", 29s) == ""
+    expect read_to_end("fifth", "", 2s) == "error the relay is full\n"
+    expect read_to_end("reader-0", "", 1s).ends_with(long_total)
+  })
+}
+
+test "a fifth reader is served once another finishes or hangs up" with scenarios {
+  with_relay_for(long_script, () => {
+    stall_readers(4)
+    expect read_to_end("fifth", "timeline\n", 20s) == ""
+    if each(true, false) { close("reader-0") } else { _ = read_to_end("reader-0", "", 1s) }
+    expect read_to_end("fifth", "", 1s).ends_with(long_total)
+  })
+}
+
+test "stalled readers don't hold up a reset, and still get the run that they asked for"
+    with scenarios {
+  with_relay_for(long_script, () => {
+    stall_readers(4)
+    expect ask("reset") == "ok\n"
+    expect send("a", "device a\n").starts_with("welcome ")
+    expect read_to_end("reader-0", "", 1s).ends_with(long_total)
+  })
+}
