@@ -1,6 +1,8 @@
 // These tests run the real main on a simulated network and clock.
 import tasks
 import server/scenarios { checkpoint, close, send_sigterm, wait, write_bytes, write_bytes_until }
+import ./line { Both, Recording, Sample }
+import ./timeline
 
 const serve_arguments: List<Text> = ["serve", "--listen", "127.0.0.1:8090", "--script", "ring.txt"]
 
@@ -110,6 +112,103 @@ test "devices that run at once get the same samples, however their tasks interle
 
     expect replies == [to_a, to_b]
     expect send("late", "device a\n") == "error the run is over; `reset` clears it\n"
+  })
+}
+
+// Some of a's samples overtake others, and some of b's are lost or outlast the run.
+const busy_script = """
+  duration 8ms
+  interval 1ms
+  threshold 300
+  deadline 2ms
+  main a 250us b
+  backup a 1ms hill 1500us b
+  at 1ms reroute a backup
+  at 3ms reroute a main
+  at 2ms cut main b a
+  at 4ms reroute b backup
+  """
+
+// For each step, the samples that reach the device, as `(number, arrived, round trip)`.
+const busy_arrivals: Both<List<List<(Int, Int, Text)>>> = Both {
+  a: [
+    [(0, 250, "-")],
+    [(1, 1250, "500")],
+    [],
+    [],
+    [],
+    [],
+    [(4, 6500, "5000")],
+    [(5, 7500, "5000")],
+  ],
+  b: [
+    [(0, 250, "-")],
+    [],
+    [],
+    [(3, 3250, "500"), (1, 3500, "2750")],
+    [(4, 4250, "500"), (2, 4500, "2750")],
+    [(5, 5250, "500")],
+    [(6, 6250, "500")],
+    [(7, 7250, "2750")],
+  ],
+}
+
+fn busy_replies(end: End, remote: [Sample]) -> Text {
+  var text = "welcome 50 1000 8 300 2000\n"
+  for step, arrivals in busy_arrivals.at(end) {
+    for (number, arrived, round_trip) in arrivals {
+      text.add("remote {number} {remote[number].amps} {arrived} {round_trip}\n")
+    }
+
+    text.add("ok {step}\n")
+  }
+
+  "{text}done\n"
+}
+
+// The timeline of those samples, worked out with no connection or bench involved.
+fn busy_timeline(stage: Str, sent: Both<[Sample; 8]>, steps: Size) -> Text {
+  link = Link(script.parse(busy_script))
+  recording = Recording { from: Both { a: copy sent.a[..steps], b: copy sent.b[..steps] } }
+  entries = timeline.build(link, recording)
+  "run {stage}: {steps} of 8 samples, threshold 300 A\n"
+    + entries.map(entry => entry.line(link, recording)).join("")
+    + timeline.totals_line(entries)
+}
+
+// In each turn, one device sends that many more bytes, which may end partway through a line.
+type Turns = List<(End, u8)> where it.size <= 10
+
+test "any samples are passed on and recorded unchanged, at whatever pace they're sent" (
+  sent: Both<[Sample; 8]>,
+  turns: Turns,
+) with scenarios {
+  with_relay_for(busy_script, () => {
+    var unsent: Both<Text> = Both { a: "device a\n", b: "device b\n" }
+    var replies: Both<Text> = Both { a: "", b: "" }
+    for end in End.all {
+      for number, sample in sent.at(end) {
+        unsent.at(end).add("sample {number} {sample.amps} {sample.breaker}\n")
+      }
+    }
+
+    for (end, size) in turns {
+      bytes = copy unsent.at(end).first_bytes(size)
+      if bytes.is_empty() { continue }
+      replies.at(end).add(send(end.name, bytes))
+      unsent.at(end) = copy unsent.at(end)[bytes.size..]
+      steps = max(8 - max(unsent.a.count("\n"), unsent.b.count("\n")), 0)
+      stage = if steps == 0 { "waiting" } else if steps < 8 { "running" } else { "finished" }
+      expect ask("timeline") == busy_timeline(stage, sent, steps)
+    }
+
+    for end in [End.a, :b, :a] {
+      if replies.at(end).ends_with("done\n") { continue }
+      replies.at(end).add(send(end.name, replace(edit unsent.at(end), "")))
+    }
+
+    expect replies == Both { a: busy_replies(:a, sent.b), b: busy_replies(:b, sent.a) }
+    expect ask("timeline") == busy_timeline("finished", sent, 8)
   })
 }
 
