@@ -1,0 +1,100 @@
+// Runs the commands against the real relay, and against one that misbehaves.
+import server/scenarios {
+  CommandResult, becomes_true, close, listen_at, run_command, start_command, write_bytes,
+  write_file,
+}
+import ./main
+
+const ring = """
+  frequency 60
+  duration 50ms
+  interval 1ms
+  threshold 300
+  main a 500us b
+  backup a 6500us b
+  at 10ms reroute b backup
+  """
+
+const relay = "--relay 127.0.0.1:8090"
+
+fn with_relay(scene: fn()) {
+  scenarios.run(
+    main.main,
+    settings: ["serve", "--listen", "127.0.0.1:8090", "--script", "ring.txt"],
+    files: [("ring.txt", ring.bytes)],
+    scene,
+  )
+}
+
+// Plays both devices to the end of the run, and returns its timeline.
+fn play(options: Str) -> Text {
+  a = start_command("device a {relay} {options}")
+  expect run_command("device b {relay} {options}") == CommandResult {}
+  expect a.wait_for_exit(1s) == 0
+  printed = run_command("timeline {relay}")
+  expect printed.exit_code == 0
+  printed.stdout
+}
+
+test "the devices play the load that they're given, at the script's frequency" with scenarios {
+  with_relay(() => {
+    // 2 × 2000 A × sin(π × 60 Hz × 3 ms) is 2143 A, whose crest falls between two samples.
+    expect play("--load 2000")
+      .contains("at a: 6.500ms in, 0.500ms out, until 46.000ms; false difference 2140 A")
+    expect run_command("reset {relay}") == CommandResult {}
+    expect play("--load 2000 --timing gps")
+      .ends_with("total justified=0 link=0 missed=0 unexplained=0 undecided=0\n")
+  })
+}
+
+test "a refusal is passed on, with exit code 1" with scenarios {
+  with_relay(() => {
+    _ = write_bytes("a", "device a\n", 1s)
+    (command, reason) = each(("device a", "already has a device"), ("reset", "still connected"))
+    refused = run_command("{command} {relay}")
+    expect refused.exit_code == 1 and refused.stderr.contains(reason)
+  })
+}
+
+test "a bad option or script gives exit code 2" with scenarios {
+  with_relay(() => {
+    write_file("bad.txt", "\nthreshold 0")
+    (command, reason) = each(
+      ("serve --listen 127.0.0.1:8091 --script bad.txt", "line 2: the threshold is from 1"),
+      ("serve --listen 127.0.0.1:8091 --script missing.txt", "missing.txt"),
+      ("device a {relay} --load 1000001", "--load"),
+      ("device a {relay} --load 1000000 --fault 0ms 1ms 1", "more than 1000000 amps"),
+    )
+    refused = run_command(command)
+    expect refused.exit_code == 2 and refused.stderr.contains(reason)
+  })
+}
+
+test "a script may be 1 MiB, and no more" with scenarios {
+  with_relay(() => {
+    (size, exit_code) = each((1 << 20, 1), ((1 << 20) + 1, 2))
+    write_file("large.txt", "{ring}#".pad_end(size))
+
+    // The port is taken, so a relay that accepts its script then fails to listen.
+    expect run_command("serve --listen 127.0.0.1:8090 --script large.txt").exit_code == exit_code
+  })
+}
+
+test "a reply that's cut short or out of place is a failure" with scenarios {
+  scenarios.run(main.main, autostart: false, () => {
+    welcome = "welcome 50 1000 1 300 40000\n"
+    (command, reply) = each(
+      ("timeline", "run finished: 1 of 1 samples, threshold 300 A\n"),
+      ("reset", "done\n"),
+      ("device a", "welcome 50\nok 0\ndone\n"),
+      ("device a", "{welcome}remote 0 1000001 500 -\nok 0\ndone\n"),
+      ("device a", "{welcome}ok 1\ndone\n"),
+      ("device a", "{welcome}ok 0\n"),
+    )
+    listen_at("relay", 8090)
+    client = start_command("{command} {relay}")
+    _ = write_bytes("relay", reply, 1s)
+    close("relay")
+    expect client.wait_for_exit(5s) == 1
+  })
+}
