@@ -237,6 +237,16 @@ test "a device that hangs up before the run starts leaves no sample behind" with
   })
 }
 
+test "a device that has sent its whole run keeps its seat, even if that's one sample"
+    with scenarios {
+  with_relay_for(short_script.replace("duration 4ms", "duration 1ms"), () => {
+    _ = send("a", "device a\nsample 0 10 closed\n")
+    close("a")
+    wait(1s)
+    expect send("b", "device b\nsample 0 -10 closed\n").ends_with("remote 0 10 500 -\nok 0\ndone\n")
+  })
+}
+
 test "a device waits ten minutes for the other" with scenarios {
   with_relay(() => {
     expect send("a", from_a) == welcome

@@ -92,7 +92,7 @@ fn serve_device(edit connection: listener.Connection, link: Link, end: End) {
       )
 
     shared_state.change(Shared, (state, tx) => state.record(edit tx, end, sample))
-    match wait_for_sample(edit connection, end.other(), step) {
+    match wait_for_sample(edit connection, end.other(), step, link.terms.samples) {
       :sent(amps) => remote.push(amps)
       :awaited => return refuse(edit connection, "waited too long for the other device")
       :never_coming => return refuse(edit connection, "the other device left")
@@ -105,7 +105,12 @@ fn serve_device(edit connection: listener.Connection, link: Link, end: End) {
   connection.send("done\n")
 }
 
-fn wait_for_sample(edit connection: listener.Connection, from: End, number: Size) -> bench.Lookup {
+fn wait_for_sample(
+  edit connection: listener.Connection,
+  from: End,
+  number: Size,
+  samples_in_run: Size,
+) -> bench.Lookup {
   give_up_at = Clock.monotonic() + max_wait_for_other_device
   loop {
     found = look_up(from, number)
@@ -115,10 +120,12 @@ fn wait_for_sample(edit connection: listener.Connection, from: End, number: Size
     if listener.is_draining() { fail listener.EndReason.draining }
 
     // A device that plays a recording may close its sending side and go on reading. One that closes
-    // it with just its first sample sent has given up waiting, so its seat goes to the next.
+    // it with just the first of several samples sent has given up waiting, so its seat goes to the
+    // next.
     waited = connection.wait_for(bench.moved, 500ms, () => look_up(from, number) is not :awaited)
     if waited is :peer_closed
         and number == 0
+        and samples_in_run > 1
         and connection.buffered_size() == 0
         and look_up(from, number) is :awaited {
       fail listener.EndReason.closed
