@@ -1,6 +1,6 @@
 // Runs the commands against the real relay, and against one that misbehaves.
 import server/scenarios {
-  CommandResult, becomes_true, close, listen_at, run_command, start_command, write_bytes,
+  CommandResult, becomes_true, close, listen_at, run_command, start_command, write_bytes, wait,
   write_file,
 }
 import ./main
@@ -44,6 +44,15 @@ test "the devices play the load that they're given, at the script's frequency" w
     expect run_command("reset {relay}") == CommandResult {}
     expect play("--load 2000 --timing gps")
       .ends_with("total justified=0 link=0 missed=0 unexplained=0 undecided=0\n")
+  })
+}
+
+test "a device waits for the other for as long as the relay does" with scenarios {
+  with_relay(() => {
+    a = start_command("device a {relay}")
+    wait(9m + 55s)
+    expect run_command("device b {relay}") == CommandResult {}
+    expect a.wait_for_exit(1s) == 0
   })
 }
 

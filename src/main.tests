@@ -63,6 +63,13 @@ test "a bad request closes the connection" with scenarios {
   })
 }
 
+test "a line that's too long is refused as such" with scenarios {
+  with_relay(() => {
+    expect send("a", "device a".pad_end(256) + "\n") == welcome
+    expect send("b", "device b".pad_end(300) + "\n") == "error the line is too long\n"
+  })
+}
+
 test "a silent device loses its seat after a minute" with scenarios {
   with_relay(() => {
     expect send("a", "device a\n") == welcome
@@ -237,6 +244,40 @@ test "a device that hangs up before the run starts leaves no sample behind" with
   })
 }
 
+test "a device that hangs up after sending samples ahead plays them all" with scenarios {
+  with_relay(() => {
+    expect send("a", from_a) == welcome
+    close("a")
+    wait(5s)
+    expect send("second", "device a\n") == seat_taken
+    expect send("b", from_b) == to_b
+    expect ask("timeline") == short_timeline
+  })
+}
+
+test "a device that hangs up while it waits for the last sample doesn't stop the run"
+    with scenarios {
+  with_relay(() => {
+    (start, last) = from_b.cut_text("sample 3")
+    _ = send("b", start)
+    _ = send("a", from_a)
+    close("a")
+    wait(5s)
+    expect ask("timeline").starts_with("run running: 3 of 4 samples")
+    expect send("b", "sample 3{last else ""}").ends_with("ok 3\ndone\n")
+  })
+}
+
+test "either device stops the run by leaving, and its seat stays empty" with scenarios {
+  with_relay(() => {
+    for end in End.all { _ = send(end.name, "device {end}\nsample 0 0 closed\n") }
+    leaver = each(End.all)
+    close(leaver.name)
+    expect ask("timeline").starts_with("run stopped: 1 of 4 samples")
+    expect ask("device {leaver}") == "error the run is over; `reset` clears it\n"
+  })
+}
+
 test "a device that has sent its whole run keeps its seat, even if that's one sample"
     with scenarios {
   with_relay_for(short_script.replace("duration 4ms", "duration 1ms"), () => {
@@ -250,7 +291,9 @@ test "a device that has sent its whole run keeps its seat, even if that's one sa
 test "a device waits ten minutes for the other" with scenarios {
   with_relay(() => {
     expect send("a", from_a) == welcome
-    wait(10m)
+    wait(9m + 55s)
+    expect receive("a") == ""
+    wait(5s)
     expect receive("a") == "error waited too long for the other device\n"
   })
 }
