@@ -42,7 +42,9 @@ const mistakes: List<(Text, Problem)> = [
   ("threshold 5", :repeated),
   ("main a 1ms b", :repeated),
   ("frequency 0", :bad_frequency),
+  ("frequency 1001", :bad_frequency),
   ("interval 0us", :bad_interval),
+  ("interval 1000001us", :bad_interval),
   ("deadline 40", :bad_time),
   ("at -1ms drop a", :bad_time),
   ("at 1ms", :unknown_event),
@@ -51,6 +53,7 @@ const mistakes: List<(Text, Problem)> = [
   ("at 1ms cut backup a mill", :no_such_fiber),
   ("at 1ms delay main a b 1.5us", :bad_delay),
   ("at 1ms delay main a b 1001ms", :bad_delay),
+  ("at 1ms delay main a b 1000001us", :bad_delay),
 ]
 
 test "a mistake is reported with its line" {
@@ -60,12 +63,50 @@ test "a mistake is reported with its line" {
 
 test "a route has to lead from a to b through new sites" {
   expect parse(
-    each("main", "main a", "main a 1ms", "main b 1ms a", "main a 1ms b 1ms")
+    each(
+      "main",
+      "main a",
+      "main a 1ms",
+      "main b 1ms a",
+      "main a 1ms b 1ms",
+      "main x 1ms b",
+      "main a 1ms x",
+    )
   ) fails Error { problem: :bad_route, .. }
   expect parse("main a 1ms {each("a", "b", "x 1ms x", "x!")} 1ms b") fails Error {
     problem: :bad_site,
     ..,
   }
+}
+
+// A way with that many spans of 1 s.
+fn main_with(spans: Size) -> Text {
+  "main a {List.filled_by(spans - 1, site => "1s Site_{site}-x ").join("")}1s b\n"
+}
+
+test "each limit is allowed, and nothing past it" {
+  rest = "backup a 0us b\nfrequency 1000\ninterval 1s\nduration 250000s\ndeadline 250000s\n"
+  script = parse("{main_with(100)}{rest}threshold 2000000")
+  expect script.from.at(each(End.all)).fate(0) == :arrives(:main, 100_000_000)
+  expect script.terms == Terms {
+    frequency: 1000,
+    interval: 1_000_000,
+    samples: 250_000,
+    threshold: 2_000_000,
+    deadline: 250_000_000_000,
+  }
+
+  expect parse(main_with(101)) fails Error { problem: :bad_route, .. }
+  expect parse("threshold {each(0, 2_000_001)}") fails Error { problem: :bad_threshold, .. }
+}
+
+test "an event has to come after the route whose fiber it names" {
+  expect parse("at 0ms cut main a b\n{base}") fails Error {
+    line_number: 1,
+    problem: :no_such_fiber,
+  }
+
+  expect parse("at 0ms reroute a backup\n{base}").from.a.fate(0) == :arrives(:backup, 6500)
 }
 
 test "a script has to be complete, and of a size that fits" {

@@ -11,6 +11,14 @@ pub fn Scripted.new<T>(take initial: T) -> Scripted<T> { Scripted { initial, cha
 
 // Changes can be added in any order. Of two at the same time, the one that's added later wins.
 pub fn Scripted.change(edit self, time: Int, take value: T) {
+  // It goes after every change up to its time and before every later one, and none is lost.
+  spec made = (old @changes).count(change => change.time <= time)
+  claim identical(@initial, old @initial)
+  claim identical(
+    @changes,
+    (old @changes)[..made] + [Change { time, value }] + (old @changes)[made..],
+  )
+
   @changes.insert(@changes.partition_point(change => change.time <= time), Change { time, value })
 }
 
