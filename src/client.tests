@@ -17,11 +17,13 @@ const ring = """
 
 const relay = "--relay 127.0.0.1:8090"
 
-fn with_relay(scene: fn()) {
+fn with_relay(scene: fn()) { with_relay_for(ring, scene) }
+
+fn with_relay_for(script: Str, scene: fn()) {
   scenarios.run(
     main.main,
     settings: ["serve", "--listen", "127.0.0.1:8090", "--script", "ring.txt"],
-    files: [("ring.txt", ring.bytes)],
+    files: [("ring.txt", script.bytes)],
     scene,
   )
 }
@@ -45,6 +47,26 @@ test "the devices play the load that they're given, at the script's frequency" w
     expect play("--load 2000 --timing gps")
       .ends_with("total justified=0 link=0 missed=0 unexplained=0 undecided=0\n")
   })
+}
+
+test "the devices and the timeline use the script's threshold" with scenarios {
+  // The usual load of 1000 A makes a false difference of 1070 A.
+  (threshold, false_alarms) = each((1000, "link=2"), (1100, "link=0"))
+  with_relay_for(ring.replace("threshold 300", "threshold {threshold}"), () => {
+    text = play("")
+    expect text.starts_with("run finished: 50 of 50 samples, threshold {threshold} A\n")
+    expect text.ends_with("total justified=0 {false_alarms} missed=0 unexplained=0 undecided=0\n")
+  })
+}
+
+test "the timeline is printed whole, however long a site's name is" with scenarios {
+  site = "x".repeat(100_000)
+  with_relay_for(
+    ring.replace("500us b\nb", "0us {site} 500us b\nb") + "\nat 0s cut main a {site}",
+    () => {
+      expect play("").contains("50 samples lost on main, cut from a to {site}\n")
+    },
+  )
 }
 
 test "a device waits for the other for as long as the relay does" with scenarios {

@@ -39,6 +39,45 @@ test "every kind of event is worded, in order of time" {
     """
 }
 
+test "the lines give the script's own threshold, deadline and fibers" {
+  link = Link(script.parse("""
+    duration 8ms
+    interval 1ms
+    threshold 50
+    deadline 1500us
+    main a 0us ford 0us b
+    backup a 2ms b
+    at 0ms cut main a ford
+    at 1ms repair main a ford
+    at 2ms reroute b backup
+    at 3ms reroute b main
+    """))
+  var from = Both {
+    a: List.filled(8, Sample { amps: 0, breaker: :closed }),
+    b: List.filled(8, Sample { amps: 0, breaker: :closed }),
+  }
+
+  from.b[2].amps = 7
+  from.a[3].amps = 50
+  from.b[3].amps = -50
+  recording = with_open(with_fault(Recording { from }, 6, 6, 50), :a, 5, 7)
+  expect text_of(link, recording) == """
+         0.000ms  loss         a to b: 1 sample lost on main, cut from a to ford
+         0.000ms  route        b to a: 2 samples by main, delay 0.000ms
+         1.000ms  route        a to b: 7 samples by main, delay 0.000ms
+         2.000ms  route        b to a: 1 sample by backup, delay 2.000ms
+         2.000ms  imbalance    at a: 2.000ms in, 0.000ms out, until 2.000ms; false difference 50 A, enough to disconnect
+         3.000ms  route        b to a: 5 samples by main, delay 0.000ms
+         5.000ms  JUSTIFIED    a disconnects: aligned samples differed by 50 A at 6.000ms
+         6.000ms  fault        aligned samples differ by up to 50 A, until 6.000ms
+         6.000ms  MISSED       b stays closed for the whole deadline of 1.500ms
+    total justified=1 link=0 missed=1 unexplained=0 undecided=0
+
+    """
+  expect text_of(link, with_open(Recording { from }, :a, 5, 7))
+    .contains("misaligned samples differed by 57 A at 2.000ms; aligned, they differ by 7 A\n")
+}
+
 test "a false difference that equals the threshold is enough to disconnect" {
   link = link_with("at 0ms reroute b backup")
   expect text_of(link, with_fault(healthy(0), 400, 400, 300))
