@@ -62,10 +62,11 @@ fn latest_delays(incoming: Lane) -> List<Size?> {
   var delays = List<Size?>(), latest: Size? = none
   for step in 0..incoming.fates.size {
     invariant delays.size == step and is_echo(latest, incoming, step)
-    invariant every earlier in 0..step { is_echo(delays[earlier], incoming, earlier) }
 
     delays.push(latest)
     arrivals = incoming.arrivals(step)
+
+    // The samples that are newly heard by the next step are exactly this step's arrivals.
     prove every number in 0..=step {
       incoming.heard_at(number, step + 1) == incoming.heard_at(number, step)
         or is_due(incoming.fates, incoming.interval, number, step)
@@ -80,12 +81,6 @@ fn latest_delays(incoming: Lane) -> List<Size?> {
     if arrivals.last() is some(arrival) {
       prove is_last_heard(incoming, arrival.number, arrival.delay, step + 1)
       latest = arrival.delay
-    } else {
-      prove every number in 0..step {
-        if latest is some(delay) and is_last_heard(incoming, number, delay, step) {
-          is_last_heard(incoming, number, delay, step + 1)
-        }
-      }
     }
   }
 

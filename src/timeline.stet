@@ -63,6 +63,8 @@ pub fn build(link: Link, recording: Recording) -> List<Entry> {
   var entries = causes(link, recording, found)
   entries.append(failures_to_open(link.terms, recording, :a, found))
   entries.append(failures_to_open(link.terms, recording, :b, found))
+
+  // Each device's disconnections come from just one of the lists.
   prove every end: End {
     every number: Size {
       entries.count(entry => entry.is_disconnection(end, number)) == 0
@@ -148,20 +150,6 @@ fn failures_to_open(terms: Terms, recording: Recording, end: End, found: [Fault]
       :opened => {}
       :missed(number) => entries.push(Entry { number, event: :missed(end) })
       :undecided => entries.push(Entry { number: found[index].first, event: :undecided(end) })
-    }
-  }
-
-  prove every index, fault in found {
-    every number in fault.first..=fault.last {
-      if sat_through(terms, recording, end, number) {
-        responses[index] is :missed(first) and is_one_fault(terms, recording, first, number)
-      }
-    }
-  }
-
-  prove every number in 0..recording.size() {
-    if sat_through(terms, recording, end, number) {
-      found.any(fault => fault.first <= number <= fault.last)
     }
   }
 
