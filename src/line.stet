@@ -3,6 +3,8 @@
 pub type End = a | b
 
 pub fn End.other(self) -> End {
+  claim result != self
+
   if self is :a { :b } else { :a }
 }
 
@@ -31,6 +33,8 @@ pub fn Recording.size(self) -> Size { @from.a.size }
 // instant add up to nothing.
 pub fn Recording.aligned_difference(self, number: Size) -> Size {
   require number < @size()
+  spec sum = @from.a[number].amps + @from.b[number].amps
+  claim result == sum or result == -sum
 
   (@from.a[number].amps + @from.b[number].amps).abs()
 }
