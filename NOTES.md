@@ -25,6 +25,7 @@ None.
 - A script is refused if a time has a part of a microsecond, or if the deadline is shorter than one interval.
 - A device learns of a change in its outgoing delay only when that's echoed. So rerouting both directions at once still makes a short imbalance.
 - Faulty samples belong to one fault until more than a whole cycle is quiet. One sample is enough to make a fault.
+- If several earlier samples could be named, a JUSTIFIED line names the last to leave the ring, and a LINK line the last to mislead the device.
 - Breakers start closed. One that's already open when a fault comes hasn't missed it, and one that opens late gets both MISSED and a verdict.
 - The simulated device opens on a single sample that reaches the threshold, closes again after a quiet cycle, and ignores lost samples.
 - A run starts once both devices have sent sample 0. A device that leaves after that stops the run, and the timeline stays until a reset. A reset is refused while a device is connected.

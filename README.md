@@ -82,17 +82,22 @@ ROUND_TRIP is the sample's delay plus that of the last sample to have reached it
 
 ## What's proved, and what's only tested
 
-These are proved of the functions that work them out, for calls that return:
+These are proved of the functions that work them out, for calls that return. They start from a script that's been read and from the recorded samples, and stop before anything is put into words.
 
-- A delivery has the value that was sent. Each sample that isn't lost is delivered once, in the step that it's due in, unless the run ends first. A lost one never is.
-- A sample's delay is the sum of the delays on its route, each as it stood when the sample entered that fiber. It's lost exactly when it's dropped or meets a cut.
-- A sample makes no false difference if the two halves of its round trip are equal.
-- Every disconnection gets one verdict, which is JUSTIFIED exactly when the table above says so. So the link is never blamed if the recorded samples, aligned, reach the threshold from the deadline before a disconnection to half a cycle after it. A JUSTIFIED verdict names a faulty sample that counts, and names a later one only if it's the first that does. A LINK verdict names a sample that was really lost or misaligned.
-- Every faulty sample is part of a reported fault, and a device is said to have missed a fault exactly when it sat through one of its samples.
+- **Deliveries.** A delivery has the value that was sent. Each sample that isn't lost is delivered once, in the step that it's due in, unless the run ends first. A lost one never is.
+- **Delays.** A sample's delay is the sum of the delays on its route, each as it stood when the sample entered that fiber. It's lost exactly when it's dropped or meets a cut. Its round trip adds the delay of the last sample to have reached its sender.
+- **Equal delays.** A sample makes no false difference if the two halves of its round trip are equal. None does if every sample that arrives, in either direction, has the same delay.
+- **Imbalances.** Every sample that a device can compare across unequal delays is in a stretch. A stretch ends exactly at a gap or at a change in either delay, and has the largest false difference of its samples.
+- **Faults.** Every faulty sample is part of a fault, which ends exactly when more than a cycle of the script's frequency is quiet, and has the largest difference of its samples. A device has missed a fault exactly when it sat through one of its samples. Otherwise it's undecided exactly when its breaker is closed from one of them to the end.
+- **Verdicts.** On the timeline, every disconnection gets one verdict, which is JUSTIFIED, LINK or UNEXPLAINED as the table above says. So the link is never blamed if the recorded samples, aligned, reach the threshold from the deadline before a disconnection to half a cycle after it. A JUSTIFIED verdict names a faulty sample that counts, and names a later one only if it's the first that does. A LINK verdict names a sample that was lost or misaligned within the deadline before, and that wasn't faulty.
+- **Misses.** The timeline is in order of time. It has a MISSED line for every fault that a device sat through, and none for a sample that it didn't.
 
-The rest is only tested:
+The proofs about imbalances and LINK take as given which samples a device can compare when the delays are unequal, and what it then sees. That's only tested, and so is the rest:
 
-- Reading the script, round trips, the choice between LINK and UNEXPLAINED, and gathering the outcomes into the timeline are compared with a slow model on random runs.
-- The size of a false difference is compared with the formula 2 I sin(π f × imbalance / 2).
-- The protocol, passing samples between connections, and getting the same timeline however the devices interleave are tested on a simulated network. The example above and the largest runs are played through the built program.
-- Recording just the samples that both devices sent, which of several earlier faulty samples is named, the simulated device, the UNDECIDED outcome and the timeline's wording have examples.
+- A slow model is compared, on random runs, with reading the script, each delivery and its order, what a device sees, and which lines the timeline has. That covers putting the route, loss, imbalance, fault and UNDECIDED lines on it, and listing a miss just once.
+- The size of a false difference is also compared with the formula 2 I sin(π f × imbalance / 2).
+- On a simulated network, random samples sent at any pace are passed on unchanged, and the timeline is that of just the samples that both devices sent. Seats, resets, time limits, a full relay, the commands and their exit codes are tested there too.
+- The example above and the largest runs are played through the built program.
+- The script's limits, the simulated device, which of several earlier samples a verdict names, and the timeline's wording have examples.
+
+The ranges of the numbers in a script or a protocol line are checked at run time, as they're read.
