@@ -118,6 +118,14 @@ pub fn imbalances(link: Link, recording: Recording, receiver: End) -> List<Imbal
 
   var found = List<Imbalance>()
   for number in 0..recording.size() {
+    // The claims hold of the samples so far.
+    invariant every stretch in found { stretch.first <= stretch.last < number }
+    invariant every earlier in 0..number {
+      if compare(link, recording, receiver, earlier) is some(each) and each.delay != each.echo {
+        found.any(stretch => stretch.first <= earlier <= stretch.last)
+      }
+    }
+
     Comparison { delay, echo, false_difference, .. } =
       compare(link, recording, receiver, number) else continue
     if delay == echo { continue }

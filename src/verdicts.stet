@@ -1,5 +1,6 @@
 // Decides why each disconnection happened.
 import ./alignment { Comparison, compare }
+import ./lane { is_due }
 import ./line { End, Recording, Sample }
 import ./link { Link }
 import ./ring { Fate }
@@ -250,7 +251,27 @@ fn latest_clue(link: Link, recording: Recording, end: End, step: Size) -> Clue? 
   claim is_latest(result, link, recording, end, step, step + 1)
 
   incoming = link.from.at(end.other())
-  for _, arrival in reverse incoming.arrivals(step) {
+  arrivals = incoming.arrivals(step)
+
+  // Only this step's own sample and its arrivals can mislead the device during it.
+  prove every number in 0..recording.size() {
+    if misled_at(link, recording, end, number) is some(time)
+        and step * link.terms.interval <= time < (step + 1) * link.terms.interval {
+      if incoming.fates[number] is :arrives(_, _) {
+        is_due(incoming.fates, incoming.interval, number, step)
+          and arrivals.any(arrival => arrival.number == number and arrival.time == time)
+      } else {
+        number == step
+      }
+    }
+  }
+
+  for index, arrival in reverse arrivals {
+    // The later arrivals were harmless.
+    invariant every later in index..arrivals.size {
+      misled_at(link, recording, end, arrivals[later].number) is none
+    }
+
     comparison = compare(link, recording, end, arrival.number) else continue
     if comparison.delay != comparison.echo and comparison.seen >= link.terms.threshold {
       return Clue { time: arrival.time, cause: :misaligned(arrival.number, comparison) }
