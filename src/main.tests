@@ -244,6 +244,16 @@ test "a device that hangs up before the run starts leaves no sample behind" with
   })
 }
 
+test "a device that hangs up partway through its second sample gives up its seat" with scenarios {
+  with_relay(() => {
+    expect send("first", "device a\nsample 0 999 closed\nsam") == welcome
+    close("first")
+    expect ask("reset") == "ok\n"
+    expect send("a", from_a) == welcome
+    expect send("b", from_b) == to_b
+  })
+}
+
 test "a device that hangs up after sending samples ahead plays them all" with scenarios {
   with_relay(() => {
     expect send("a", from_a) == welcome
