@@ -254,6 +254,21 @@ test "a device that hangs up partway through its second sample gives up its seat
   })
 }
 
+test "wherever a lone device hangs up, it keeps its seat only if it has sent a sample ahead"
+    with scenarios {
+  with_relay(() => {
+    sent = from_a.first_bytes(each(0..=from_a.size)) + each("", "\n", "nonsense\n")
+    _ = send("first", sent)
+    close("first")
+    if sent.starts_with("device a\nsample 0 10 closed\nsample 1 11 closed\n") {
+      expect send("a", from_a) == seat_taken
+    } else {
+      expect send("a", from_a) == welcome
+      expect send("b", from_b) == to_b
+    }
+  })
+}
+
 test "a device that hangs up after sending samples ahead plays them all" with scenarios {
   with_relay(() => {
     expect send("a", from_a) == welcome
