@@ -29,6 +29,6 @@ None.
 - Breakers start closed. One that's already open when a fault comes hasn't missed it, and one that opens late gets both MISSED and a verdict.
 - The simulated device opens on a single sample that reaches the threshold, closes again after a quiet cycle, and ignores lost samples.
 - A run starts once both devices have sent sample 0. A device that leaves after that stops the run, and the timeline stays until a reset. A reset is refused while a device is connected.
-- A device may be silent for a minute, and waits up to ten for the other. One that hangs up after sending samples ahead, or its whole run, keeps its seat until the other dials in or that wait ends. One that has sent less gives it up.
+- A device may be silent for a minute, and waits up to ten for the other. One that hangs up after sending a whole sample ahead, or its whole run, keeps its seat until the other dials in or that wait ends. One that has sent less gives it up, and is told which sample was expected.
 - Four timelines are sent at once. Other readers wait up to 30 s, and are then told that the relay is full.
 - The exit code is 2 for a bad option or script, and 1 for any other failure.

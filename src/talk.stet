@@ -86,16 +86,14 @@ fn serve_device(edit connection: listener.Connection, link: Link, end: End) {
   for step in 0..link.terms.samples {
     connection.mark_idle()
     sample = wire.parse_sample(connection.read_line(max_line_size).utf8_lossy(), step)
-      else return refuse(
-        edit connection,
-        "expected `sample {step} AMPS closed|open`, up to 1000000 amps",
-      )
+      else return refuse_sample(edit connection, step)
 
     shared_state.change(Shared, (state, tx) => state.record(edit tx, end, sample))
     match wait_for_sample(edit connection, end.other(), step, link.terms.samples) {
       :sent(amps) => remote.push(amps)
-      :awaited => return refuse(edit connection, "waited too long for the other device")
-      :never_coming => return refuse(edit connection, "the other device left")
+      :too_late => return refuse(edit connection, "waited too long for the other device")
+      :other_left => return refuse(edit connection, "the other device left")
+      :gave_up => return refuse_sample(edit connection, step + 1)
     }
 
     lines = link.deliveries(end.other(), step, remote).map(wire.delivery_line)
@@ -105,16 +103,24 @@ fn serve_device(edit connection: listener.Connection, link: Link, end: End) {
   connection.send("done\n")
 }
 
+fn refuse_sample(edit connection: listener.Connection, number: Size) {
+  refuse(edit connection, "expected `sample {number} AMPS closed|open`, up to 1000000 amps")
+}
+
+type Waited = sent(Amps) | too_late | other_left | gave_up
+
 fn wait_for_sample(
   edit connection: listener.Connection,
   from: End,
   number: Size,
   samples_in_run: Size,
-) -> bench.Lookup {
+) -> Waited {
   give_up_at = Clock.monotonic() + max_wait_for_other_device
   loop {
     found = look_up(from, number)
-    if found is not :awaited or Clock.monotonic() >= give_up_at { return found }
+    if found is :sent(amps) { return :sent(amps) }
+    if found is :never_coming { return :other_left }
+    if Clock.monotonic() >= give_up_at { return :too_late }
     connection.flush()
     connection.mark_idle()
     if listener.is_draining() { fail listener.EndReason.draining }
@@ -126,11 +132,16 @@ fn wait_for_sample(
     if waited is :peer_closed
         and number == 0
         and samples_in_run > 1
-        and connection.buffered_size() == 0
+        and not starts_with_sample(connection.buffered(), 1)
         and look_up(from, number) is :awaited {
-      fail listener.EndReason.closed
+      return :gave_up
     }
   }
+}
+
+fn starts_with_sample(input: [u8], number: Size) -> Bool {
+  (line, rest) = input.cut('\n')
+  rest is not none and wire.parse_sample(line.utf8_lossy(), number) is not none
 }
 
 fn look_up(from: End, number: Size) -> bench.Lookup {

@@ -14,6 +14,14 @@ fn main() {
     else panic("the relay didn't start")
   if Exec.stream(server, :output)?.next() is none { panic("the relay didn't start") }
 
+  // A scene can't close just the sending side, and then read what the relay says.
+  quitter = net.connect("127.0.0.1", port)
+  quitter.add("device b\nsample 0 0 closed\nsample 1 0 shut\n".bytes)
+  Net.shutdown(quitter)
+  var reply = List<u8>()
+  while quitter.next() is some(bytes) { reply.extend(bytes) }
+  if not reply.contains("\nerror expected `sample 1 ") { panic("a bad sample wasn't refused") }
+
   var clients = List<net.Conn>(), seated = 0
   for _ in 0..100 { clients.push(net.connect("127.0.0.1", port)) }
   for client in clients { client.add("device a\n".bytes) }
