@@ -500,3 +500,26 @@ test "stalled readers don't hold up a reset, and still get the run that they ask
     expect read_to_end("reader-0", "", 1s).ends_with(long_total)
   })
 }
+
+const shutting_down = "error the relay is shutting down\n"
+
+test "a shutdown doesn't tell a waiting reader that the relay is full" with scenarios {
+  with_relay_for(long_script, () => {
+    stall_readers(4)
+    expect read_to_end("fifth", "timeline\n", 1s) == ""
+    send_sigterm()
+    expect read_to_end("fifth", "", 5s) == shutting_down
+  })
+}
+
+test "a shutdown doesn't tell a device that the other one left" with scenarios {
+  with_relay(() => {
+    _ = send("a", from_a)
+    _ = send("b", "device b\nsample 0 -10 closed\n")
+    simulate(only: [], () => tasks.all(send_sigterm, () => {
+      _ = write_bytes("b", "sample 1 -11 closed\n", 0s)
+    }))
+
+    expect read_to_end("a", "", 1s).last_bytes(shutting_down.size) == shutting_down
+  })
+}
