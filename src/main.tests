@@ -523,3 +523,25 @@ test "a shutdown doesn't tell a device that the other one left" with scenarios {
     expect read_to_end("a", "", 1s).last_bytes(shutting_down.size) == shutting_down
   })
 }
+
+test "however far either device has got, a shutdown is the reason that both are given"
+    with scenarios {
+  with_relay(() => {
+    sender = each(End.all)
+    (sent, others) = (each(0..3), each(0..=4))
+    for (end, count) in [(sender.other(), others), (sender, sent)] {
+      lines = List.filled_by(count, n => "sample {n} 0 closed\n")
+      _ = send(end.name, "device {end}\n{lines.join("")}")
+    }
+
+    var replies: Both<Text> = Both { a: "", b: "" }
+    replies.at(sender) = simulate(only: [], () => {
+      tasks.all(send_sigterm, () => read_to_end(sender.name, "sample {sent} 0 closed\n", 5s)).1
+    })
+
+    replies.at(sender.other()) = read_to_end(sender.other().name, "", 1s)
+    for end in End.all {
+      expect replies.at(end).last_bytes(shutting_down.size) == shutting_down
+    }
+  })
+}
