@@ -119,11 +119,13 @@ fn wait_for_sample(
   loop {
     found = look_up(from, number)
     if found is :sent(amps) { return :sent(amps) }
-    if found is :never_coming { return :other_left }
-    if Clock.monotonic() >= give_up_at { return :too_late }
     connection.flush()
     connection.mark_idle()
+
+    // A shutdown sends the other device away too, so it's the first reason to give.
     if listener.is_draining() { fail listener.EndReason.draining }
+    if found is :never_coming { return :other_left }
+    if Clock.monotonic() >= give_up_at { return :too_late }
 
     // A device that plays a recording may close its sending side and go on reading. One that closes
     // it with just the first of several samples sent has given up waiting, so its seat goes to the
@@ -150,8 +152,9 @@ fn look_up(from: End, number: Size) -> bench.Lookup {
 
 pub fn send_goodbye(socket: net.Conn, reason: listener.EndReason) {
   message = match reason {
-    :full => "the relay is full"
-    :draining => "the relay is shutting down"
+    // A wait for room also ends as `full` when a shutdown cuts it short.
+    :full if not listener.is_draining() => "the relay is full"
+    :full | :draining => "the relay is shutting down"
     :idle => "nothing was sent for too long"
     :too_long => "the line is too long"
     :stopped(_) | :closed | :aborted => return
