@@ -1,5 +1,5 @@
 #!/usr/bin/env python3
-"""Plays the longest runs through the built relay: on the largest ring, and with the longest look ahead."""
+"""Plays the largest runs through the built relay: the largest ring, look ahead and timeline."""
 import os
 import socket
 import subprocess
@@ -51,11 +51,11 @@ def play(end):
 
 
 @contextmanager
-def serving(ring):
+def serving(ring, **settings):
     with open("ring.txt", "w") as file:
         file.write(ring)
     command = [os.environ["PROGRAM"], "serve", "--listen", f"127.0.0.1:{PORT}", "--script", "ring.txt"]
-    with subprocess.Popen(command, stdout=subprocess.PIPE) as relay:
+    with subprocess.Popen(command, stdout=subprocess.PIPE, env=os.environ | settings) as relay:
         try:
             assert relay.stdout.readline().startswith(b"listening")
             yield
@@ -89,3 +89,30 @@ with serving(ring), ThreadPoolExecutor(2) as pool:
     total = exchange("timeline\n")[-1]
     print(f"the longest look ahead took {time.monotonic() - started:.1f} s")
     assert total == all_justified, total
+
+
+def check_long_names(name_size, losses, readers):
+    """A short run's timeline names two sites on each of many lines, and is served in little memory."""
+    near, far = "n" * name_size, "f" * name_size
+    ring = f"interval 1ms\nduration {2 * losses}ms\nthreshold 300\nbackup a 1ms b\n"
+    ring += f"main a 0us {near} 0us {far} 0us b\nat 0s cut main {near} {far}\n"
+    ring += "".join(f"at {2 * n}ms drop a\nat {2 * n + 1}ms resume a\n" for n in range(losses))
+    samples = "".join(f"sample {n} 0 closed\n" for n in range(2 * losses))
+    loss = f"  loss         a to b: 1 sample lost on main, cut from {near} to {far}\n"
+
+    def read_timeline(_):
+        with socket.create_connection(("127.0.0.1", PORT), timeout=300) as connection:
+            connection.sendall(b"timeline\n")
+            times, line = [], ""
+            for line in connection.makefile():
+                if line[12:] == loss:
+                    times.append(line[:12].strip())
+            assert times == [f"{2 * n + 1}.000ms" for n in range(losses)]
+            assert line.startswith("total ")
+
+    with serving(ring, STET_MEMORY="128M"), ThreadPoolExecutor(4) as pool:
+        list(pool.map(lambda end: exchange(f"device {end}\n{samples}"), "ab"))
+        list(pool.map(read_timeline, range(readers)))
+
+
+check_long_names(name_size=250_000, losses=300, readers=1)
