@@ -91,7 +91,7 @@ with serving(ring), ThreadPoolExecutor(2) as pool:
     assert total == all_justified, total
 
 
-def check_long_names(name_size, losses, readers):
+def check_long_names(name_size, losses):
     """A short run's timeline names two sites on each of many lines, and is served in little memory."""
     near, far = "n" * name_size, "f" * name_size
     ring = f"interval 1ms\nduration {2 * losses}ms\nthreshold 300\nbackup a 1ms b\n"
@@ -112,7 +112,9 @@ def check_long_names(name_size, losses, readers):
 
     with serving(ring, STET_MEMORY="128M"), ThreadPoolExecutor(4) as pool:
         list(pool.map(lambda end: exchange(f"device {end}\n{samples}"), "ab"))
-        list(pool.map(read_timeline, range(readers)))
+        list(pool.map(read_timeline, range(4)))
 
 
-check_long_names(name_size=250_000, losses=300, readers=1)
+# Four readers get timelines of 100 MB, from many short lines to a few of the longest.
+for name_size in (2_500, 25_000, 250_000):
+    check_long_names(name_size, losses=50_000_000 // name_size)
