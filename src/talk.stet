@@ -13,6 +13,9 @@ import ./wire { max_line_size }
 const max_wait_for_other_device = 10m
 const timeline_bytes_per_step = 400  // The most that it takes, when every step has events.
 
+// Lines are gathered by size and not by number, since a site's name can make one very long.
+const timeline_batch_bytes = 32 << 10
+
 // A timeline stays in memory until its reader has taken all of it, however slowly.
 const max_timelines_at_once = 4
 
@@ -53,11 +56,16 @@ fn send_timeline(edit connection: listener.Connection, link: Link) {
   connection.send(
     "run {stage}: {recording.size()} of {link.terms.samples} samples, threshold {link.terms.threshold} A\n"
   )
-  for chunk in entries.chunks(500) {
-    connection.send(chunk.map(entry => entry.line(link, recording)).join(""))
+  var batch = ""
+  for entry in entries {
+    batch.add(entry.line(link, recording))
+    if batch.size >= timeline_batch_bytes {
+      connection.send(batch)
+      batch.clear()
+    }
   }
 
-  connection.send(timeline.totals_line(entries))
+  connection.send(batch + timeline.totals_line(entries))
 }
 
 fn reset(edit connection: listener.Connection) {
