@@ -108,6 +108,17 @@ test "a sample is answered once the other device has sent its own" with scenario
   })
 }
 
+test "a device that's waiting hears at once that the other has sent a sample, or left"
+    with scenarios {
+  with_relay(() => {
+    _ = send("a", from_a)
+    _ = send("b", "device b\nsample 0 -10 closed\n")
+    expect write_bytes("a", "", 10ms).bytes() == "remote 0 -10 500 -\nok 0\n".bytes
+    close("b")
+    expect write_bytes("a", "", 10ms).bytes() == "error the other device left\n".bytes
+  })
+}
+
 test "devices that run at once get the same samples, however their tasks interleave"
     with scenarios {
   with_relay(() => {
@@ -265,6 +276,24 @@ test "wherever a lone device hangs up, it keeps its seat only if it has sent a s
     } else {
       expect send("a", from_a) == welcome
       expect send("b", from_b) == to_b
+    }
+  })
+}
+
+test "a device that hangs up just as the other starts is either in the run or leaves no trace"
+    with scenarios {
+  with_relay(() => {
+    _ = send("first", "device a\nsample 0 999 closed\n")
+    _ = send("b", "device b\n")
+    samples = from_b.trim_prefix("device b\n")
+    reply = simulate(only: [], () => tasks.all(() => close("first"), () => send("b", samples)).1)
+    if reply.is_empty() {
+      expect send("a", from_a) == to_a
+      expect welcome + receive("b") == to_b
+    } else {
+      expect reply == "remote 0 999 500 -\nok 0\nerror the other device left\n"
+      expect ask("timeline").starts_with("run stopped: 1 of 4 samples")
+      expect ask("device a") == "error the run is over; `reset` clears it\n"
     }
   })
 }

@@ -61,6 +61,11 @@ test "a mistake is reported with its line" {
   expect parse("{base}{line}") fails Error { line_number: 5, problem }
 }
 
+test "a time is read to the nanosecond, and then has to be whole microseconds" {
+  expect parse("{base}deadline 0.30000000000000004ms").terms.deadline == 300
+  expect parse("{base}deadline 300.001us") fails Error { problem: :bad_time, .. }
+}
+
 test "a route has to lead from a to b through new sites" {
   expect parse(
     each(

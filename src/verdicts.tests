@@ -36,6 +36,15 @@ test "a fault counts from half a cycle before it until the deadline after its sa
   expect verdict("at 0ms delay main b a 100ms", faulty, 661) is not :justified(_)
 }
 
+test "a verdict names the faulty sample that left the ring last, or the later of two that tie" {
+  faulty = with_fault(healthy(1000), 100, 101, 5000)
+
+  // Sample 100 takes that long, and sample 101 is taken 250 us later and takes 500 us.
+  (delay, named) = each((749, 101), (750, 101), (751, 100))
+  events = "at 25ms delay main b a {delay}us\nat 25.25ms delay main b a 500us"
+  expect verdict(events, faulty, 110) == :justified(named)
+}
+
 test "each disconnection looks ahead to its own next fault" {
   var recording = with_fault(with_fault(healthy(1000), 100, 100, 5000), 500, 510, 5000)
   for opening in [70, 90, 400, 480] { recording = with_open(recording, :a, opening, opening) }
@@ -54,6 +63,22 @@ test "lost samples explain a disconnection if the load reaches the threshold" {
   expect verdict("at 50ms drop b", healthy(1000), 221) == :link(:lost(220))
   expect verdict("at 50ms drop b", healthy(299), 221) == :unexplained
   expect verdict("at 50ms drop a", healthy(1000), 221) == :unexplained
+}
+
+test "a lost sample counts from when it was taken, however far it got" {
+  // b's sample 100 is taken at 25 ms, and meets the cut at 29.5 ms.
+  events = """
+    at 25ms reroute b backup
+    at 25.25ms reroute b main
+    at 0ms cut backup hill a
+    """
+  expect verdict(events, healthy(1000), each(101, 260)) == :link(:lost(100))
+  expect verdict(events, healthy(1000), 261) == :unexplained
+
+  // If it's faulty, it counts for as long as a's sample of that instant, which takes 500 us.
+  faulty = with_fault(healthy(1000), 100, 100, 5000)
+  expect verdict(events, faulty, 262) == :justified(100)
+  expect verdict(events, faulty, 263) == :unexplained
 }
 
 test "each opening is a disconnection, even at the first sample" {
