@@ -30,10 +30,29 @@ spec fn has_one_delay(link: Link, delay: Size) -> Bool {
   }
 }
 
+// The delays in and out for that remote sample, unless it was lost or has no round trip.
+spec fn delays_of(link: Link, receiver: End, number: Int) -> (Size, Size)? {
+  if not (0 <= number < link.terms.samples) { return none }
+  :arrives(_, delay) = link.from.at(receiver.other()).fates[number] else return none
+  (delay, try link.echo(receiver.other(), number))
+}
+
 // Returns none if the receiver can't compare that remote sample: it was lost, there's no round trip
 // yet, or the instant that it's taken for is past the end of the recording.
 pub fn compare(link: Link, recording: Recording, receiver: End, number: Size) -> Comparison? {
   require number < recording.size() <= link.terms.samples
+
+  // The harm: an imbalance is never hidden, by giving other delays than the link's or by skipping a
+  // sample. The device is off by half of the imbalance, so it can compare the sample if the
+  // recording goes on for that long.
+  claim if result is some(found) {
+    delays_of(link, receiver, number) == (found.delay, found.echo)
+  }
+
+  claim if delays_of(link, receiver, number) is some((delay, echo)) {
+    (result is not none)
+      == (delay - echo <= 2 * (recording.size() - 1 - number) * link.terms.interval)
+  }
 
   // Equal delays never make a false difference, however long they are.
   claim if link.from.at(receiver.other()).fates[number] is :arrives(_, delay)

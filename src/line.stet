@@ -27,7 +27,11 @@ pub data Sample { amps: Amps, breaker: Breaker }
 // The samples that both devices sent in a run.
 pub data Recording { from: Both<List<Sample>> } where from.a.size == from.b.size
 
-pub fn Recording.size(self) -> Size { @from.a.size }
+pub fn Recording.size(self) -> Size {
+  claim every end: End { result == @from.at(end).size }
+
+  @from.a.size
+}
 
 // What flows into a healthy line at one end flows out at the other, so the two samples of one
 // instant add up to nothing.

@@ -47,7 +47,9 @@ pub fn Direction.fate(self, sent: Int) -> Fate {
   spec taken = @fibers(@way.value_at(sent))
   claim (result is :dropped) == @is_dropping.value_at(sent)
   claim if result is :cut_off(way, fiber) {
-    way == @way.value_at(sent) and is_cut_when_reached(taken, fiber, sent)
+    way == @way.value_at(sent)
+      and is_cut_when_reached(taken, fiber, sent)
+      and every earlier in 0..fiber { not is_cut_when_reached(taken, earlier, sent) }
   }
 
   claim if result is :arrives(way, delay) {
