@@ -3,6 +3,7 @@
 import os
 import socket
 import subprocess
+import threading
 import time
 from concurrent.futures import ThreadPoolExecutor
 from contextlib import contextmanager
@@ -56,10 +57,14 @@ def serving(ring, **settings):
         file.write(ring)
     command = [os.environ["PROGRAM"], "serve", "--listen", f"127.0.0.1:{PORT}", "--script", "ring.txt"]
     with subprocess.Popen(command, stdout=subprocess.PIPE, env=os.environ | settings) as relay:
+        # A run takes seconds. If each sample's cost grew with those before it, it would take minutes.
+        watchdog = threading.Timer(120, relay.kill)
+        watchdog.start()
         try:
             assert relay.stdout.readline().startswith(b"listening")
             yield
         finally:
+            watchdog.cancel()
             relay.terminate()
     assert relay.returncode == 0
 
