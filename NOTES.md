@@ -2,7 +2,9 @@
 
 ## Open questions about the spec
 
-None.
+- **Should a real fault's current count toward an imbalance's false difference?** It does now. With 2 ms in and 0.5 ms out, a healthy 1000 A gives 234 A. Add a 400 A fault and the line says "329 A, enough to disconnect", though that imbalance never disconnects the healthy line. The alternative is to leave out the samples in and around a fault.
+- **When does a lost sample mislead a device?** Now it's from when the sample was taken, though a device can't miss it until it's due. So the link can be blamed for a disconnection that came too early to be its doing, and on a slow route a device that acts on the gap can be UNEXPLAINED. The alternative is to count from when it would have arrived.
+- **Should a device that sends its run and closes its whole connection be played to the end?** It isn't now. It keeps its seat, which also blocks a reset, and the run stops a few samples in, at a point that depends on the network. The alternative is to take in a whole run before answering it, and to play on when a reply can't be sent.
 
 ## Rules that must always hold
 
@@ -22,13 +24,16 @@ None.
 - A sample keeps to the way that it set out on, so after a reroute later samples can overtake it.
 - A cut doesn't reroute anything by itself.
 - A script is at most 1 MiB. Its events may be in any order, but one that names a fiber has to come after that route's line. Of two changes to one thing at one time, the later line wins.
-- A script is refused if a time has a part of a microsecond, or if the deadline is shorter than one interval.
+- A script's times are read to the nanosecond, and finer digits are ignored. A script is refused if a time then has a part of a microsecond, or if the deadline is shorter than one interval.
 - A device learns of a change in its outgoing delay only when that's echoed. So rerouting both directions at once still makes a short imbalance.
 - Faulty samples belong to one fault until more than a whole cycle is quiet. One sample is enough to make a fault.
 - If several earlier samples could be named, a JUSTIFIED line names the last to leave the ring, and a LINK line the last to mislead the device.
+- An UNDECIDED line has the time at which its fault began, even if the breaker opened and closed again since.
 - Breakers start closed. One that's already open when a fault comes hasn't missed it, and one that opens late gets both MISSED and a verdict.
 - The simulated device opens on a single sample that reaches the threshold, closes again after a quiet cycle, and ignores lost samples.
 - A run starts once both devices have sent sample 0. A device that leaves after that stops the run, and the timeline stays until a reset. A reset is refused while a device is connected.
 - A device may be silent for a minute, and waits up to ten for the other. One that hangs up after sending a whole sample ahead, or its whole run, keeps its seat until the other dials in or that wait ends. One that has sent less gives it up, and is told which sample was expected.
 - Four timelines are sent at once. Other readers wait up to 30 s, and are then told that the relay is full.
-- The exit code is 2 for a bad option or script, and 1 for any other failure.
+- A timeline needs room for 400 bytes a sample, and its reader is told that the relay is full if there isn't any. The longest run's is served under a memory limit of 256 MB, but not of 160 MB.
+- A shutdown is given as the reason to every device and waiting reader that it sends away.
+- The exit code is 2 for a bad option or script, 101 if the output can't be written, 141 if its pipe is closed, and 1 for any other failure.

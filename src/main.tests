@@ -298,7 +298,9 @@ test "a device that hangs up just as the other starts is either in the run or le
   })
 }
 
-test "a device that hangs up after sending samples ahead plays them all" with scenarios {
+// A scene's `close` is like closing the sending side: the relay's replies still go out.
+test "a device that closes its sending side after sending samples ahead plays them all"
+    with scenarios {
   with_relay(() => {
     expect send("a", from_a) == welcome
     close("a")

@@ -48,6 +48,7 @@ run finished: 4000 of 4000 samples, threshold 300 A
    900.000ms  route        a to b: 400 samples by main, delay 0.500ms
 total justified=3 link=2 missed=1 unexplained=0 undecided=0
 END
+exits_with 101 timeline --relay "$relay" > /dev/full
 exits_with 1 device a --relay "$relay"
 grep -q "the run is over" errors
 
