@@ -35,5 +35,5 @@
 - A device may be silent for a minute, and waits up to ten for the other. One that hangs up after sending a whole sample ahead, or its whole run, keeps its seat until the other dials in or that wait ends. One that has sent less gives it up, and is told which sample was expected.
 - Four timelines are sent at once. Other readers wait up to 30 s, and are then told that the relay is full.
 - A timeline needs room for 400 bytes a sample, and its reader is told that the relay is full if there isn't any. The longest run's is served under a memory limit of 256 MB, but not of 160 MB.
-- A shutdown is given as the reason to every device and waiting reader that it sends away.
+- A shutdown is reported as one, and never as a full relay or as the other device leaving.
 - The exit code is 2 for a bad option or script, 101 if the output can't be written, 141 if its pipe is closed, and 1 for any other failure.
