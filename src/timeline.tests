@@ -140,3 +140,119 @@ test "a verdict names the first faulty sample after it, unless one before it cou
   expect with_b_opening(drop, [(25, -650), (33, -600), (35, -500)])
     .contains(justified_by("350 A at 25.000ms"))
 }
+
+// 300 ms with a sample each millisecond. The main way takes 6 ms, and the backup takes 50.
+fn slow_ring(events: Str) -> Link {
+  Link(script.parse("""
+    duration 300ms
+    interval 1ms
+    threshold 300
+    main a 6ms b
+    backup a 20ms hill 30ms b
+    {events}
+    """))
+}
+
+// A steady 1000 A for that ring, with both breakers closed. `changes` replaces some of the samples.
+fn steady(changes: [(End, Size, Amps)]) -> Recording {
+  var from = Both {
+    a: List.filled(300, Sample { amps: 1000, breaker: :closed }),
+    b: List.filled(300, Sample { amps: -1000, breaker: :closed }),
+  }
+
+  for (end, number, amps) in changes { from.at(end)[number].amps = amps }
+  Recording { from }
+}
+
+// The timeline's lines with that label, each without its time.
+fn lines_labeled(labels: [Str], link: Link, recording: Recording) -> List<Text> {
+  build(link, recording)
+    .filter(entry => labels.has(entry.event.label()))
+    .map(entry => copy entry.line(link, recording)[12..].trim())
+}
+
+// The verdict on a's opening at that sample, on the slow ring.
+fn verdict_line(events: Str, recording: Recording, opening: Size) -> Text {
+  opened = with_open(recording, :a, opening, 299)
+  lines_labeled(["JUSTIFIED", "LINK", "UNEXPLAINED"], slow_ring(events), opened).join("\n")
+}
+
+fn blames_loss_of(taken: Str) -> Text {
+  "LINK         a disconnects: the line was healthy, but the remote sample of {taken} was lost"
+}
+
+const unexplained = "UNEXPLAINED  a disconnects: neither the line nor the link gave it a reason"
+const one_dropped = "at 100ms drop b\nat 101ms resume b"
+const on_backup = "at 0ms reroute a backup\nat 0ms reroute b backup"
+
+test "a lost sample explains a disconnection from when it's due until the deadline after" {
+  expect verdict_line(one_dropped, steady([]), each(101, 106, 147)) == unexplained
+  expect verdict_line(one_dropped, steady([]), each(107, 146)) == blames_loss_of("100.000ms")
+}
+
+test "of many lost samples, the last that was due is named" {
+  expect verdict_line("at 100ms drop b", steady([]), 110) == blames_loss_of("103.000ms")
+}
+
+test "a lost sample is due later on a slower way" {
+  events = "{on_backup}\n{one_dropped}"
+  expect verdict_line(events, steady([]), each(101, 150, 191)) == unexplained
+  expect verdict_line(events, steady([]), each(151, 190)) == blames_loss_of("100.000ms")
+}
+
+test "a sample that meets a cut is due by the delays that it would have met beyond it" {
+  events = """
+    {on_backup}
+    at 100ms cut backup b hill
+    at 101ms repair backup b hill
+    at 130ms delay backup hill a 25ms
+    """
+  expect verdict_line(events, steady([]), 155) == unexplained
+  expect verdict_line(events, steady([]), 156) == blames_loss_of("100.000ms")
+  expect text_of(slow_ring(events), steady([]))
+    .contains("100.000ms  loss         b to a: 1 sample lost on backup, cut from b to hill\n")
+}
+
+test "a faulty sample that's lost both ways is on the ring until it's due" {
+  events = "{on_backup}\n{one_dropped}\nat 100ms drop a\nat 101ms resume a"
+  faulty = steady([(:b, 100, -500)])
+  expect verdict_line(events, faulty, each(151, 190))
+    == "JUSTIFIED    a disconnects: aligned samples differed by 500 A at 100.000ms"
+  expect verdict_line(events, faulty, 191) == unexplained
+}
+
+test "a lost sample keeps to the way that it set out on, and later ones can be due before it" {
+  // Sample 100 is due at 150 ms, and samples 101 to 119 are due by 125 ms.
+  events = "at 100ms reroute b backup\nat 101ms reroute b main\nat 100ms drop b\nat 120ms resume b"
+  expect verdict_line(events, steady([]), 150) == blames_loss_of("119.000ms")
+  expect verdict_line(events, steady([]), 151) == blames_loss_of("100.000ms")
+}
+
+test "of two lost samples that are due at once, the later is named" {
+  // Sample 100 takes that long, and sample 101 takes 6 ms.
+  (delay, named) = each((6999, "101.000ms"), (7000, "101.000ms"), (7001, "100.000ms"))
+  events = """
+    at 100ms drop b
+    at 102ms resume b
+    at 100ms delay main b a {delay}us
+    at 101ms delay main b a 6ms
+    """
+  expect verdict_line(events, steady([]), 110) == blames_loss_of(named)
+}
+
+test "a tie between a lost sample and a misaligned one goes to the later, whichever was lost" {
+  // Samples 100 and 101 are both due at 111 ms. If it arrives, a takes 100 for 102.5 ms, and 101
+  // for 103 ms, when the load is briefly much higher.
+  tied = "at 100ms delay main b a 11ms\nat 101ms delay main b a 10ms\nat 102ms delay main b a 6ms"
+  surge = steady([(:a, 103, 2000), (:b, 103, -2000)])
+  expect verdict_line("{tied}\n{one_dropped}", surge, 112)
+    .contains("misaligned samples differed by 1000 A at 101.000ms")
+  expect verdict_line("{tied}\nat 101ms drop b\nat 102ms resume b", surge, 112)
+    == blames_loss_of("101.000ms")
+}
+
+test "samples that are lost alike share a line, however their due times differ" {
+  (loss, wording) = each(("drop b", "dropped"), ("cut main b a", "lost on main, cut from b to a"))
+  link = slow_ring("at 100ms {loss}\nat 150ms delay main b a 9ms")
+  expect lines_labeled(["loss"], link, steady([])) == ["loss         b to a: 200 samples {wording}"]
+}
