@@ -16,7 +16,17 @@ pub type Link {
     @from.at(end).interval == @terms.interval and @from.at(end).fates.size == @terms.samples
   }
 
+  claim is_on_time(@from.a, @ring.a) and is_on_time(@from.b, @ring.b)
   claim lists_echoes(@echoes.a, @from.b) and lists_echoes(@echoes.b, @from.a)
+
+// Whether each sample that arrives does so when the fibers make it due.
+spec fn is_on_time(lane: Lane, direction: Direction) -> Bool {
+  every number, fate in lane.fates {
+    if fate is :arrives(_, delay) {
+      number * lane.interval + delay == direction.due_at(number * lane.interval)
+    }
+  }
+}
 
 // Whether that's the delay of the last sample to arrive before the step, or none if none has.
 pub spec fn is_echo(echo: Size?, incoming: Lane, step: Int) -> Bool {

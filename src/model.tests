@@ -77,8 +77,21 @@ fn fate(events: [Event], tick: Int, sender: End, number: Int) -> Fate {
   :arrives(way, (time - number * interval_ticks) * tick)
 }
 
+// When the sample would have arrived, had the script dropped and cut nothing.
+fn due(events: [Event], tick: Int, sender: End, number: Int) -> Int {
+  lossless = events.filter(event => event.action is :reroute(_) | :delay(_, _))
+  :arrives(_, delay) = fate(lossless, tick, sender, number) else panic("nothing loses it")
+  number * interval_ticks * tick + delay
+}
+
 // Its times are in microseconds.
-data Model { interval: Int, deadline: Int, fates: Both<List<Fate>>, sent: Both<List<Sample>> }
+data Model {
+  interval: Int,
+  deadline: Int,
+  fates: Both<List<Fate>>,
+  due: Both<List<Int>>,
+  sent: Both<List<Sample>>,
+}
 
 fn Model.delay(self, sender: End, number: Int) -> Int? {
   if @fates.at(sender)[number] is :arrives(_, delay) { delay } else { none }
@@ -120,19 +133,16 @@ fn Model.misaligned(self, end: End, number: Int) -> Int? {
 }
 
 fn Model.misleads(self, end: End, number: Int, now: Int) -> Bool {
-  arrived = @arrival(end.other(), number)
-    else return now - @deadline <= number * @interval < now
-      and @sent.at(end)[number].amps.abs() >= threshold
-
-  now - @deadline <= arrived < now
-    and @misaligned(end, number) is some(own)
+  if not (now - @deadline <= @due.at(end.other())[number] < now) { return false }
+  if @arrival(end.other(), number) is none { return @sent.at(end)[number].amps.abs() >= threshold }
+  @misaligned(end, number) is some(own)
     and (own + @sent.at(end.other())[number].amps).abs() >= threshold
 }
 
-fn Model.verdict(self, end: End, opening: Int) -> Str {
+fn Model.verdict(self, end: End, opening: Int) -> Text {
   now = opening * @interval
   for number in 0..=opening {
-    times = [number * @interval, @arrival(:a, number) else 0, @arrival(:b, number) else 0]
+    times = [number * @interval, @due.a[number], @due.b[number]]
     if @is_faulty(number) and times.any(time => time >= now - @deadline) { return "JUSTIFIED" }
   }
 
@@ -141,11 +151,10 @@ fn Model.verdict(self, end: End, opening: Int) -> Str {
     if @is_faulty(number) and cycles_later <= 0.5 { return "JUSTIFIED" }
   }
 
-  for number in 0..opening {
-    if @misleads(end, number, now) { return "LINK" }
-  }
-
-  "UNEXPLAINED"
+  misleading = numbers.filter(number => @misleads(end, number, now))
+  last =
+    misleading.max_by(number => (@due.at(end.other())[number], number)) else return "UNEXPLAINED"
+  "LINK for sample {last}"
 }
 
 const numbers: List<Int> = List.filled_by(samples, number => number)
@@ -266,7 +275,12 @@ test "deliveries and every kind of line on the timeline agree with a slow model"
     b: numbers.map(number => fate(events, tick, :b, number)),
   }
 
-  model = Model { interval, deadline, fates, sent }
+  due_times = Both {
+    a: numbers.map(number => due(events, tick, :a, number)),
+    b: numbers.map(number => due(events, tick, :b, number)),
+  }
+
+  model = Model { interval, deadline, fates, due: due_times, sent }
   link = Link(script.parse("""
     frequency {frequency}
     interval {interval}us
@@ -295,7 +309,9 @@ test "deliveries and every kind of line on the timeline agree with a slow model"
 
   var causes = List<Entry>(), outcomes = List<(Int, End, Text)>()
   for entry in timeline.build(link, Recording { from: sent }) {
-    if entry.event is :disconnection(end, _) | :missed(end) | :undecided(end) {
+    if entry.event is :disconnection(end, :link(:lost(named) | :misaligned(named, _))) {
+      outcomes.push((entry.number, end, "LINK for sample {named}"))
+    } else if entry.event is :disconnection(end, _) | :missed(end) | :undecided(end) {
       outcomes.push((entry.number, end, entry.event.label()))
     } else {
       causes.push(entry)

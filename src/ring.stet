@@ -42,6 +42,11 @@ pub spec fn is_cut_when_reached(route: [Fiber], fiber: Int, sent: Int) -> Bool {
     and route[fiber].is_cut.value_at(sent + sum_of_delays(route[..fiber], sent))
 }
 
+// When a sample arrives, or would have had nothing been dropped or cut.
+pub spec fn Direction.due_at(self, sent: Int) -> Int {
+  sent + sum_of_delays(@fibers(@way.value_at(sent)), sent)
+}
+
 // A sample keeps to the way that it set out on, even if its direction is rerouted behind it.
 pub fn Direction.fate(self, sent: Int) -> Fate {
   spec taken = @fibers(@way.value_at(sent))

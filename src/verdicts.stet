@@ -21,17 +21,15 @@ pub fn opens(samples: [Sample], number: Size) -> Bool {
   samples[number].breaker is :open and (number == 0 or samples[number - 1].breaker is :closed)
 }
 
-// When the two samples with that number have both left the ring. A lost one leaves at once.
+// When the sender's sample with that number is due, by the script's own fibers.
+spec fn due_at(link: Link, sender: End, number: Int) -> Int {
+  link.ring.at(sender).due_at(number * link.terms.interval)
+}
+
+// When the two samples with that number have both left the ring. A lost one leaves when it's due.
 fn settled_at(link: Link, number: Size) -> Int {
   require number < link.terms.samples
-  spec taken = number * link.terms.interval
-  claim result >= taken and every end: End {
-    if link.from.at(end).fates[number] is :arrives(_, delay) { result >= taken + delay }
-  }
-
-  claim result == taken or any end: End {
-    link.from.at(end).fates[number] is :arrives(_, delay) and result == taken + delay
-  }
+  claim result == max(due_at(link, :a, number), due_at(link, :b, number))
 
   longer = max(time_on_ring(link.from.a.fates[number]), time_on_ring(link.from.b.fates[number]))
   number * link.terms.interval + longer
@@ -68,6 +66,7 @@ pub spec fn is_sound(
       and (number <= opening or none_justifies(link, recording, opening, number))
     :link(cause) => misleads(link, recording, end, cause)
       and explains(link, recording, end, cause.number(), opening)
+      and is_last_to_explain(link, recording, end, cause.number(), opening)
       and none_justifies(link, recording, opening, recording.size())
     :unexplained => none_justifies(link, recording, opening, recording.size())
       and every number in 0..recording.size() {
@@ -99,17 +98,14 @@ spec fn Cause.number(self) -> Int {
   }
 }
 
-// When the remote sample with that number misleads the device, if it does. That's when it arrives,
-// or for a lost one, when it was taken.
+// When the remote sample with that number misleads the device, if it does. That's when it's due,
+// whether or not it arrives.
 spec fn misled_at(link: Link, recording: Recording, end: End, number: Int) -> Int? {
   if not (0 <= number < recording.size() <= link.terms.samples) { return none }
-  taken = number * link.terms.interval
-  :arrives(_, delay) = link.from.at(end.other()).fates[number] else {
-    return if misleads(link, recording, end, :lost(number)) { taken } else { none }
-  }
-
+  due = due_at(link, end.other(), number)
+  if misleads(link, recording, end, :lost(number)) { return due }
   comparison = try compare(link, recording, end, number)
-  if misleads(link, recording, end, :misaligned(number, comparison)) { taken + delay } else { none }
+  if misleads(link, recording, end, :misaligned(number, comparison)) { due } else { none }
 }
 
 // Whether that sample misled the device within the deadline before it opened.
@@ -117,6 +113,21 @@ spec fn explains(link: Link, recording: Recording, end: End, number: Int, openin
   opened = opening * link.terms.interval
   misled_at(link, recording, end, number) is some(time)
     and opened - link.terms.deadline <= time < opened
+}
+
+// Whether no other sample that explains the opening was due later, or as late and taken later.
+spec fn is_last_to_explain(
+  link: Link,
+  recording: Recording,
+  end: End,
+  named: Int,
+  opening: Int,
+) -> Bool {
+  every number in 0..recording.size() {
+    if explains(link, recording, end, number, opening) {
+      (due_at(link, end.other(), number), number) <= (due_at(link, end.other(), named), named)
+    }
+  }
 }
 
 pub fn disconnections(link: Link, recording: Recording, end: End) -> List<Disconnection> {
@@ -146,9 +157,11 @@ pub fn disconnections(link: Link, recording: Recording, end: End) -> List<Discon
   }
 
   // Nor is the link blamed for a sample that showed a real fault, however long it was on the ring.
+  // And a broken device is never cleared by a sample that it couldn't yet have received or missed.
   claim every each in result {
     if each.verdict is :link(cause) {
       recording.aligned_difference(cause.number()) < link.terms.threshold
+        and due_at(link, end.other(), cause.number()) < each.number * link.terms.interval
     }
   }
 
