@@ -3,7 +3,6 @@
 ## Open questions about the spec
 
 - **Should a real fault's current count toward an imbalance's false difference?** It does now. With 2 ms in and 0.5 ms out, a healthy 1000 A gives 234 A. Add a 400 A fault and the line says "329 A, enough to disconnect", though that imbalance never disconnects the healthy line. The alternative is to leave out the samples in and around a fault.
-- **When does a lost sample mislead a device?** Now it's from when the sample was taken, though a device can't miss it until it's due. So the link can be blamed for a disconnection that came too early to be its doing, and on a slow route a device that acts on the gap can be UNEXPLAINED. The alternative is to count from when it would have arrived.
 - **Should a device that sends its run and closes its whole connection be played to the end?** It isn't now. It keeps its seat, which also blocks a reset, and the run stops a few samples in, at a point that depends on the network. The alternative is to take in a whole run before answering it, and to play on when a reply can't be sent.
 
 ## Rules that must always hold
@@ -16,6 +15,7 @@
 6. No disconnection is JUSTIFIED without a faulty sample that counts: one that both devices sent, and that was taken or was still on the ring within the deadline before, or was taken within half a cycle after.
 7. Every disconnection gets one verdict, and no fault that a device sat through goes unreported.
 8. The same script and samples give the same timeline, however fast either device runs.
+9. A lost sample is never blamed for a disconnection that came before it was due, nor if it showed a real fault.
 
 ## Other rules that a user would notice
 
@@ -27,7 +27,7 @@
 - A script's times are read to the nanosecond, and finer digits are ignored. A script is refused if a time then has a part of a microsecond, or if the deadline is shorter than one interval.
 - A device learns of a change in its outgoing delay only when that's echoed. So rerouting both directions at once still makes a short imbalance.
 - Faulty samples belong to one fault until more than a whole cycle is quiet. One sample is enough to make a fault.
-- If several earlier samples could be named, a JUSTIFIED line names the last to leave the ring, and a LINK line the last to mislead the device.
+- If several earlier samples could be named, a JUSTIFIED line names the last to leave the ring, and a LINK line the last to mislead the device. A tie goes to the later sample, and either line gives the time at which its sample was taken.
 - An UNDECIDED line has the time at which its fault began, even if the breaker opened and closed again since.
 - Breakers start closed. One that's already open when a fault comes hasn't missed it, and one that opens late gets both MISSED and a verdict.
 - The simulated device opens on a single sample that reaches the threshold, closes again after a quiet cycle, and ignores lost samples.

@@ -36,7 +36,7 @@ A line is faulty when the two samples of one instant add up to the threshold or 
 | Outcome | Meaning |
 |-|-|
 | JUSTIFIED | A device disconnected, and faulty samples were taken, or were still on the ring, within the deadline before. Or one was taken after it, by half a cycle of the script's frequency or less. |
-| LINK | There were none. But within the deadline before, a sample arrived whose misalignment took the difference to the threshold, or one was lost while the device's own current reached it. |
+| LINK | There were none. But within the deadline before, a sample arrived whose misalignment took the difference to the threshold, or a lost one was due, and the device's own sample of the same number reaches it. |
 | UNEXPLAINED | Neither holds, so suspect the device. |
 | MISSED | A breaker stayed closed from a faulty sample until the deadline ran out. It's listed once for each fault and device. |
 | UNDECIDED | The breaker is still closed after a fault, but the samples end before the deadline. |
@@ -46,7 +46,7 @@ Samples can't show exactly when a fault began, and misaligned ones can show it b
 - A false alarm just before an unrelated fault counts as justified.
 - A verdict can change until that half cycle has been recorded. Only samples that both devices have sent count, so a run that's unfinished, or ends sooner, is judged on those.
 
-For these rules, a lost sample is lost and leaves the ring at the instant that it's taken, even if the cut is further along its route.
+A lost sample is due when it would have arrived had nothing been dropped or cut. That's along the way that it set out on, with each fiber's delay as it would have stood on entering. It's on the ring until then, though its loss line has the time at which it was taken. The limit is that a device that gives up on a sample before it's due isn't explained by it.
 
 An imbalance's false difference is the most that the misalignment shifts the device's own current, in the samples of that stretch. That includes any current that the device feeds into a real fault.
 

@@ -1,5 +1,5 @@
 // Both directions of the ring, as the devices see them.
-import ./lane { Lane, is_due }
+import ./lane { Lane, arrives_in }
 import ./line { Amps, Both, End }
 import ./ring { Direction }
 import ./script { Script }
@@ -16,17 +16,8 @@ pub type Link {
     @from.at(end).interval == @terms.interval and @from.at(end).fates.size == @terms.samples
   }
 
-  claim is_on_time(@from.a, @ring.a) and is_on_time(@from.b, @ring.b)
+  claim @from.a.follows(@ring.a) and @from.b.follows(@ring.b)
   claim lists_echoes(@echoes.a, @from.b) and lists_echoes(@echoes.b, @from.a)
-
-// Whether each sample that arrives does so when the fibers make it due.
-spec fn is_on_time(lane: Lane, direction: Direction) -> Bool {
-  every number, fate in lane.fates {
-    if fate is :arrives(_, delay) {
-      number * lane.interval + delay == direction.due_at(number * lane.interval)
-    }
-  }
-}
 
 // Whether that's the delay of the last sample to arrive before the step, or none if none has.
 pub spec fn is_echo(echo: Size?, incoming: Lane, step: Int) -> Bool {
@@ -79,11 +70,11 @@ fn latest_delays(incoming: Lane) -> List<Size?> {
     // The samples that are newly heard by the next step are exactly this step's arrivals.
     prove every number in 0..=step {
       incoming.heard_at(number, step + 1) == incoming.heard_at(number, step)
-        or is_due(incoming.fates, incoming.interval, number, step)
+        or arrives_in(incoming.fates, incoming.interval, number, step)
     }
 
     prove every number in 0..=step {
-      if is_due(incoming.fates, incoming.interval, number, step) {
+      if arrives_in(incoming.fates, incoming.interval, number, step) {
         arrivals.any(arrival => arrival.number == number)
       }
     }
@@ -122,7 +113,7 @@ pub fn Link.deliveries(self, sender: End, step: Size, sent: [Amps]) -> List<Deli
   // Each sample is delivered once, in the step that it's due in, and a lost one never is.
   claim every number: Int {
     result.count(delivery => delivery.number == number)
-      == if is_due(fates, @terms.interval, number, step) { 1 } else { 0 }
+      == if arrives_in(fates, @terms.interval, number, step) { 1 } else { 0 }
   }
 
   claim every delivery in result {

@@ -47,6 +47,21 @@ pub spec fn Direction.due_at(self, sent: Int) -> Int {
   sent + sum_of_delays(@fibers(@way.value_at(sent)), sent)
 }
 
+// How long a sample takes, or would have taken had nothing been dropped or cut.
+pub fn Direction.delay(self, sent: Int) -> Size {
+  claim sent + result == @due_at(sent)
+
+  route = @fibers(@way.at(sent))
+  var delay: Size = 0
+  for index, fiber in route {
+    invariant delay == sum_of_delays(route[..index], sent)
+
+    delay += fiber.delay.at(sent + delay)
+  }
+
+  delay
+}
+
 // A sample keeps to the way that it set out on, even if its direction is rerouted behind it.
 pub fn Direction.fate(self, sent: Int) -> Fate {
   spec taken = @fibers(@way.value_at(sent))

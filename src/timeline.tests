@@ -31,7 +31,7 @@ test "every kind of event is worded, in order of time" {
        120.000ms  MISSED       b stays closed for the whole deadline of 40.000ms
        121.000ms  JUSTIFIED    a disconnects: aligned samples differed by 5000 A at 121.000ms
        150.000ms  loss         a to b: 200 samples dropped
-       175.000ms  LINK         b disconnects: the line was healthy, but the remote sample of 174.750ms was lost
+       175.000ms  LINK         b disconnects: the line was healthy, but the remote sample of 174.250ms was lost
        197.500ms  fault        aligned samples differ by up to 400 A, until 199.750ms
        197.500ms  UNDECIDED    a is still closed, but the samples end before the deadline
     total justified=1 link=2 missed=1 unexplained=1 undecided=1
@@ -114,7 +114,7 @@ fn justified_by(evidence: Str) -> Text {
 }
 
 const drop = "at 20ms drop a"
-const blames_the_loss = "30.000ms  LINK         b disconnects: the line was healthy, but the remote sample of 29.000ms was lost\n"
+const blames_the_loss = "30.000ms  LINK         b disconnects: the line was healthy, but the remote sample of 28.000ms was lost\n"
 
 test "a fault up to half a cycle after a disconnection outranks the link" {
   text = with_b_opening(drop, [(40, -700)])

@@ -1,9 +1,7 @@
 // Decides why each disconnection happened.
 import ./alignment { Comparison, compare }
-import ./lane { is_due }
 import ./line { End, Recording, Sample }
 import ./link { Link }
-import ./ring { Fate }
 
 // How the link could have misled a device about the remote sample with that number.
 pub type Cause = misaligned(number: Size, comparison: Comparison) | lost(number: Size)
@@ -31,12 +29,7 @@ fn settled_at(link: Link, number: Size) -> Int {
   require number < link.terms.samples
   claim result == max(due_at(link, :a, number), due_at(link, :b, number))
 
-  longer = max(time_on_ring(link.from.a.fates[number]), time_on_ring(link.from.b.fates[number]))
-  number * link.terms.interval + longer
-}
-
-fn time_on_ring(fate: Fate) -> Size {
-  if fate is :arrives(_, delay) { delay } else { 0 }
+  max(link.from.a.due_at(number), link.from.b.due_at(number))
 }
 
 // Whether sample `number` is faulty, and counts for a device that opened at sample `opening`. It
@@ -92,7 +85,7 @@ spec fn misleads(link: Link, recording: Recording, end: End, cause: Cause) -> Bo
   }
 }
 
-spec fn Cause.number(self) -> Int {
+fn Cause.number(self) -> Size {
   match self {
     :misaligned(number, _) | :lost(number) => number
   }
@@ -237,6 +230,7 @@ fn first_fault_from(link: Link, recording: Recording, from: Size) -> Size? {
 data Clue { time: Int, cause: Cause }
 
 // Whether the clue is the last thing that misled the device in the steps from `from` up to `until`.
+// A tie goes to the later sample.
 spec fn is_latest(
   clue: Clue?,
   link: Link,
@@ -253,7 +247,7 @@ spec fn is_latest(
   })
     and every number in 0..recording.size() {
       if misled_at(link, recording, end, number) is some(time) and start <= time < stop {
-        clue is some(known) and time <= known.time
+        clue is some(known) and (time, number) <= (known.time, known.cause.number())
       }
     }
 }
@@ -263,35 +257,48 @@ fn latest_clue(link: Link, recording: Recording, end: End, step: Size) -> Clue? 
   require step < recording.size() <= link.terms.samples
   claim is_latest(result, link, recording, end, step, step + 1)
 
-  incoming = link.from.at(end.other())
-  arrivals = incoming.arrivals(step)
+  due = link.from.at(end.other()).due_in(step)
 
-  // Only this step's own sample and its arrivals can mislead the device during it.
+  // Only the samples that are due during the step can mislead the device during it.
   prove every number in 0..recording.size() {
     if misled_at(link, recording, end, number) is some(time)
         and step * link.terms.interval <= time < (step + 1) * link.terms.interval {
-      if incoming.fates[number] is :arrives(_, _) {
-        is_due(incoming.fates, incoming.interval, number, step)
-          and arrivals.any(arrival => arrival.number == number and arrival.time == time)
-      } else {
-        number == step
-      }
+      due.has(number)
     }
   }
 
-  for index, arrival in reverse arrivals {
-    // The later arrivals were harmless.
-    invariant every later in index..arrivals.size {
-      misled_at(link, recording, end, arrivals[later].number) is none
-    }
+  clues = due.filter_map(number => clue_from(link, recording, end, number))
+  prove every clue in clues {
+    misleads(link, recording, end, clue.cause)
+      and misled_at(link, recording, end, clue.cause.number()) == clue.time
+      and step * link.terms.interval <= clue.time < (step + 1) * link.terms.interval
+  }
 
-    comparison = compare(link, recording, end, arrival.number) else continue
-    if comparison.delay != comparison.echo and comparison.seen >= link.terms.threshold {
-      return Clue { time: arrival.time, cause: :misaligned(arrival.number, comparison) }
+  prove every number in due {
+    if misled_at(link, recording, end, number) is some(time) {
+      clues.any(clue => clue.time == time and clue.cause.number() == number)
     }
   }
 
-  if incoming.fates[step] is :arrives(_, _) { return none }
-  if recording.from.at(end)[step].amps.abs() < link.terms.threshold { return none }
-  Clue { time: step * link.terms.interval, cause: :lost(step) }
+  clues.max_by(clue => (clue.time, clue.cause.number()))
+}
+
+// When and how the remote sample with that number could have misled the device, if at all.
+fn clue_from(link: Link, recording: Recording, end: End, number: Size) -> Clue? {
+  require number < recording.size() <= link.terms.samples
+  claim result?.time == misled_at(link, recording, end, number)
+  claim if result is some(clue) {
+    clue.cause.number() == number and misleads(link, recording, end, clue.cause)
+  }
+
+  incoming = link.from.at(end.other())
+  time = incoming.due_at(number)
+  if incoming.fates[number] is not :arrives(_, _) {
+    if recording.from.at(end)[number].amps.abs() < link.terms.threshold { return none }
+    return Clue { time, cause: :lost(number) }
+  }
+
+  comparison = try compare(link, recording, end, number)
+  if comparison.delay == comparison.echo or comparison.seen < link.terms.threshold { return none }
+  Clue { time, cause: :misaligned(number, comparison) }
 }

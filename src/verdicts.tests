@@ -60,25 +60,25 @@ test "an imbalance explains nothing before its samples arrive, or long after it'
 }
 
 test "lost samples explain a disconnection if the load reaches the threshold" {
-  expect verdict("at 50ms drop b", healthy(1000), 221) == :link(:lost(220))
+  expect verdict("at 50ms drop b", healthy(1000), 221) == :link(:lost(218))
   expect verdict("at 50ms drop b", healthy(299), 221) == :unexplained
   expect verdict("at 50ms drop a", healthy(1000), 221) == :unexplained
 }
 
-test "a lost sample counts from when it was taken, however far it got" {
-  // b's sample 100 is taken at 25 ms, and meets the cut at 29.5 ms.
+test "a lost sample counts from when it's due, however far it got" {
+  // b's sample 100 is taken at 25 ms, meets the cut at 29.5 ms, and is due at 31.5 ms.
   events = """
     at 25ms reroute b backup
     at 25.25ms reroute b main
     at 0ms cut backup hill a
     """
-  expect verdict(events, healthy(1000), each(101, 260)) == :link(:lost(100))
-  expect verdict(events, healthy(1000), 261) == :unexplained
+  expect verdict(events, healthy(1000), each(127, 286)) == :link(:lost(100))
+  expect verdict(events, healthy(1000), each(101, 126, 287)) == :unexplained
 
-  // If it's faulty, it counts for as long as a's sample of that instant, which takes 500 us.
+  // If it's faulty, it's on the ring until then, though a's sample of that instant takes 500 us.
   faulty = with_fault(healthy(1000), 100, 100, 5000)
-  expect verdict(events, faulty, 262) == :justified(100)
-  expect verdict(events, faulty, 263) == :unexplained
+  expect verdict(events, faulty, 286) == :justified(100)
+  expect verdict(events, faulty, 287) == :unexplained
 }
 
 test "each opening is a disconnection, even at the first sample" {
