@@ -81,6 +81,56 @@ test "the link isn't blamed for a fault, wherever in the cycle it begins" {
   expect outcomes(link, 1000, [infeed], :echo) == ["JUSTIFIED", "JUSTIFIED"]
 }
 
+// The imbalance and disconnection lines of a 300 ms run, in which a feeds a fault with that peak
+// from 100 ms to 160 ms.
+fn lines_with_fault(backup: Str, events: Str, amps: Amps) -> List<Text> {
+  link = Link(script.parse("""
+    duration 300ms
+    threshold 300
+    main a 500us b
+    backup a {backup} b
+    {events}
+    """))
+  recording = play(link, 1000, [Infeed { start: 100ms, length: 60ms, amps }], :echo)
+  timeline.build(link, recording)
+    .filter(entry => entry.event is :imbalance(_, _) | :disconnection(_, _))
+    .map(entry => copy entry.line(link, recording).trim())
+}
+
+const rerouted = "at 0ms reroute b backup"
+
+test "a real fault doesn't inflate a harmless imbalance" {
+  imbalances: List<Text> = [
+    "0.750ms  imbalance    at a: 0.900ms in, 0.500ms out, until 299.500ms; false difference 62 A",
+    "1.000ms  imbalance    at b: 0.500ms in, 0.900ms out, until 299.750ms; false difference 63 A",
+  ]
+  expect lines_with_fault("900us", rerouted, 0) == imbalances
+  expect lines_with_fault("900us", rerouted, 4000)
+    == imbalances + [
+      "101.000ms  JUSTIFIED    a disconnects: aligned samples differed by 1236 A at 101.000ms",
+      "101.000ms  JUSTIFIED    b disconnects: aligned samples differed by 1236 A at 101.000ms",
+    ]
+}
+
+test "a false difference is the healthy line's, unless the fault is too weak to show" {
+  (backup, amps, ending) = each(
+    ("6500us", 4000, "false difference 908 A, enough to disconnect"),
+    ("2ms", 400, "false difference 234 A"),
+    ("2ms", 200, "false difference 282 A"),
+  )
+  line = lines_with_fault(backup, rerouted, amps).first_where(line => line.contains("at a:"))
+    else panic("a has an imbalance")
+  expect line.ends_with(ending)
+}
+
+test "an imbalance that lasts only during a fault is listed, but not measured" {
+  events = "at 110ms reroute b backup\nat 150ms reroute b main"
+  expect lines_with_fault("900us", events, 4000).filter(line => line.contains("imbalance")) == [
+    "110.000ms  imbalance    at a: 0.900ms in, 0.500ms out, until 149.750ms; false difference unknown, too near a fault",
+    "111.000ms  imbalance    at b: 0.500ms in, 0.900ms out, until 150.750ms; false difference unknown, too near a fault",
+  ]
+}
+
 test "a current beyond the protocol's range is an error" {
   expect play(link_with(""), 999_000, [fault], :echo) fails TooMuchCurrent {}
 }

@@ -164,7 +164,7 @@ fn steady(changes: [(End, Size, Amps)]) -> Recording {
   Recording { from }
 }
 
-// The timeline's lines with that label, each without its time.
+// The timeline's lines with those labels, each without its time.
 fn lines_labeled(labels: [Str], link: Link, recording: Recording) -> List<Text> {
   build(link, recording)
     .filter(entry => labels.has(entry.event.label()))
@@ -255,4 +255,54 @@ test "samples that are lost alike share a line, however their due times differ" 
   (loss, wording) = each(("drop b", "dropped"), ("cut main b a", "lost on main, cut from b to a"))
   link = slow_ring("at 100ms {loss}\nat 150ms delay main b a 9ms")
   expect lines_labeled(["loss"], link, steady([])) == ["loss         b to a: 200 samples {wording}"]
+}
+
+// What the imbalance lines on the slow ring say after their delays.
+fn false_differences(events: Str, recording: Recording) -> List<Text> {
+  lines_labeled(["imbalance"], slow_ring(events), recording)
+    .map(line => copy (line.cut(';').1 else panic("it has a second part")).trim())
+}
+
+// The changes that have a healthy line carry 400 A more in that sample.
+fn surge_at(number: Size) -> List<(End, Size, Amps)> { [(:a, number, 1400), (:b, number, -1400)] }
+
+const counted = "false difference 400 A, enough to disconnect"
+const left_out = "false difference 0 A"
+const unknown = "false difference unknown, too near a fault"
+
+test "samples within half a cycle of a faulty one make no false difference" {
+  (surge, ending) = each((89, counted), (90, left_out), (110, left_out), (111, counted))
+  recording = steady(surge_at(surge) + [(:b, 100, -500)])
+  expect false_differences("at 0ms delay main b a 12ms", recording) == [ending, ending]
+}
+
+test "a sample counts if a fault lies between its two instants, but is far from both" {
+  // a takes sample 85 for 115, and b takes 115 for 85. Each also sets the surge against 55 ms, but
+  // the fault there leaves that out.
+  recording = steady(surge_at(85) + [(:b, 55, -500), (:b, 100, -500)])
+  expect false_differences("at 0ms delay main b a 66ms", recording) == [counted, counted]
+}
+
+test "a sample in the middle of a fault counts if no faulty one is within half a cycle" {
+  // At 40 Hz, samples 100 and 126 are one fault, and each is just over half a cycle from 113 ms.
+  // a takes sample 113 for 0.4 ms later. b's imbalance is the echo of that, in sample 120.
+  events = "frequency 40\nat 113ms delay main b a 6800us\nat 114ms delay main b a 6ms"
+  recording = steady(surge_at(113) + [(:b, 100, -500), (:b, 126, -500)])
+  expect lines_labeled(["fault"], slow_ring(events), recording).size == 1
+  expect false_differences(events, recording) == ["false difference 160 A", unknown]
+}
+
+test "the instant that a sample is taken for counts to the microsecond" {
+  // Half a cycle is 8333.3 us at 60 Hz. a takes sample 91 for 666 or 667 us later.
+  (delay, ending) = each((7332, left_out), (7334, unknown))
+  events = "frequency 60\nat 91ms delay main b a {delay}us\nat 92ms drop b"
+  expect false_differences(events, steady([(:b, 100, -500)]))[0] == ending
+}
+
+test "a stretch's last half cycle is left out once a fault is recorded after it" {
+  events = "at 0ms delay main b a 12ms"
+  whole = steady(surge_at(95) + [(:b, 100, -500)])
+  (size, ending) = each((100, counted), (101, left_out))
+  so_far = Recording { from: Both { a: whole.from.a[..size], b: whole.from.b[..size] } }
+  expect false_differences(events, so_far) == [ending, ending]
 }
