@@ -3,7 +3,7 @@
 // was taken by half of the imbalance, and compares it with its own current from another instant.
 import ./line { End, Recording, Sample }
 import ./link { Link }
-import ./terms { Interval }
+import ./terms { Interval, Terms }
 
 // When such a device believes that a sample was taken.
 pub fn assumed_time(arrived: Int, round_trip: Size) -> Int { arrived - round_trip / 2 }
@@ -91,16 +91,36 @@ pub fn compare(link: Link, recording: Recording, receiver: End, number: Size) ->
   }
 }
 
-// A stretch of remote samples that share the same unequal delays, and its largest false difference.
-pub data Imbalance { first: Size, last: Size, delay: Size, echo: Size, false_difference: Size }
+// A stretch of remote samples that share the same unequal delays. Its false difference is the
+// largest of those that aren't near a fault, or none if they all are.
+pub data Imbalance { first: Size, last: Size, delay: Size, echo: Size, false_difference: Size? }
 
-// Whether the receiver can compare that sample, and it has the stretch's delays and no larger a
-// false difference.
+// Whether no faulty sample was taken within half a cycle of that time, before or after.
+spec fn is_clear(terms: Terms, recording: Recording, time: Int) -> Bool {
+  every number in 0..recording.size() {
+    if 2 * (number * terms.interval - time).abs() * terms.frequency <= 1_000_000 {
+      recording.aligned_difference(number) < terms.threshold
+    }
+  }
+}
+
+// That sample's false difference, unless the receiver can't compare it or it's left out. It's left
+// out if a fault is near its own instant, or near the one that the receiver takes it for.
+spec fn counted(link: Link, recording: Recording, receiver: End, number: Int) -> Size? {
+  if not (0 <= number < recording.size() <= link.terms.samples) { return none }
+  found = try compare(link, recording, receiver, number)
+  taken = number * link.terms.interval
+  assumed = taken + found.delay - (found.delay + found.echo) / 2
+  if is_clear(link.terms, recording, taken) and is_clear(link.terms, recording, assumed) {
+    found.false_difference
+  } else {
+    none
+  }
+}
+
+// Whether the receiver can compare that sample, and it has the stretch's delays.
 spec fn fits(comparison: Comparison?, stretch: Imbalance) -> Bool {
-  comparison is some(found)
-    and found.delay == stretch.delay
-    and found.echo == stretch.echo
-    and found.false_difference <= stretch.false_difference
+  comparison is some(found) and found.delay == stretch.delay and found.echo == stretch.echo
 }
 
 spec fn are_apart(earlier: Imbalance, later: Imbalance) -> Bool {
@@ -120,16 +140,31 @@ pub fn imbalances(link: Link, recording: Recording, receiver: End) -> List<Imbal
     }
   }
 
-  // A stretch has no gap and no change of either delay, and its false difference is its largest.
+  // A stretch has no gap and no change of either delay.
   claim every stretch in result {
     stretch.first <= stretch.last < recording.size()
       and stretch.delay != stretch.echo
-      and (every number in stretch.first..=stretch.last {
+      and every number in stretch.first..=stretch.last {
         fits(compare(link, recording, receiver, number), stretch)
-      })
-      and any number in stretch.first..=stretch.last {
-        compare(link, recording, receiver, number)?.false_difference == stretch.false_difference
       }
+  }
+
+  // The harm of too high a figure: a good route is rejected. So it comes from a sample that counts.
+  claim every stretch in result {
+    if stretch.false_difference is some(largest) {
+      any number in stretch.first..=stretch.last {
+        counted(link, recording, receiver, number) == largest
+      }
+    }
+  }
+
+  // The harm of too low a figure, or none: a bad route is accepted. So no sample that counts is over.
+  claim every stretch in result {
+    every number in stretch.first..=stretch.last {
+      if counted(link, recording, receiver, number) is some(amps) {
+        stretch.false_difference is some(largest) and amps <= largest
+      }
+    }
   }
 
   // Stretches are in order, and are only split by a gap or a change.
@@ -151,7 +186,7 @@ pub fn imbalances(link: Link, recording: Recording, receiver: End) -> List<Imbal
     if edit found.last() is some(open)
         and (open.last + 1, open.delay, open.echo) == (number, delay, echo) {
       open.last = number
-      open.false_difference = max(open.false_difference, false_difference)
+      open.false_difference = max(open.false_difference else 0, false_difference)
     } else {
       found.push(Imbalance { first: number, last: number, delay, echo, false_difference })
     }

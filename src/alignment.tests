@@ -1,5 +1,5 @@
 import math { pi }
-import ./fixtures { healthy, link_with }
+import ./fixtures { healthy, link_with, with_fault }
 
 test "the current between two samples is interpolated" {
   samples: List<Sample> = [
@@ -18,7 +18,8 @@ test "the false difference is the textbook's 2 I sin(pi f imbalance / 2)" {
   expect (found.delay - found.echo).abs() == imbalance
 
   // Sampling 80 times a cycle can miss the crest, and interpolation cuts it, by 0.08% each.
-  expect (F64(found.false_difference) - expected).abs() <= 0.002 * expected + 2.0
+  measured = found.false_difference else panic("there's no fault")
+  expect (F64(measured) - expected).abs() <= 0.002 * expected + 2.0
 }
 
 test "long but equal delays make no imbalance" {
@@ -52,4 +53,32 @@ test "each imbalance is measured by itself" {
     Imbalance { first: 200, last: 399, delay: 700, echo: 500, false_difference: 31 },
     Imbalance { first: 400, last: 599, delay: 6500, echo: 500, false_difference: 908 },
   ]
+}
+
+type Number = Int where 0 <= it < 800
+
+test "a real fault never moves an imbalance, or makes it look worse than on the healthy line" (
+  delays: List<(u8, End, u16)>,
+  load: i16,
+  faulty: List<(Number, i16)>,
+) {
+  link = link_with(
+    delays.map(((at, end, lag)) => "at {at}ms delay main {end} {end.other()} {lag}us").join("\n")
+  )
+
+  // Each of these samples reaches the threshold, since a weaker fault counts as load.
+  var recording = healthy(load)
+  for number, amps in Map.of_pairs(faulty) {
+    recording = with_fault(recording, number, number, Int(amps) + if amps < 0 { -300 } else { 300 })
+  }
+
+  end = each(End.all)
+  (before, after) = (imbalances(link, healthy(load), end), imbalances(link, recording, end))
+  expect after.size == before.size
+  for index, found in after {
+    expect found == Imbalance { ..before[index], false_difference: found.false_difference }
+    if found.false_difference is some(amps) {
+      expect before[index].false_difference is some(on_healthy) and amps <= on_healthy
+    }
+  }
 }

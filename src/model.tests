@@ -123,9 +123,14 @@ fn Model.difference(self, number: Int) -> Int {
 
 fn Model.is_faulty(self, number: Int) -> Bool { @difference(number) >= threshold }
 
-// The device's own current at the instant that it takes the remote sample for.
+// The instant that the device takes the remote sample for.
+fn Model.taken_for(self, end: End, number: Int) -> Int? {
+  (try @arrival(end.other(), number)) - (try @round_trip(end.other(), number)) / 2
+}
+
+// The device's own current at that instant.
 fn Model.misaligned(self, end: End, number: Int) -> Int? {
-  time = (try @arrival(end.other(), number)) - (try @round_trip(end.other(), number)) / 2
+  time = try @taken_for(end, number)
   if not (0 <= time <= (samples - 1) * @interval) { return none }
   own = @sent.at(end)
   (before, after) = (own[time / @interval].amps, own[time.ceil_div(@interval)].amps)
@@ -213,17 +218,28 @@ fn Model.unequal_delays(self, end: End, number: Int) -> (Int, Int)? {
   if delays.0 == delays.1 { none } else { delays }
 }
 
+fn Model.is_left_out(self, end: End, number: Int) -> Bool {
+  instants = [number * @interval, @taken_for(end, number) else panic("it was compared")]
+  numbers
+    .filter(other => @is_faulty(other))
+    .any(
+      faulty => instants.any(
+        time => F64((faulty * @interval - time).abs() * frequency) / 1.0e6 <= 0.5
+      )
+    )
+}
+
 fn Model.imbalance(self, end: End, stretch: [Int]) -> Imbalance? {
   (delay, echo) = try @unequal_delays(end, stretch[0])
-  shifts = stretch.filter_map(
-    number => ((try @misaligned(end, number)) - @sent.at(end)[number].amps).abs()
-  )
+  shifts = stretch
+    .filter(number => not @is_left_out(end, number))
+    .filter_map(number => ((try @misaligned(end, number)) - @sent.at(end)[number].amps).abs())
   Imbalance {
     first: stretch[0],
     last: try stretch.last(),
     delay,
     echo,
-    false_difference: try shifts.max(),
+    false_difference: shifts.max(),
   }
 }
 

@@ -204,13 +204,13 @@ fn describe(link: Link, recording: Recording, event: Event) -> Text {
       "{from} to {from.other()}: {describe_fate(link, from, fate, count)}"
     :imbalance(at, found) => {
       delays = "{ms(found.delay)} in, {ms(found.echo)} out, until {taken_at(link, found.last)}"
-      warning = if found.false_difference >= link.terms.threshold {
-        ", enough to disconnect"
-      } else {
-        ""
+      size = match found.false_difference {
+        none => "unknown, too near a fault"
+        some(amps) if amps >= link.terms.threshold => "{amps} A, enough to disconnect"
+        some(amps) => "{amps} A"
       }
 
-      "at {at}: {delays}; false difference {found.false_difference} A{warning}"
+      "at {at}: {delays}; false difference {size}"
     }
     :fault(fault) =>
       "aligned samples differ by up to {fault.peak} A, until {taken_at(link, fault.last)}"
