@@ -2,7 +2,6 @@
 
 ## Open questions about the spec
 
-- **Should a real fault's current count toward an imbalance's false difference?** It does now. With 2 ms in and 0.5 ms out, a healthy 1000 A gives 234 A. Add a 400 A fault and the line says "329 A, enough to disconnect", though that imbalance never disconnects the healthy line. The alternative is to leave out the samples in and around a fault.
 - **Should a device that sends its run and closes its whole connection be played to the end?** It isn't now. It keeps its seat, which also blocks a reset, and the run stops a few samples in, at a point that depends on the network. The alternative is to take in a whole run before answering it, and to play on when a reply can't be sent.
 
 ## Rules that must always hold
@@ -16,6 +15,7 @@
 7. Every disconnection gets one verdict, and no fault that a device sat through goes unreported.
 8. The same script and samples give the same timeline, however fast either device runs.
 9. A lost sample is never blamed for a disconnection that came before it was due, nor if it showed a real fault.
+10. No false difference comes from a sample with a faulty one within half a cycle of its own instant, or of the instant that the device takes it for. Every imbalance is listed all the same.
 
 ## Other rules that a user would notice
 

@@ -48,7 +48,10 @@ Samples can't show exactly when a fault began, and misaligned ones can show it b
 
 A lost sample is due when it would have arrived had nothing been dropped or cut. That's along the way that it set out on, with each fiber's delay as it would have stood on entering. It's on the ring until then, though its loss line has the time at which it was taken. The limit is that a device that gives up on a sample before it's due isn't explained by it.
 
-An imbalance's false difference is the most that the misalignment shifts the device's own current, in the samples of that stretch. That includes any current that the device feeds into a real fault.
+An imbalance's false difference is the most that the misalignment shifts the device's own current, in the samples of that stretch. A sample is left out if a faulty sample was taken within half a cycle, before or after, of its own instant or of the instant that the device takes it for. Exactly half a cycle counts as within. If none is left, the line ends `false difference unknown, too near a fault`. This changes no verdict, and has two limits:
+
+- A fault too weak to reach the threshold still counts as load.
+- A stretch's last half cycle may yet be left out while the run goes on.
 
 ## The script
 

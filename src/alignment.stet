@@ -158,7 +158,8 @@ pub fn imbalances(link: Link, recording: Recording, receiver: End) -> List<Imbal
     }
   }
 
-  // The harm of too low a figure, or none: a bad route is accepted. So no sample that counts is over.
+  // The harm of too low a figure, or none: a bad route is accepted. So no sample that counts has a
+  // larger one.
   claim every stretch in result {
     every number in stretch.first..=stretch.last {
       if counted(link, recording, receiver, number) is some(amps) {
@@ -170,6 +171,7 @@ pub fn imbalances(link: Link, recording: Recording, receiver: End) -> List<Imbal
   // Stretches are in order, and are only split by a gap or a change.
   claim every index in 1..result.size { are_apart(result[index - 1], result[index]) }
 
+  faulty = faulty_times(link.terms, recording)
   var found = List<Imbalance>()
   for number in 0..recording.size() {
     // The claims hold of the samples so far.
@@ -183,14 +185,58 @@ pub fn imbalances(link: Link, recording: Recording, receiver: End) -> List<Imbal
     Comparison { delay, echo, false_difference, .. } =
       compare(link, recording, receiver, number) else continue
     if delay == echo { continue }
+    taken = number * link.terms.interval
+    is_left_out = is_near(link.terms, faulty, taken)
+      or is_near(link.terms, faulty, assumed_time(taken + delay, delay + echo))
+    amps: Size? = if is_left_out { none } else { false_difference }
+    prove amps == counted(link, recording, receiver, number)
     if edit found.last() is some(open)
         and (open.last + 1, open.delay, open.echo) == (number, delay, echo) {
       open.last = number
-      open.false_difference = max(open.false_difference else 0, false_difference)
+      if not is_left_out {
+        open.false_difference = max(open.false_difference else 0, false_difference)
+      }
     } else {
-      found.push(Imbalance { first: number, last: number, delay, echo, false_difference })
+      found.push(Imbalance { first: number, last: number, delay, echo, false_difference: amps })
     }
   }
 
   found
+}
+
+// When each faulty sample was taken, in order.
+fn faulty_times(terms: Terms, recording: Recording) -> List<Int> {
+  claim result.is_sorted()
+  claim every number in 0..recording.size() {
+    if recording.aligned_difference(number) >= terms.threshold {
+      result.has(number * terms.interval)
+    }
+  }
+
+  claim every time in result {
+    any number in 0..recording.size() {
+      time == number * terms.interval and recording.aligned_difference(number) >= terms.threshold
+    }
+  }
+
+  var times = List<Int>()
+  for number in 0..recording.size() {
+    invariant times.is_sorted() and every time in times { time < number * terms.interval }
+
+    if recording.aligned_difference(number) >= terms.threshold {
+      times.push(number * terms.interval)
+    }
+  }
+
+  times
+}
+
+// Whether any of those times is within half a cycle of this one. They're searched by halves, since
+// half a cycle can hold a whole run.
+fn is_near(terms: Terms, times: [Int], time: Int) -> Bool {
+  proved require times.is_sorted()
+  claim result == times.any(each => 2 * (each - time).abs() * terms.frequency <= 1_000_000)
+
+  too_early = times.partition_point(each => each < time - terms.half_cycle())
+  times.get(too_early) is some(next) and next <= time + terms.half_cycle()
 }

@@ -25,6 +25,12 @@ pub fn Terms.cycle(self) -> Int {
   1_000_000 / @frequency
 }
 
+pub fn Terms.half_cycle(self) -> Int {
+  claim every micros: Int { (micros <= result) == (2 * micros * @frequency <= 1_000_000) }
+
+  500_000 / @frequency
+}
+
 // The most intervals that fit in half a cycle.
 pub fn Terms.half_cycle_steps(self) -> Int {
   claim every steps: Int {

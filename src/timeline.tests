@@ -66,7 +66,7 @@ test "the lines give the script's own threshold, deadline and fibers" {
          0.000ms  route        b to a: 2 samples by main, delay 0.000ms
          1.000ms  route        a to b: 7 samples by main, delay 0.000ms
          2.000ms  route        b to a: 1 sample by backup, delay 2.000ms
-         2.000ms  imbalance    at a: 2.000ms in, 0.000ms out, until 2.000ms; false difference 50 A, enough to disconnect
+         2.000ms  imbalance    at a: 2.000ms in, 0.000ms out, until 2.000ms; false difference unknown, too near a fault
          3.000ms  route        b to a: 5 samples by main, delay 0.000ms
          5.000ms  JUSTIFIED    a disconnects: aligned samples differed by 50 A at 6.000ms
          6.000ms  fault        aligned samples differ by up to 50 A, until 6.000ms
@@ -74,15 +74,18 @@ test "the lines give the script's own threshold, deadline and fibers" {
     total justified=1 link=0 missed=1 unexplained=0 undecided=0
 
     """
-  expect text_of(link, with_open(Recording { from }, :a, 5, 7))
-    .contains("misaligned samples differed by 57 A at 2.000ms; aligned, they differ by 7 A\n")
+  without_fault = text_of(link, with_open(Recording { from }, :a, 5, 7))
+  expect without_fault.contains("until 2.000ms; false difference 50 A, enough to disconnect\n")
+  expect without_fault.contains(
+    "misaligned samples differed by 57 A at 2.000ms; aligned, they differ by 7 A\n"
+  )
 }
 
 test "a false difference that equals the threshold is enough to disconnect" {
-  link = link_with("at 0ms reroute b backup")
-  expect text_of(link, with_fault(healthy(0), 400, 400, 300))
-    .contains("false difference 300 A, enough to disconnect\n")
-  expect text_of(link, with_fault(healthy(0), 400, 400, 299)).contains("false difference 299 A\n")
+  (amps, ending) = each((300, "300 A, enough to disconnect"), (299, "299 A"))
+  surge = steady([(:a, 100, 1000 + amps), (:b, 100, -1000 - amps)])
+  expect text_of(slow_ring("at 0ms delay main b a 12ms"), surge)
+    .contains("false difference {ending}\n")
 }
 
 test "a run with no samples has an empty timeline" {
