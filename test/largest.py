@@ -1,5 +1,5 @@
 #!/usr/bin/env python3
-"""Plays the largest runs through the built relay: the largest ring, look ahead and timeline."""
+"""Plays the largest runs through the built relay: the largest ring, searches and timeline."""
 import os
 import socket
 import subprocess
@@ -69,9 +69,18 @@ def serving(ring, **settings):
     assert relay.returncode == 0
 
 
-def play_with_one_late_fault(end):
-    lines = (f"sample {n} {150 * (n == SAMPLES - 1)} {breaker(n)}\n" for n in range(SAMPLES))
+def play_currents(end, amps_of):
+    lines = (f"sample {n} {amps_of(end, n)} {breaker(n)}\n" for n in range(SAMPLES))
     assert exchange(f"device {end}\n" + "".join(lines))[-1] == "done"
+
+
+def timeline_after(ring, amps_of):
+    with serving(ring), ThreadPoolExecutor(2) as pool:
+        list(pool.map(lambda end: play_currents(end, amps_of), "ab"))
+        started = time.monotonic()
+        lines = exchange("timeline\n")
+        print(f"{len(lines)} lines took {time.monotonic() - started:.1f} s")
+        return lines
 
 
 all_justified = f"total justified={SAMPLES} link=0 missed=0 unexplained=0 undecided=0"
@@ -88,12 +97,20 @@ with serving(script()), ThreadPoolExecutor(8) as pool:
 
 # The whole run fits in half a cycle, so every disconnection looks ahead to the last sample.
 ring = "frequency 1\ninterval 1us\nduration 250ms\nthreshold 300\nmain a 1us b\nbackup a 1us b\n"
-with serving(ring), ThreadPoolExecutor(2) as pool:
-    list(pool.map(play_with_one_late_fault, "ab"))
-    started = time.monotonic()
-    total = exchange("timeline\n")[-1]
-    print(f"the longest look ahead took {time.monotonic() - started:.1f} s")
-    assert total == all_justified, total
+total = timeline_after(ring, lambda _, n: 150 * (n == SAMPLES - 1))[-1]
+assert total == all_justified, total
+
+# Every sample is lost on the largest ring, and is due 500 samples later.
+ring = script() + "at 0s drop a\nat 0s cut main b main98\n"
+lines = timeline_after(ring, lambda end, _: 300 if end == "a" else -300)
+assert lines[-2].endswith("the remote sample of 498996.000ms was lost"), lines[-2]
+assert lines[-1] == f"total justified=0 link={SAMPLES - 500} missed=0 unexplained=500 undecided=0", lines[-1]
+
+# Half a cycle is 125,000 samples, and the first 100,000 are faulty. The load rises an amp a sample.
+ring = "frequency 1\ninterval 4us\nduration 1s\nthreshold 300\nmain a 4us b\nbackup a 84us b\nat 0s reroute b backup\n"
+lines = timeline_after(ring, lambda end, n: n + 1000 * (n < 100_000) if end == "a" else -n)
+endings = [line.split("; ")[1] for line in lines if "  imbalance  " in line]
+assert endings == ["false difference 10 A"] * 2, endings
 
 
 def check_long_names(name_size, losses):
