@@ -2,7 +2,7 @@
 
 ## Open questions about the spec
 
-- **Should a device that sends its run and closes its whole connection be played to the end?** It isn't now. It keeps its seat, which also blocks a reset, and the run stops a few samples in, at a point that depends on the network. The alternative is to take in a whole run before answering it, and to play on when a reply can't be sent.
+- **Should a sample be left out of a false difference if the device reads its own current off a faulty sample that's more than half a cycle away?** It isn't now. That takes an interval of more than half a cycle, where the usual one is a fortieth of that. Part of the fault's current then shows in the false difference. The alternative is to leave out a sample if either neighbor of the instant that it's taken for is faulty.
 
 ## Rules that must always hold
 
@@ -31,6 +31,7 @@
 - An UNDECIDED line has the time at which its fault began, even if the breaker opened and closed again since.
 - Breakers start closed. One that's already open when a fault comes hasn't missed it, and one that opens late gets both MISSED and a verdict.
 - The simulated device opens on a single sample that reaches the threshold, closes again after a quiet cycle, and ignores lost samples.
+- A verdict or a false difference that may yet change isn't marked.
 - A run starts once both devices have sent sample 0. A device that leaves after that stops the run, and the timeline stays until a reset. A reset is refused while a device is connected.
 - A device may be silent for a minute, and waits up to ten for the other. One that hangs up after sending a whole sample ahead, or its whole run, keeps its seat until the other dials in or that wait ends. One that has sent less gives it up, and is told which sample was expected.
 - Four timelines are sent at once. Other readers wait up to 30 s, and are then told that the relay is full.

@@ -83,26 +83,26 @@ Time is simulated, and is written in microseconds. Both devices take sample N at
 | relay | `ok N` | Both devices have sent sample N, and nothing more arrives in this step. |
 | relay | `done` | That was the last sample. |
 
-ROUND_TRIP is the sample's delay plus that of the last sample to have reached its sender, or `-` if none had. A device may send samples ahead, and close its sending side, as long as it keeps reading.
+ROUND_TRIP is the sample's delay plus that of the last sample to have reached its sender, or `-` if none had. A device may send samples ahead, and close its sending side, as long as it keeps reading. One that closes its whole connection isn't played to the end.
 
 ## What's proved, and what's only tested
 
 These are proved of the functions that work them out, for calls that return. They start from a script that's been read and from the recorded samples, and stop before anything is put into words.
 
 - **Deliveries.** A delivery has the value that was sent. Each sample that isn't lost is delivered once, in the step that it's due in, unless the run ends first. A lost one never is.
-- **Delays.** A sample's delay is the sum of the delays on its route, each as it stood when the sample entered that fiber. It's lost exactly when it's dropped or meets a cut, and the cut that's named is the first. Its round trip adds the delay of the last sample to have reached its sender.
+- **Delays.** A sample's delay is the sum of the delays on its route, each as it stood when the sample entered that fiber. It's lost exactly when it's dropped or meets a cut, and the cut that's named is the first. A lost one is due after that same sum, along the whole way. A sample's round trip adds the delay of the last sample to have reached its sender.
 - **Equal delays.** A sample makes no false difference if the two halves of its round trip are equal. None does if every sample that arrives, in either direction, has the same delay.
-- **Imbalances.** A device can compare a sample exactly when it isn't lost, it has a round trip, and the recording reaches the instant that the device takes it for. Every such sample whose two delays are unequal is in a stretch with those delays. A stretch ends exactly at a gap or at a change in either delay, and has the largest false difference of its samples.
+- **Imbalances.** A device can compare a sample exactly when it isn't lost, it has a round trip, and the recording reaches the instant that the device takes it for. Every such sample whose two delays are unequal is in a stretch with those delays. A stretch ends exactly at a gap or at a change in either delay. Its false difference is the largest of the samples that aren't left out as too near a fault, and is unknown exactly when they all are.
 - **Faults.** Every faulty sample is part of a fault, which ends exactly when more than a cycle of the script's frequency is quiet, and has the largest difference of its samples. A device has missed a fault exactly when it sat through one of its samples. Otherwise it's undecided exactly when its breaker is closed from one of them to the end.
-- **Verdicts.** On the timeline, every disconnection gets one verdict, which is JUSTIFIED, LINK or UNEXPLAINED as the table above says. So the link is never blamed if the recorded samples, aligned, reach the threshold from the deadline before a disconnection to half a cycle after it. A JUSTIFIED verdict names a faulty sample that counts, and names a later one only if it's the first that does. A LINK verdict names a sample that was lost or misaligned within the deadline before, and that wasn't faulty.
+- **Verdicts.** On the timeline, every disconnection gets one verdict, which is JUSTIFIED, LINK or UNEXPLAINED as the table above says. So the link is never blamed if the recorded samples, aligned, reach the threshold from the deadline before a disconnection to half a cycle after it. A JUSTIFIED verdict names a faulty sample that counts, and names a later one only if it's the first that does. A LINK verdict names a lost or misaligned sample that was due within the deadline before, and that wasn't faulty. It's the last to have misled the device, or the later of two that tie.
 - **Misses.** The timeline is in order of time. It has a MISSED line for every fault that a device sat through, and none for a sample that it didn't.
 
 The proofs about imbalances and LINK take as given what a device sees when the delays are unequal, and the size of the false difference. That's only tested, and so is the rest:
 
-- A slow model is compared, on random runs, with reading the script, each delivery and its order, what a device sees, and which lines the timeline has. That covers putting the route, loss, imbalance, fault and UNDECIDED lines on it, and listing a miss just once.
-- The size of a false difference is also compared with the formula 2 I sin(π f × imbalance / 2).
+- A slow model is compared, on random runs, with reading the script, each delivery and its order, what a device sees, when a lost sample is due, and which lines the timeline has. That covers putting the route, loss, imbalance, fault and UNDECIDED lines on it, and listing a miss just once.
+- The size of a false difference is also compared with the formula 2 I sin(π f × imbalance / 2). On random runs with the usual interval, adding faulty samples never makes it larger.
 - On a simulated network, random samples sent at any pace are passed on unchanged, and the timeline is that of just the samples that both devices sent. Seats, resets, time limits, shutdowns, a full relay, the commands and their exit codes are tested there too.
 - The example above and the largest runs are played through the built program, and so are timelines with the longest site names, under a memory limit.
-- The script's limits, the simulated device, which of several earlier samples a verdict names, and the timeline's wording have examples.
+- The script's limits, the simulated device, which of several earlier samples a JUSTIFIED verdict names, and the timeline's wording have examples.
 
 The ranges of the numbers in a script or a protocol line are checked at run time, as they're read.

@@ -309,3 +309,9 @@ test "a stretch's last half cycle is left out once a fault is recorded after it"
   so_far = Recording { from: Both { a: whole.from.a[..size], b: whole.from.b[..size] } }
   expect false_differences(events, so_far) == [ending, ending]
 }
+
+test "with samples over half a cycle apart, one that counts can be read off a faulty neighbor" {
+  // Half a cycle is 0.5 ms. a takes sample 99 for 0.25 ms later, a quarter of the way to the fault.
+  events = "frequency 1000\nat 99ms delay main b a 6500us\nat 100ms drop b"
+  expect false_differences(events, steady([(:a, 100, 2000)]))[0] == "false difference 250 A"
+}
