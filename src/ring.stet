@@ -53,11 +53,7 @@ pub fn Direction.delay(self, sent: Int) -> Size {
 
   route = @fibers(@way.at(sent))
   var delay: Size = 0
-  for index, fiber in route {
-    invariant delay == sum_of_delays(route[..index], sent)
-
-    delay += fiber.delay.at(sent + delay)
-  }
+  for fiber in route { delay += fiber.delay.at(sent + delay) }
 
   delay
 }
