@@ -40,7 +40,7 @@ spec fn lists_echoes(echoes: [Size?], incoming: Lane) -> Bool {
 }
 
 pub fn Link.new(script: Script) -> Link {
-  claim result.terms == script.terms
+  claim result.terms == script.terms and identical(result.ring, script.from)
   claim every end: End {
     every number in 0..script.terms.samples {
       result.from.at(end).fates[number] == script.from.at(end).fate(number * script.terms.interval)
