@@ -85,7 +85,7 @@ spec fn misleads(link: Link, recording: Recording, end: End, cause: Cause) -> Bo
   }
 }
 
-fn Cause.number(self) -> Size {
+spec fn Cause.number(self) -> Int {
   match self {
     :misaligned(number, _) | :lost(number) => number
   }
@@ -227,7 +227,7 @@ fn first_fault_from(link: Link, recording: Recording, from: Size) -> Size? {
   none
 }
 
-data Clue { time: Int, cause: Cause }
+data Clue { time: Int, number: Size, cause: Cause }
 
 // Whether the clue is the last thing that misled the device in the steps from `from` up to `until`.
 // A tie goes to the later sample.
@@ -269,18 +269,19 @@ fn latest_clue(link: Link, recording: Recording, end: End, step: Size) -> Clue? 
 
   clues = due.filter_map(number => clue_from(link, recording, end, number))
   prove every clue in clues {
-    misleads(link, recording, end, clue.cause)
-      and misled_at(link, recording, end, clue.cause.number()) == clue.time
+    clue.cause.number() == clue.number
+      and misleads(link, recording, end, clue.cause)
+      and misled_at(link, recording, end, clue.number) == clue.time
       and step * link.terms.interval <= clue.time < (step + 1) * link.terms.interval
   }
 
   prove every number in due {
     if misled_at(link, recording, end, number) is some(time) {
-      clues.any(clue => clue.time == time and clue.cause.number() == number)
+      clues.any(clue => clue.time == time and clue.number == number)
     }
   }
 
-  clues.max_by(clue => (clue.time, clue.cause.number()))
+  clues.max_by(clue => (clue.time, clue.number))
 }
 
 // When and how the remote sample with that number could have misled the device, if at all.
@@ -288,17 +289,19 @@ fn clue_from(link: Link, recording: Recording, end: End, number: Size) -> Clue? 
   require number < recording.size() <= link.terms.samples
   claim result?.time == misled_at(link, recording, end, number)
   claim if result is some(clue) {
-    clue.cause.number() == number and misleads(link, recording, end, clue.cause)
+    clue.number == number
+      and clue.cause.number() == number
+      and misleads(link, recording, end, clue.cause)
   }
 
   incoming = link.from.at(end.other())
   time = incoming.due_at(number)
   if incoming.fates[number] is not :arrives(_, _) {
     if recording.from.at(end)[number].amps.abs() < link.terms.threshold { return none }
-    return Clue { time, cause: :lost(number) }
+    return Clue { time, number, cause: :lost(number) }
   }
 
   comparison = try compare(link, recording, end, number)
   if comparison.delay == comparison.echo or comparison.seen < link.terms.threshold { return none }
-  Clue { time, cause: :misaligned(number, comparison) }
+  Clue { time, number, cause: :misaligned(number, comparison) }
 }
