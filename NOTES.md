@@ -2,7 +2,7 @@
 
 ## Open questions about the spec
 
-- **Should a sample be left out of a false difference if the device reads its own current off a faulty sample that's more than half a cycle away?** It isn't now. That takes an interval of more than half a cycle, where the usual one is a fortieth of that. Part of the fault's current then shows in the false difference. The alternative is to leave out a sample if either neighbor of the instant that it's taken for is faulty.
+None.
 
 ## Rules that must always hold
 
@@ -16,6 +16,9 @@
 8. The same script and samples give the same timeline, however fast either device runs.
 9. A lost sample is never blamed for a disconnection that came before it was due, nor if it showed a real fault.
 10. No false difference comes from a sample with a faulty one within half a cycle of its own instant, or of the instant that the device takes it for. Every imbalance is listed all the same.
+11. No slope hides a fault or a miss from the timeline, or gets the link blamed for a real fault.
+12. An imbalance is called restrained exactly when the script's slope is at least the one that it needs.
+13. A miss is never blamed on the slope or the link if one of that fault's faulty samples, from the line's time to a deadline later, arrived in time and reached the limit, both aligned and as the device saw it.
 
 ## Other rules that a user would notice
 
@@ -30,8 +33,8 @@
 - If several earlier samples could be named, a JUSTIFIED line names the last to leave the ring, and a LINK line the last to mislead the device. A tie goes to the later sample, and either line gives the time at which its sample was taken.
 - An UNDECIDED line has the time at which its fault began, even if the breaker opened and closed again since.
 - Breakers start closed. One that's already open when a fault comes hasn't missed it, and one that opens late gets both MISSED and a verdict.
-- The simulated device opens on a single sample that reaches the threshold, closes again after a quiet cycle, and ignores lost samples.
-- A verdict or a false difference that may yet change isn't marked.
+- The simulated device opens on a single sample whose difference reaches its limit, closes again after a quiet cycle, and ignores lost samples.
+- A verdict, a false difference or a needed slope that may yet change isn't marked.
 - A run starts once both devices have sent sample 0. A device that leaves after that stops the run, and the timeline stays until a reset. A reset is refused while a device is connected.
 - A device may be silent for a minute, and waits up to ten for the other. One that hangs up after sending a whole sample ahead, or its whole run, keeps its seat until the other dials in or that wait ends. One that has sent less gives it up, and is told which sample was expected.
 - Four timelines are sent at once. Other readers wait up to 30 s, and are then told that the relay is full.
