@@ -64,6 +64,7 @@ Times have units, as in `250us` or `1.5ms`, and `#` begins a comment. [scripts/r
 | `main a 500us b` | One way around the ring, as sites and the delays between them. Required. |
 | `backup a 2ms hill 3ms b` | The other way. Required. Each has up to 100 spans of up to 1 s. |
 | `frequency 50`, `interval 250us`, `deadline 40ms` | The line's hertz, the time between samples, and how long a device has to act. These are the defaults. |
+| `slope 30` | The percentage of its own current that a device raises its limit to. It's a whole number from 0 to 100, and the default is 0. |
 | `at 210ms reroute b backup` | The samples that b sends from then on take that way. Both ends start on `main`. |
 | `at 100ms delay backup hill a 4ms` | Sets the delay of the one fiber from hill to a. Each span has a fiber for each direction. |
 | `at 200ms cut main b a`, `at 350ms repair main b a` | Samples that enter that fiber while it's cut are lost. |
@@ -77,7 +78,7 @@ Time is simulated, and is written in microseconds. Both devices take sample N at
 
 | From | Line | Meaning |
 |-|-|-|
-| relay | `welcome FREQUENCY INTERVAL SAMPLES THRESHOLD DEADLINE` | The device is seated. |
+| relay | `welcome FREQUENCY INTERVAL SAMPLES THRESHOLD DEADLINE SLOPE` | The device is seated. SLOPE is only there if it's above 0. |
 | device | `sample N AMPS closed` or `… open` | N counts from 0. AMPS is the whole number of amps flowing into the line, within ±1,000,000. Opening the breaker is a disconnection. |
 | relay | `remote N AMPS ARRIVED ROUND_TRIP` | One of the other device's samples, which arrives before this one takes its next. There may be none, or several. |
 | relay | `ok N` | Both devices have sent sample N, and nothing more arrives in this step. |

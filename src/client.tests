@@ -101,6 +101,19 @@ test "a bad option or script gives exit code 2" with scenarios {
   })
 }
 
+test "a bad slope is refused with its line's number, and exit code 2" with scenarios {
+  with_relay(() => {
+    write_file("bad.txt", "{ring}\n\nslope {each("101", "-1", "30%", "2.5")}")
+    write_file("twice.txt", "{ring}\nslope 0\nslope 30")
+    (file, reason) = each(
+      ("bad.txt", "line 9: the slope is a whole number from 0 to 100"),
+      ("twice.txt", "line 9: this was already given"),
+    )
+    refused = run_command("serve --listen 127.0.0.1:8091 --script {file}")
+    expect refused.exit_code == 2 and refused.stderr.contains(reason)
+  })
+}
+
 test "a script may be 1 MiB, and no more" with scenarios {
   with_relay(() => {
     (size, exit_code) = each((1 << 20, 1), ((1 << 20) + 1, 2))
@@ -118,6 +131,8 @@ test "a reply that's cut short or out of place is a failure" with scenarios {
       ("timeline", "run finished: 1 of 1 samples, threshold 300 A\n"),
       ("reset", "done\n"),
       ("device a", "welcome 50\nok 0\ndone\n"),
+      ("device a", "welcome 50 1000 1 300 40000 101\nok 0\ndone\n"),
+      ("device a", "welcome 50 1000 1 300 40000 30 30\nok 0\ndone\n"),
       ("device a", "{welcome}remote 0 1000001 500 -\nok 0\ndone\n"),
       ("device a", "{welcome}ok 1\ndone\n"),
       ("device a", "{welcome}ok 0\n"),

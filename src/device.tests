@@ -139,7 +139,7 @@ test "a current beyond the protocol's range is an error" {
 fn lone_device(frequency: Hertz, load: Amps, infeeds: List<Infeed>, timing: Timing) -> Device {
   Device(
     Setup { end: :a, load, infeeds, timing },
-    Terms { frequency, interval: 1000, samples: 100, threshold: 300, deadline: 40_000 },
+    Terms { frequency, interval: 1000, samples: 100, threshold: 300, deadline: 40_000, slope: 0 },
   )
 }
 

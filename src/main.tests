@@ -38,6 +38,14 @@ fn receive(connection: Str) -> Text { send(connection, "") }
 const welcome = "welcome 50 1000 4 300 40000\n"
 const seat_taken = "error that end already has a device\n"
 
+test "the welcome ends with the slope, only if it's above 0" with scenarios {
+  (line, ending) = each(("slope 30", " 30"), ("slope 1", " 1"), ("slope 0", ""), ("", ""))
+  with_relay_for("duration 300ms\nthreshold 300\nmain a 500us b\nbackup a 900us b\n{line}", () => {
+    end = each(End.all)
+    expect send(end.name, "device {end}\n") == "welcome 50 250 1200 300 40000{ending}\n"
+  })
+}
+
 test "each end has one seat, which is free again once its device hangs up" with scenarios {
   with_relay(() => {
     expect send("a", "device a\n") == welcome

@@ -2,7 +2,7 @@
 import time { NanoDuration }
 import ./line { Both, End }
 import ./ring { Delay, Direction, Fiber, Way }
-import ./terms { Hertz, Interval, SampleCount, Terms, Threshold, Time }
+import ./terms { Hertz, Interval, SampleCount, Slope, Terms, Threshold, Time }
 
 const max_spans = 100
 
@@ -15,6 +15,7 @@ pub table Problem | message: LogLine {
   repeated        | "this was already given"
   bad_frequency   | "the frequency is from 1 to 1000 hertz"
   bad_threshold   | "the threshold is from 1 to 2000000 amps"
+  bad_slope       | "the slope is a whole number from 0 to 100"
   bad_interval    | "the interval is from 1us to 1s, in whole microseconds"
   bad_delay       | "a delay is from 0us to 1s, in whole microseconds"
   bad_time        | "a time is from 0us to 250000s, in whole microseconds"
@@ -47,6 +48,7 @@ type Draft {
   frequency: Hertz = 50,
   interval: Interval = 250,
   deadline: Time = 40_000,
+  slope: Slope = 0,
   duration: Time? = none,
   threshold: Threshold? = none,
   from: Both<Direction> = Both {
@@ -71,6 +73,7 @@ fn Draft.read_line(edit self, words: [Str]) {
   match words {
     ["frequency", word] => @frequency = parse_hertz(word) else fail Problem.bad_frequency
     ["threshold", word] => @threshold = parse_threshold(word) else fail Problem.bad_threshold
+    ["slope", word] => @slope = parse_slope(word) else fail Problem.bad_slope
     ["interval", word] => @interval = parse_interval(word) else fail Problem.bad_interval
     ["duration", word] => @duration = parse_time(word)
     ["deadline", word] => @deadline = parse_time(word)
@@ -132,6 +135,7 @@ fn Draft.finish(take self) -> Script {
       samples,
       threshold,
       deadline: @deadline,
+      slope: @slope,
     },
     from: @from,
   }
@@ -145,6 +149,7 @@ fn parse_end(word: Str) -> End { End.from_name(word) else fail Problem.bad_end }
 fn parse_way(word: Str) -> Way { Way.from_name(word) else fail Problem.bad_way }
 fn parse_hertz(word: Str) -> Hertz? { Hertz.of(try word.to_int()) }
 fn parse_interval(word: Str) -> Interval? { Interval.of(try parse_micros(word)) }
+fn parse_slope(word: Str) -> Slope? { Slope.of(try word.to_int()) }
 fn parse_threshold(word: Str) -> Threshold? { Threshold.of(try word.to_int()) }
 
 // A part of a microsecond is refused, since rounding it would change the sum along a route.

@@ -1,11 +1,25 @@
 const ring_lines = "main a 500us b\nbackup a 2ms hill 3ms mill 1.5ms b\n"
 const base = "duration 1s\nthreshold 300\n{ring_lines}"
 
-test "frequency, interval and deadline have defaults" {
-  expect parse(base).terms
-    == Terms { frequency: 50, interval: 250, samples: 4000, threshold: 300, deadline: 40_000 }
-  expect parse("{base}frequency 60 # hertz\n\n  interval 300us\r\ndeadline 0.1s").terms
-    == Terms { frequency: 60, interval: 300, samples: 3334, threshold: 300, deadline: 100_000 }
+test "frequency, interval, deadline and slope have defaults" {
+  expect parse(base).terms == Terms {
+    frequency: 50,
+    interval: 250,
+    samples: 4000,
+    threshold: 300,
+    deadline: 40_000,
+    slope: 0,
+  }
+
+  expect parse("{base}frequency 60 # hertz\n\n  interval 300us\r\ndeadline 0.1s\nslope 30").terms
+    == Terms {
+      frequency: 60,
+      interval: 300,
+      samples: 3334,
+      threshold: 300,
+      deadline: 100_000,
+      slope: 30,
+    }
 }
 
 test "each direction is rerouted by itself" {
@@ -43,6 +57,12 @@ const mistakes: List<(Text, Problem)> = [
   ("main a 1ms b", :repeated),
   ("frequency 0", :bad_frequency),
   ("frequency 1001", :bad_frequency),
+  ("slope 101", :bad_slope),
+  ("slope -1", :bad_slope),
+  ("slope 30%", :bad_slope),
+  ("slope 2.5", :bad_slope),
+  ("slope", :unknown_line),
+  ("slope 30 40", :unknown_line),
   ("interval 0us", :bad_interval),
   ("interval 1000001us", :bad_interval),
   ("deadline 40", :bad_time),
@@ -91,7 +111,7 @@ fn main_with(spans: Size) -> Text {
 
 test "each limit is allowed, and nothing past it" {
   rest = "backup a 0us b\nfrequency 1000\ninterval 1s\nduration 250000s\ndeadline 250000s\n"
-  script = parse("{main_with(100)}{rest}threshold 2000000")
+  script = parse("{main_with(100)}{rest}threshold 2000000\nslope 100")
   expect script.from.at(each(End.all)).fate(0) == :arrives(:main, 100_000_000)
   expect script.terms == Terms {
     frequency: 1000,
@@ -99,6 +119,7 @@ test "each limit is allowed, and nothing past it" {
     samples: 250_000,
     threshold: 2_000_000,
     deadline: 250_000_000_000,
+    slope: 100,
   }
 
   expect parse(main_with(101)) fails Error { problem: :bad_route, .. }

@@ -8,6 +8,7 @@ pub type Interval = Int where 1 <= it <= 1_000_000
 pub type SampleCount = Int where 1 <= it <= max_samples
 pub type SampleNumber = Int where 0 <= it < max_samples
 pub type Threshold = Int where 1 <= it <= 2_000_000
+pub type Slope = Int where 0 <= it <= 100
 pub type Time = Int where 0 <= it <= max_samples * 1_000_000
 
 pub data Terms {
@@ -16,6 +17,7 @@ pub data Terms {
   samples: SampleCount,
   threshold: Threshold,  // A difference of this many amps, or more, is a fault.
   deadline: Time,        // How long a device may take to act on a sample.
+  slope: Slope,          // A device raises its limit to this percentage of its current.
 }
 
 // The length of one cycle of the line's current.

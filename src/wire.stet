@@ -1,23 +1,29 @@
 // The lines that pass between the relay and a device.
 import ./line { Amps, Breaker, Sample }
 import ./link { Delivery }
-import ./terms { Hertz, Interval, SampleCount, SampleNumber, Terms, Threshold, Time }
+import ./terms { Hertz, Interval, SampleCount, SampleNumber, Slope, Terms, Threshold, Time }
 
 pub const max_line_size = 256
 
 pub fn welcome_line(terms: Terms) -> Text {
-  "welcome {terms.frequency} {terms.interval} {terms.samples} {terms.threshold} {terms.deadline}\n"
+  slope = if terms.slope > 0 { " {terms.slope}" } else { "" }
+  "welcome {terms.frequency} {terms.interval} {terms.samples} {terms.threshold} {terms.deadline}{slope}\n"
 }
 
 pub fn parse_welcome(line: Str) -> Terms? {
-  ["welcome", frequency, interval, samples, threshold, deadline] =
-    line.words().list() else return none
+  words = line.words().list()
+  ["welcome", frequency, interval, samples, threshold, deadline, ..] = words else return none
   Terms {
     frequency: try Hertz.of(try frequency.to_int()),
     interval: try Interval.of(try interval.to_int()),
     samples: try SampleCount.of(try samples.to_int()),
     threshold: try Threshold.of(try threshold.to_int()),
     deadline: try Time.of(try deadline.to_int()),
+    slope: match words[6..] {
+      [] => 0
+      [slope] => try Slope.of(try slope.to_int())
+      else => return none
+    },
   }
 }
 
