@@ -1,9 +1,10 @@
 // A simulated protection device. It plays a sine wave, and opens its breaker when its own current
-// and the remote one differ by the threshold. The wave goes on whatever the breaker does.
+// and the remote one differ by its limit. The wave goes on whatever the breaker does.
 import math { tau }
 import ./alignment { assumed_time, current_at }
 import ./line { Amps, Breaker, End, Sample }
 import ./link { Delivery }
+import ./restraint { Restraint }
 import ./terms { Terms }
 
 // How a device knows when a remote sample was taken: from half of the round trip, or exactly.
@@ -15,9 +16,17 @@ pub data Infeed { start: Duration, length: Duration, amps: Amps }
 // `load` is the peak of the current that flows from a to b.
 pub data Setup { end: End, load: Amps, infeeds: List<Infeed>, timing: Timing }
 
-pub type Device { setup: Setup, terms: Terms, taken: List<Sample> = [], last_alarm: Size? = none }
+pub type Device {
+  setup: Setup,
+  terms: Terms,
+  restraint: Restraint,
+  taken: List<Sample> = [],
+  last_alarm: Size? = none,
+}
 
-pub fn Device.new(take setup: Setup, terms: Terms) -> Device { Device { setup, terms } }
+pub fn Device.new(take setup: Setup, terms: Terms) -> Device {
+  Device { setup, terms, restraint: Restraint(terms) }
+}
 
 pub data TooMuchCurrent {}
 
@@ -27,6 +36,7 @@ pub fn Device.take_sample(edit self, received: [Delivery]) -> Sample {
 
   // The new current is kept first, since a remote sample may have to be matched against it.
   @taken.push(Sample { amps: @current(number * @terms.interval), breaker: :closed })
+  @restraint.add(@taken[number].amps)
   if received.any(delivery => @is_alarming(delivery)) { @last_alarm = number }
   @taken[number].breaker = @breaker(number)
   @taken[number]
@@ -50,7 +60,7 @@ fn Device.is_alarming(self, remote: Delivery) -> Bool {
   }
 
   current_at(@taken, @terms.interval, time) is some(own)
-    and (own + remote.amps).abs() >= @terms.threshold
+    and (own + remote.amps).abs() >= @restraint.limit(remote.arrived)
 }
 
 // It closes again after a quiet cycle, so that one run can test it many times.

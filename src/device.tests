@@ -7,9 +7,13 @@ import ./timeline
 
 // Runs two devices against each other, with a feeding the faults.
 fn play(link: Link, load: Amps, infeeds: List<Infeed>, timing: Timing) -> Recording {
+  play_both(link, load, Both { a: infeeds, b: [] }, timing)
+}
+
+fn play_both(link: Link, load: Amps, infeeds: Both<List<Infeed>>, timing: Timing) -> Recording {
   var devices = Both {
-    a: Device(Setup { end: :a, load, infeeds, timing }, link.terms),
-    b: Device(Setup { end: :b, load, infeeds: [], timing }, link.terms),
+    a: Device(Setup { end: :a, load, infeeds: infeeds.a, timing }, link.terms),
+    b: Device(Setup { end: :b, load, infeeds: infeeds.b, timing }, link.terms),
   }
 
   var sent = Both { a: List<Amps>(), b: List<Amps>() }
@@ -131,6 +135,50 @@ test "an imbalance that lasts only during a fault is listed, but not measured" {
   ]
 }
 
+// The timeline of a route with 0.4 ms of imbalance, when 10 kA more flows through it from 100 ms to
+// 160 ms. a feeds the real faults.
+fn with_outside_fault(slope_line: Str, real_faults: List<Infeed>) -> List<Text> {
+  link = Link(script.parse("""
+    duration 300ms
+    threshold 300
+    main a 500us b
+    backup a 900us b
+    at 0ms reroute b backup
+    {slope_line}
+    """))
+  outside = Infeed { start: 100ms, length: 60ms, amps: 10_000 }
+  infeeds = Both { a: real_faults + [outside], b: [Infeed { ..outside, amps: -10_000 }] }
+  recording = play_both(link, 1000, infeeds, :echo)
+  timeline.build(link, recording).map(entry => copy entry.line(link, recording).trim())
+}
+
+// Those that have that word, up to any colon.
+fn heads_with(word: Str, lines: [Text]) -> List<Text> {
+  lines.filter(line => line.contains(word)).map(line => copy line.cut(':').0)
+}
+
+test "a slope that's steep enough rides through an outside fault" {
+  expect heads_with("disconnects", with_outside_fault("slope 27", [])) == []
+  expect heads_with("disconnects", with_outside_fault(each("slope 26", "slope 0", ""), []))
+    == ["101.000ms  LINK         a disconnects", "101.000ms  LINK         b disconnects"]
+}
+
+test "a slope leaves a weak fault in sight once the outside one is over" {
+  lines = with_outside_fault("slope 30", [Infeed { start: 200ms, length: 60ms, amps: 600 }])
+  expect heads_with("disconnects", lines)
+    == ["202.250ms  JUSTIFIED    a disconnects", "202.250ms  JUSTIFIED    b disconnects"]
+}
+
+test "a fault that the slope hides from the devices is still on the timeline" {
+  lines = with_outside_fault("slope 30", [Infeed { start: 110ms, length: 50ms, amps: 2000 }])
+  expect heads_with("disconnects", lines) == []
+  expect lines.count(line => line.starts_with("110.500ms  fault ")) == 1
+  expect heads_with("MISSED", lines) == [
+    "110.500ms  MISSED       a stays closed for the whole deadline of 40.000ms",
+    "110.500ms  MISSED       b stays closed for the whole deadline of 40.000ms",
+  ]
+}
+
 test "a current beyond the protocol's range is an error" {
   expect play(link_with(""), 999_000, [fault], :echo) fails TooMuchCurrent {}
 }
@@ -184,6 +232,25 @@ test "only a device that times by echo needs a round trip, and is misled by it" 
   expect breaker_after(:echo, -1000, 1598) == :closed
   expect breaker_after(:echo, -1000, 1600) == :open
   expect breaker_after(:gps, -1000, 1600) == :closed
+}
+
+test "a device with a slope opens at its limit, which the sample after an arrival doesn't raise" {
+  // Its samples are 0 A, 707 A and 1000 A, and it takes the remote one for its own sample 0.
+  (arrived, limit) = each((999, 300), (1000, 354), (1999, 354))
+  (amps, breaker) = each((limit, Breaker.open), (-limit, Breaker.open), (limit - 1, Breaker.closed))
+  terms = Terms {
+    frequency: 125,
+    interval: 1000,
+    samples: 3,
+    threshold: 300,
+    deadline: 1000,
+    slope: 50,
+  }
+
+  var device = Device(Setup { end: :a, load: 1000, infeeds: [], timing: each(Timing.all) }, terms)
+  _ = device.take_currents(arrived / 1000 + 1)
+  remote = Delivery { number: 0, amps, arrived, round_trip: 2 * arrived }
+  expect device.take_sample([remote]).breaker == breaker
 }
 
 test "a device closes again after a quiet cycle of the script's frequency" {

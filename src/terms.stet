@@ -33,6 +33,15 @@ pub fn Terms.half_cycle(self) -> Int {
   500_000 / @frequency
 }
 
+// The most intervals that fit in a cycle.
+pub fn Terms.cycle_steps(self) -> Int {
+  claim every steps: Int {
+    (steps <= result) == (steps * @interval * @frequency <= 1_000_000)
+  }
+
+  1_000_000 / (@interval * @frequency)
+}
+
 // The most intervals that fit in half a cycle.
 pub fn Terms.half_cycle_steps(self) -> Int {
   claim every steps: Int {
