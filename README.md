@@ -36,7 +36,7 @@ A line is faulty when the two samples of one instant add up to the threshold or 
 | Outcome | Meaning |
 |-|-|
 | JUSTIFIED | A device disconnected, and faulty samples were taken, or were still on the ring, within the deadline before. Or one was taken after it, by half a cycle of the script's frequency or less. |
-| LINK | There were none. But within the deadline before, a sample arrived whose misalignment took the difference to the threshold, or a lost one was due, and the device's own sample of the same number reaches it. |
+| LINK | There were none. But within the deadline before, a sample arrived whose misalignment took the difference to the device's limit, or a lost one was due, and the device's own sample of the same number reaches that limit. |
 | UNEXPLAINED | Neither holds, so suspect the device. |
 | MISSED | A breaker stayed closed from a faulty sample until the deadline ran out. It's listed once for each fault and device. |
 | UNDECIDED | The breaker is still closed after a fault, but the samples end before the deadline. |

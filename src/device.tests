@@ -2,7 +2,7 @@ import ./fixtures { link_with }
 import ./line { Both, Recording }
 import ./link { Link }
 import ./script
-import ./terms { Hertz }
+import ./terms { Hertz, Slope }
 import ./timeline
 
 // Runs two devices against each other, with a feeding the faults.
@@ -272,17 +272,19 @@ test "whatever the ring does, a sound device always has a reason, and GPS is nev
   changes: List<(u8, Change)>,
   load: i16,
   faults: List<(u8, u8, i8)>,
+  slope: Slope,
 ) {
   link = link_with(
-    changes
-      .map(
-        ((at, change)) => "at {at}ms " + match change {
-          :reroute(end, is_main) => "reroute {end} {if is_main { "main" } else { "backup" }}"
-          :delay(end, micros) => "delay main {end} {end.other()} {micros}us"
-          :drop(end, starts) => "{if starts { "drop" } else { "resume" }} {end}"
-        }
-      )
-      .join("\n")
+    "slope {each(0, slope)}\n"
+      + changes
+        .map(
+          ((at, change)) => "at {at}ms " + match change {
+            :reroute(end, is_main) => "reroute {end} {if is_main { "main" } else { "backup" }}"
+            :delay(end, micros) => "delay main {end} {end.other()} {micros}us"
+            :drop(end, starts) => "{if starts { "drop" } else { "resume" }} {end}"
+          }
+        )
+        .join("\n")
   )
   infeeds = faults.map(((start, length, amps)) => Infeed {
     start: Int(start) * 1ms,

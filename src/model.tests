@@ -6,6 +6,7 @@ import ./line { Both, Breaker, End, Recording, Sample }
 import ./link { Link }
 import ./ring { Fate, Way }
 import ./script
+import ./terms { Slope }
 import ./timeline { Entry }
 
 const frequency = 1000
@@ -88,6 +89,7 @@ fn due(events: [Event], tick: Int, sender: End, number: Int) -> Int {
 data Model {
   interval: Int,
   deadline: Int,
+  slope: Int,
   fates: Both<List<Fate>>,
   due: Both<List<Int>>,
   sent: Both<List<Sample>>,
@@ -137,11 +139,21 @@ fn Model.misaligned(self, end: End, number: Int) -> Int? {
   before + (after - before) * (time % @interval) / @interval
 }
 
+// The device's limit for that remote sample, if it had that slope.
+fn Model.limit(self, end: End, number: Int, slope: Int) -> Int {
+  last = numbers.last_where(own => own * @interval <= @due.at(end.other())[number])
+    else panic("sample 0 is taken at 0")
+  cycle = numbers.filter(own => 0 <= (last - own) * @interval * frequency <= 1_000_000)
+  largest = cycle.map(own => @sent.at(end)[own].amps.abs()).max() else panic("it has the last")
+  max((slope * largest + 99) / 100, threshold)
+}
+
 fn Model.misleads(self, end: End, number: Int, now: Int) -> Bool {
   if not (now - @deadline <= @due.at(end.other())[number] < now) { return false }
-  if @arrival(end.other(), number) is none { return @sent.at(end)[number].amps.abs() >= threshold }
+  limit = @limit(end, number, @slope)
+  if @arrival(end.other(), number) is none { return @sent.at(end)[number].amps.abs() >= limit }
   @misaligned(end, number) is some(own)
-    and (own + @sent.at(end.other())[number].amps).abs() >= threshold
+    and (own + @sent.at(end.other())[number].amps).abs() >= limit
 }
 
 fn Model.verdict(self, end: End, opening: Int) -> Text {
@@ -274,15 +286,19 @@ test "deliveries and every kind of line on the timeline agree with a slow model"
   load: [Current; samples],
   faulty: List<(Number, Current)>,
   open: [(Bool, Bool); samples],
+  any_slope: Slope,
 ) {
   // Short ticks show an error of one microsecond, and longer ones let the run outlast half a cycle.
   // With the longest, five samples make a cycle, so a run can hold several faults.
   tick = each(1, 10, 50)
   (interval, deadline) = (interval_ticks * tick, deadline_ticks * tick)
+
+  // With a slope, the load is heavier, so that most slopes raise the limit above the threshold.
+  (slope, gain) = each((0, 1), (any_slope, 4))
   var sent = Both { a: List<Sample>(), b: List<Sample>() }
   for number, (at_a, at_b) in open {
-    sent.a.push(Sample { amps: load[number], breaker: if at_a { :open } else { :closed } })
-    sent.b.push(Sample { amps: -load[number], breaker: if at_b { :open } else { :closed } })
+    sent.a.push(Sample { amps: gain * load[number], breaker: if at_a { :open } else { :closed } })
+    sent.b.push(Sample { amps: -gain * load[number], breaker: if at_b { :open } else { :closed } })
   }
 
   for (number, amps) in faulty { sent.b[number].amps = amps }
@@ -296,13 +312,14 @@ test "deliveries and every kind of line on the timeline agree with a slow model"
     b: numbers.map(number => due(events, tick, :b, number)),
   }
 
-  model = Model { interval, deadline, fates, due: due_times, sent }
+  model = Model { interval, deadline, slope, fates, due: due_times, sent }
   link = Link(script.parse("""
     frequency {frequency}
     interval {interval}us
     duration {samples * interval}us
     threshold {threshold}
     deadline {deadline}us
+    slope {slope}
     main a {2 * tick}us b
     backup a {5 * tick}us x {6 * tick}us b
     {events.map(event => event.line(tick)).join("\n")}

@@ -315,3 +315,30 @@ test "with samples over half a cycle apart, one that counts can be read off a fa
   events = "frequency 1000\nat 99ms delay main b a 6500us\nat 100ms drop b"
   expect false_differences(events, steady([(:a, 100, 2000)]))[0] == "false difference 250 A"
 }
+
+// The changes that have a healthy line carry that current in one sample.
+fn through_at(number: Size, amps: Amps) -> List<(End, Size, Amps)> {
+  [(:a, number, amps), (:b, number, -amps)]
+}
+
+test "a lost sample only explains a disconnection if the device's own reaches its limit" {
+  // Sample 100 is due at 106 ms, so its limit goes by samples 86 to 106.
+  events = "slope 50\n{one_dropped}"
+  expect verdict_line(events, steady(through_at(each(86, 106), -2001)), 107) == unexplained
+  (number, amps) = each((85, -2001), (107, -2001), (86, -2000), (106, -2000))
+  expect verdict_line(events, steady(through_at(number, amps)), 107) == blames_loss_of("100.000ms")
+}
+
+test "a misaligned sample only explains a disconnection if its difference reaches the limit" {
+  // a takes sample 100 for 103 ms, when the load is 2000 A, and so sees a difference of 1000 A.
+  events = "at 100ms delay main b a 12ms\nat 101ms delay main b a 6ms"
+  surge = steady(through_at(103, 2000))
+  expect verdict_line("slope 50\n{events}", surge, 113)
+    .contains("misaligned samples differed by 1000 A at 100.000ms")
+  expect verdict_line("slope 51\n{events}", surge, 113) == unexplained
+}
+
+test "a fault that's below the limit still justifies a disconnection" {
+  expect verdict_line("slope 50\n{each("", one_dropped)}", steady([(:b, 100, -501)]), 107)
+    == "JUSTIFIED    a disconnects: aligned samples differed by 499 A at 100.000ms"
+}

@@ -2,6 +2,7 @@
 import ./alignment { Comparison, compare }
 import ./line { End, Recording, Sample }
 import ./link { Link }
+import ./restraint { Restraint, reaches_limit }
 
 // How the link could have misled a device about the remote sample with that number.
 pub type Cause = misaligned(number: Size, comparison: Comparison) | lost(number: Size)
@@ -78,10 +79,20 @@ spec fn misleads(link: Link, recording: Recording, end: End, cause: Cause) -> Bo
     :misaligned(number, comparison) => number < recording.size() <= link.terms.samples
       and compare(link, recording, end, number) == comparison
       and comparison.delay != comparison.echo
-      and comparison.seen >= link.terms.threshold
+      and reaches_limit(
+        link.terms,
+        recording.from.at(end),
+        due_at(link, end.other(), number),
+        comparison.seen,
+      )
     :lost(number) => number < recording.size() <= link.terms.samples
       and link.from.at(end.other()).fates[number] is not :arrives(_, _)
-      and recording.from.at(end)[number].amps.abs() >= link.terms.threshold
+      and reaches_limit(
+        link.terms,
+        recording.from.at(end),
+        due_at(link, end.other(), number),
+        recording.from.at(end)[number].amps.abs(),
+      )
   }
 }
 
@@ -158,6 +169,7 @@ pub fn disconnections(link: Link, recording: Recording, end: End) -> List<Discon
     }
   }
 
+  restraint = Restraint.of(link.terms, recording.from.at(end))
   var found = List<Disconnection>()
   var fault: Size? = none  // Of the faulty samples so far, the one that settles last.
   var coming = first_fault_from(link, recording, 0)  // The first that's still to come.
@@ -213,7 +225,7 @@ pub fn disconnections(link: Link, recording: Recording, end: End) -> List<Discon
     }
 
     // A breaker is reported at the start of its step, so this only counts for later ones.
-    clue = latest_clue(link, recording, end, step) else clue
+    clue = latest_clue(link, recording, end, restraint, step) else clue
   }
 
   found
@@ -253,8 +265,15 @@ spec fn is_latest(
 }
 
 // Returns the last thing in the step that could have misled the device.
-fn latest_clue(link: Link, recording: Recording, end: End, step: Size) -> Clue? {
+fn latest_clue(
+  link: Link,
+  recording: Recording,
+  end: End,
+  restraint: Restraint,
+  step: Size,
+) -> Clue? {
   require step < recording.size() <= link.terms.samples
+  proved require restraint.follows(link.terms, recording.from.at(end))
   claim is_latest(result, link, recording, end, step, step + 1)
 
   due = link.from.at(end.other()).due_in(step)
@@ -267,7 +286,7 @@ fn latest_clue(link: Link, recording: Recording, end: End, step: Size) -> Clue? 
     }
   }
 
-  clues = due.filter_map(number => clue_from(link, recording, end, number))
+  clues = due.filter_map(number => clue_from(link, recording, end, restraint, number))
   prove every clue in clues {
     clue.cause.number() == clue.number
       and misleads(link, recording, end, clue.cause)
@@ -285,8 +304,15 @@ fn latest_clue(link: Link, recording: Recording, end: End, step: Size) -> Clue? 
 }
 
 // When and how the remote sample with that number could have misled the device, if at all.
-fn clue_from(link: Link, recording: Recording, end: End, number: Size) -> Clue? {
+fn clue_from(
+  link: Link,
+  recording: Recording,
+  end: End,
+  restraint: Restraint,
+  number: Size,
+) -> Clue? {
   require number < recording.size() <= link.terms.samples
+  proved require restraint.follows(link.terms, recording.from.at(end))
   claim result?.time == misled_at(link, recording, end, number)
   claim if result is some(clue) {
     clue.number == number
@@ -297,11 +323,11 @@ fn clue_from(link: Link, recording: Recording, end: End, number: Size) -> Clue? 
   incoming = link.from.at(end.other())
   time = incoming.due_at(number)
   if incoming.fates[number] is not :arrives(_, _) {
-    if recording.from.at(end)[number].amps.abs() < link.terms.threshold { return none }
+    if recording.from.at(end)[number].amps.abs() < restraint.limit(time) { return none }
     return Clue { time, number, cause: :lost(number) }
   }
 
   comparison = try compare(link, recording, end, number)
-  if comparison.delay == comparison.echo or comparison.seen < link.terms.threshold { return none }
+  if comparison.delay == comparison.echo or comparison.seen < restraint.limit(time) { return none }
   Clue { time, number, cause: :misaligned(number, comparison) }
 }
