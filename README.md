@@ -17,7 +17,7 @@ Build it with `stet build`, and then:
 Among the timeline's lines are these:
 
        210.000ms  route        b to a: 760 samples by backup, delay 6.500ms
-       210.000ms  imbalance    at a: 6.500ms in, 0.500ms out, until 399.750ms; false difference 908 A, enough to disconnect
+       210.000ms  imbalance    at a: 6.500ms in, 0.500ms out, until 399.750ms; false difference 908 A, enough to disconnect; needs a slope of 91%
        216.750ms  LINK         a disconnects: misaligned samples differed by 809 A at 210.000ms; aligned, they differ by 0 A
        600.250ms  fault        aligned samples differ by up to 4000 A, until 659.750ms
        601.000ms  JUSTIFIED    a disconnects: aligned samples differed by 1236 A at 601.000ms

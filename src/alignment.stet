@@ -3,7 +3,8 @@
 // was taken by half of the imbalance, and compares it with its own current from another instant.
 import ./line { End, Recording, Sample }
 import ./link { Link }
-import ./terms { Interval, Terms }
+import ./restraint { Restraint, is_enough, reaches, steeper, through_current_at }
+import ./terms { Interval, Slope, Terms }
 
 // When such a device believes that a sample was taken.
 pub fn assumed_time(arrived: Int, round_trip: Size) -> Int { arrived - round_trip / 2 }
@@ -92,8 +93,16 @@ pub fn compare(link: Link, recording: Recording, receiver: End, number: Size) ->
 }
 
 // A stretch of remote samples that share the same unequal delays. Its false difference is the
-// largest of those that aren't near a fault, or none if they all are.
-pub data Imbalance { first: Size, last: Size, delay: Size, echo: Size, false_difference: Size? }
+// largest of those that aren't near a fault, or none if they all are. `needed_slope` is the least
+// that keeps each of those below its own limit, or none if no slope does.
+pub data Imbalance {
+  first: Size,
+  last: Size,
+  delay: Size,
+  echo: Size,
+  false_difference: Size?,
+  needed_slope: Slope?,
+}
 
 // Whether no faulty sample was taken within half a cycle of that time, before or after.
 spec fn is_clear(terms: Terms, recording: Recording, time: Int) -> Bool {
@@ -116,6 +125,21 @@ spec fn counted(link: Link, recording: Recording, receiver: End, number: Int) ->
   } else {
     none
   }
+}
+
+// Whether that sample counts, and its false difference reaches its limit at that slope.
+spec fn is_enough_to_disconnect(
+  link: Link,
+  recording: Recording,
+  receiver: End,
+  number: Int,
+  slope: Int,
+) -> Bool {
+  opaque
+  if not (0 <= number < recording.size() <= link.terms.samples) { return false }
+  amps = counted(link, recording, receiver, number) else return false
+  due = link.ring.at(receiver.other()).due_at(number * link.terms.interval)
+  reaches(link.terms, slope, through_current_at(link.terms, recording.from.at(receiver), due), amps)
 }
 
 // Whether the receiver can compare that sample, and it has the stretch's delays.
@@ -168,10 +192,21 @@ pub fn imbalances(link: Link, recording: Recording, receiver: End) -> List<Imbal
     }
   }
 
+  // The harm of too low a slope is a false alarm, and of too high a one, a fault that's missed for
+  // nothing. So the needed slope and all above it restrain every sample, and no lower one does.
+  claim every stretch in result {
+    every slope: Slope {
+      is_enough(slope, stretch.needed_slope) == every number in stretch.first..=stretch.last {
+        not is_enough_to_disconnect(link, recording, receiver, number, slope)
+      }
+    }
+  }
+
   // Stretches are in order, and are only split by a gap or a change.
   claim every index in 1..result.size { are_apart(result[index - 1], result[index]) }
 
   faulty = faulty_times(link.terms, recording)
+  restraint = Restraint.of(link.terms, recording.from.at(receiver))
   var found = List<Imbalance>()
   for number in 0..recording.size() {
     // The claims hold of the samples so far.
@@ -190,14 +225,28 @@ pub fn imbalances(link: Link, recording: Recording, receiver: End) -> List<Imbal
       or is_near(link.terms, faulty, assumed_time(taken + delay, delay + echo))
     amps: Size? = if is_left_out { none } else { false_difference }
     prove amps == counted(link, recording, receiver, number)
+    needed_slope: Slope? = if is_left_out {
+      0
+    } else {
+      restraint.needed_slope(taken + delay, false_difference)
+    }
+
     if edit found.last() is some(open)
         and (open.last + 1, open.delay, open.echo) == (number, delay, echo) {
       open.last = number
       if not is_left_out {
         open.false_difference = max(open.false_difference else 0, false_difference)
+        open.needed_slope = steeper(open.needed_slope, needed_slope)
       }
     } else {
-      found.push(Imbalance { first: number, last: number, delay, echo, false_difference: amps })
+      found.push(Imbalance {
+        first: number,
+        last: number,
+        delay,
+        echo,
+        false_difference: amps,
+        needed_slope,
+      })
     }
   }
 

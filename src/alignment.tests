@@ -31,8 +31,16 @@ test "rerouting both directions at once is unbalanced until the echo catches up"
   link = link_with("at 100ms reroute a backup\nat 100ms reroute b backup")
 
   // The stretch begins 27 degrees past the crest of 908 A, and ends before the next one.
-  expect imbalances(link, healthy(1000), each(End.all))
-    == [Imbalance { first: 400, last: 426, delay: 6500, echo: 500, false_difference: 809 }]
+  expect imbalances(link, healthy(1000), each(End.all)) == [
+    Imbalance {
+      first: 400,
+      last: 426,
+      delay: 6500,
+      echo: 500,
+      false_difference: 809,
+      needed_slope: 81,
+    },
+  ]
 }
 
 test "a lost sample ends an imbalance, though the delays after it are the same" {
@@ -50,8 +58,22 @@ test "a change in the outgoing delay alone ends an imbalance" {
 test "each imbalance is measured by itself" {
   link = link_with("at 50ms delay main b a 700us\nat 100ms reroute b backup\nat 150ms drop b")
   expect imbalances(link, healthy(1000), :a) == [
-    Imbalance { first: 200, last: 399, delay: 700, echo: 500, false_difference: 31 },
-    Imbalance { first: 400, last: 599, delay: 6500, echo: 500, false_difference: 908 },
+    Imbalance {
+      first: 200,
+      last: 399,
+      delay: 700,
+      echo: 500,
+      false_difference: 31,
+      needed_slope: 0,
+    },
+    Imbalance {
+      first: 400,
+      last: 599,
+      delay: 6500,
+      echo: 500,
+      false_difference: 908,
+      needed_slope: 91,
+    },
   ]
 }
 
@@ -76,7 +98,12 @@ test "a real fault never moves an imbalance, or makes it look worse than on the 
   (before, after) = (imbalances(link, healthy(load), end), imbalances(link, recording, end))
   expect after.size == before.size
   for index, found in after {
-    expect found == Imbalance { ..before[index], false_difference: found.false_difference }
+    expect found == Imbalance {
+      ..before[index],
+      false_difference: found.false_difference,
+      needed_slope: found.needed_slope,
+    }
+
     if found.false_difference is some(amps) {
       expect before[index].false_difference is some(on_healthy) and amps <= on_healthy
     }

@@ -1,3 +1,4 @@
+import ./alignment { imbalances }
 import ./fixtures { link_with }
 import ./line { Both, Recording }
 import ./link { Link }
@@ -104,13 +105,13 @@ fn lines_with_fault(backup: Str, events: Str, amps: Amps) -> List<Text> {
 const rerouted = "at 0ms reroute b backup"
 
 test "a real fault doesn't inflate a harmless imbalance" {
-  imbalances: List<Text> = [
+  harmless: List<Text> = [
     "0.750ms  imbalance    at a: 0.900ms in, 0.500ms out, until 299.500ms; false difference 62 A",
     "1.000ms  imbalance    at b: 0.500ms in, 0.900ms out, until 299.750ms; false difference 63 A",
   ]
-  expect lines_with_fault("900us", rerouted, 0) == imbalances
+  expect lines_with_fault("900us", rerouted, 0) == harmless
   expect lines_with_fault("900us", rerouted, 4000)
-    == imbalances + [
+    == harmless + [
       "101.000ms  JUSTIFIED    a disconnects: aligned samples differed by 1236 A at 101.000ms",
       "101.000ms  JUSTIFIED    b disconnects: aligned samples differed by 1236 A at 101.000ms",
     ]
@@ -118,7 +119,7 @@ test "a real fault doesn't inflate a harmless imbalance" {
 
 test "a false difference is the healthy line's, unless the fault is too weak to show" {
   (backup, amps, ending) = each(
-    ("6500us", 4000, "false difference 908 A, enough to disconnect"),
+    ("6500us", 4000, "false difference 908 A, enough to disconnect; needs a slope of 91%"),
     ("2ms", 400, "false difference 234 A"),
     ("2ms", 200, "false difference 282 A"),
   )
@@ -161,6 +162,29 @@ test "a slope that's steep enough rides through an outside fault" {
   expect heads_with("disconnects", with_outside_fault("slope 27", [])) == []
   expect heads_with("disconnects", with_outside_fault(each("slope 26", "slope 0", ""), []))
     == ["101.000ms  LINK         a disconnects", "101.000ms  LINK         b disconnects"]
+}
+
+test "an imbalance names the least slope that rides through the outside fault" {
+  (slope_line, effect) = each(
+    ("slope 27", "restrained"),
+    ("slope 100", "restrained"),
+    ("slope 26", "enough to disconnect"),
+    ("slope 0", "enough to disconnect"),
+    ("", "enough to disconnect"),
+  )
+  expect with_outside_fault(slope_line, []).filter(line => line.contains("imbalance")) == [
+    "0.750ms  imbalance    at a: 0.900ms in, 0.500ms out, until 299.500ms; false difference 690 A, {effect}; needs a slope of 27%",
+    "1.000ms  imbalance    at b: 0.500ms in, 0.900ms out, until 299.750ms; false difference 691 A, {effect}; needs a slope of 27%",
+  ]
+}
+
+test "an outside fault that starts or ends away from a zero crossing needs a larger slope" {
+  (start, length) = each((105ms, 55ms), (100ms, 55ms))
+  outside = Infeed { start, length, amps: 10_000 }
+  link = link_with("at 0ms delay main b a 900us")
+  infeeds: Both<List<Infeed>> = Both { a: [outside], b: [Infeed { ..outside, amps: -10_000 }] }
+  recording = play_both(link, 1000, infeeds, :echo)
+  expect imbalances(link, recording, each(End.all)).map(found => found.needed_slope) == [73]
 }
 
 test "a slope leaves a weak fault in sight once the outside one is over" {

@@ -241,17 +241,24 @@ fn Model.is_left_out(self, end: End, number: Int) -> Bool {
     )
 }
 
+fn Model.shift(self, end: End, number: Int) -> Int {
+  ((@misaligned(end, number) else panic("it was compared")) - @sent.at(end)[number].amps).abs()
+}
+
+const slopes: List<Slope> = List.filled_by(101, percent => Slope(percent))
+
 fn Model.imbalance(self, end: End, stretch: [Int]) -> Imbalance? {
   (delay, echo) = try @unequal_delays(end, stretch[0])
-  shifts = stretch
-    .filter(number => not @is_left_out(end, number))
-    .filter_map(number => ((try @misaligned(end, number)) - @sent.at(end)[number].amps).abs())
+  counted = stretch.filter(number => not @is_left_out(end, number))
   Imbalance {
     first: stretch[0],
     last: try stretch.last(),
     delay,
     echo,
-    false_difference: shifts.max(),
+    false_difference: counted.map(number => @shift(end, number)).max(),
+    needed_slope: slopes.first_where(
+      slope => counted.all(number => @shift(end, number) < @limit(end, number, slope))
+    ),
   }
 }
 

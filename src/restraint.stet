@@ -146,3 +146,19 @@ pub fn Restraint.limit(self, due: Size) -> Size {
 
   max((@terms.slope * @through_current(due)).ceil_div(100), @terms.threshold)
 }
+
+// The least slope at which that difference stays below the limit, or none if 100 isn't enough.
+pub fn Restraint.needed_slope(self, due: Size, difference: Size) -> Slope? {
+  claim every slope: Slope {
+    is_enough(slope, result) == not reaches(@terms, slope, @through_current(due), difference)
+  }
+
+  if difference < @terms.threshold { return 0 }
+  current = @through_current(due)
+  if current == 0 { none } else { Slope.of(100 * difference / current + 1) }
+}
+
+pub fn is_enough(slope: Slope, needed: Slope?) -> Bool { needed is some(least) and slope >= least }
+
+// The least slope that's enough for both.
+pub fn steeper(one: Slope?, other: Slope?) -> Slope? { max(try one, try other) }

@@ -3,8 +3,9 @@ import ./alignment { Imbalance }
 import ./faults { Fault, is_one_fault, sat_through }
 import ./line { End, Recording }
 import ./link { Link }
+import ./restraint { is_enough }
 import ./ring { Fate }
-import ./terms { Terms }
+import ./terms { Slope, Terms }
 import ./verdicts { Verdict, is_sound, opens }
 
 pub type Event =
@@ -206,7 +207,8 @@ fn describe(link: Link, recording: Recording, event: Event) -> Text {
       delays = "{ms(found.delay)} in, {ms(found.echo)} out, until {taken_at(link, found.last)}"
       size = match found.false_difference {
         none => "unknown, too near a fault"
-        some(amps) if amps >= link.terms.threshold => "{amps} A, enough to disconnect"
+        some(amps) if amps >= link.terms.threshold =>
+          "{amps} A, {describe_need(link.terms.slope, found.needed_slope)}"
         some(amps) => "{amps} A"
       }
 
@@ -218,6 +220,12 @@ fn describe(link: Link, recording: Recording, event: Event) -> Text {
     :missed(by) => "{by} stays closed for the whole deadline of {ms(link.terms.deadline)}"
     :undecided(by) => "{by} is still closed, but the samples end before the deadline"
   }
+}
+
+fn describe_need(slope: Slope, needed: Slope?) -> Text {
+  effect = if is_enough(slope, needed) { "restrained" } else { "enough to disconnect" }
+  cure = if needed is some(least) { "needs a slope of {least}%" } else { "no slope restrains it" }
+  "{effect}; {cure}"
 }
 
 fn describe_fate(link: Link, from: End, fate: Fate, count: Size) -> Text {

@@ -21,8 +21,8 @@ test "every kind of event is worded, in order of time" {
          0.000ms  route        a to b: 600 samples by main, delay 0.500ms
          0.000ms  route        b to a: 40 samples by main, delay 0.500ms
         10.000ms  route        b to a: 62 samples by backup, delay 6.500ms
-        10.000ms  imbalance    at a: 6.500ms in, 0.500ms out, until 25.250ms; false difference 908 A, enough to disconnect
-        16.750ms  imbalance    at b: 0.500ms in, 6.500ms out, until 30.500ms; false difference 908 A, enough to disconnect
+        10.000ms  imbalance    at a: 6.500ms in, 0.500ms out, until 25.250ms; false difference 908 A, enough to disconnect; needs a slope of 91%
+        16.750ms  imbalance    at b: 0.500ms in, 6.500ms out, until 30.500ms; false difference 908 A, enough to disconnect; needs a slope of 91%
         17.500ms  LINK         a disconnects: misaligned samples differed by 691 A at 10.750ms; aligned, they differ by 0 A
         25.500ms  loss         b to a: 18 samples lost on backup, cut from hill to a
         30.000ms  route        b to a: 680 samples by main, delay 0.500ms
@@ -75,14 +75,16 @@ test "the lines give the script's own threshold, deadline and fibers" {
 
     """
   without_fault = text_of(link, with_open(Recording { from }, :a, 5, 7))
-  expect without_fault.contains("until 2.000ms; false difference 50 A, enough to disconnect\n")
+  expect without_fault.contains(
+    "until 2.000ms; false difference 50 A, enough to disconnect; no slope restrains it\n"
+  )
   expect without_fault.contains(
     "misaligned samples differed by 57 A at 2.000ms; aligned, they differ by 7 A\n"
   )
 }
 
 test "a false difference that equals the threshold is enough to disconnect" {
-  (amps, ending) = each((300, "300 A, enough to disconnect"), (299, "299 A"))
+  (amps, ending) = each((300, "300 A, enough to disconnect; needs a slope of 24%"), (299, "299 A"))
   surge = steady([(:a, 100, 1000 + amps), (:b, 100, -1000 - amps)])
   expect text_of(slow_ring("at 0ms delay main b a 12ms"), surge)
     .contains("false difference {ending}\n")
@@ -269,7 +271,7 @@ fn false_differences(events: Str, recording: Recording) -> List<Text> {
 // The changes that have a healthy line carry 400 A more in that sample.
 fn surge_at(number: Size) -> List<(End, Size, Amps)> { [(:a, number, 1400), (:b, number, -1400)] }
 
-const counted = "false difference 400 A, enough to disconnect"
+const counted = "false difference 400 A, enough to disconnect; needs a slope of 29%"
 const left_out = "false difference 0 A"
 const unknown = "false difference unknown, too near a fault"
 
@@ -283,7 +285,10 @@ test "a sample counts if a fault lies between its two instants, but is far from 
   // a takes sample 85 for 115, and b takes 115 for 85. Each also sets the surge against 55 ms, but
   // the fault there leaves that out.
   recording = steady(surge_at(85) + [(:b, 55, -500), (:b, 100, -500)])
-  expect false_differences("at 0ms delay main b a 66ms", recording) == [counted, counted]
+
+  // The surge is over a cycle old when either sample is due, so their limits go by 1000 A.
+  ending = "false difference 400 A, enough to disconnect; needs a slope of 41%"
+  expect false_differences("at 0ms delay main b a 66ms", recording) == [ending, ending]
 }
 
 test "a sample in the middle of a fault counts if no faulty one is within half a cycle" {
@@ -341,4 +346,41 @@ test "a misaligned sample only explains a disconnection if its difference reache
 test "a fault that's below the limit still justifies a disconnection" {
   expect verdict_line("slope 50\n{each("", one_dropped)}", steady([(:b, 100, -501)]), 107)
     == "JUSTIFIED    a disconnects: aligned samples differed by 499 A at 100.000ms"
+}
+
+// a takes only sample 100 for another instant, 103 ms. It's due at 112 ms, and is the last to
+// arrive.
+const one_misaligned = "at 100ms delay main b a 12ms\nat 101ms drop b"
+
+test "the needed slope goes up to 100, and a limit that's just reached isn't enough" {
+  (amps, slope, ending) = each(
+    (1, 100, "999 A, restrained; needs a slope of 100%"),
+    (1, 99, "999 A, enough to disconnect; needs a slope of 100%"),
+    (0, 100, "1000 A, enough to disconnect; no slope restrains it"),
+    (700, 30, "300 A, enough to disconnect; needs a slope of 31%"),
+    (701, 30, "299 A"),
+  )
+  expect false_differences("slope {slope}\n{one_misaligned}", steady(through_at(103, amps)))[0]
+    == "false difference {ending}"
+}
+
+test "no slope restrains a sample that's due after a cycle with no current" {
+  var from = steady([]).from
+  for number in 101..300 { (from.a[number].amps, from.b[number].amps) = (0, 0) }
+  events = "slope 100\nat 100ms delay main b a 21ms\nat 101ms drop b"
+  expect false_differences(events, Recording { from })[0]
+    == "false difference 1000 A, enough to disconnect; no slope restrains it"
+}
+
+test "each sample goes by its own limit, so the largest false difference needn't set the slope" {
+  recording = steady(through_at(100, 500) + through_at(200, 1800))
+  expect false_differences("slope 50\nat 0ms delay main b a 12ms", recording)[0]
+    == "false difference 800 A, enough to disconnect; needs a slope of 51%"
+}
+
+test "a sample that's due after the last recorded one has that one's limit, until more come" {
+  whole = steady(through_at(103, 500) + through_at(112, 2000))
+  (size, needed) = each((112, 51), (113, 26))
+  so_far = Recording { from: Both { a: whole.from.a[..size], b: whole.from.b[..size] } }
+  expect false_differences(one_misaligned, so_far)[0].ends_with("needs a slope of {needed}%")
 }

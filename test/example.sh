@@ -33,8 +33,8 @@ run finished: 4000 of 4000 samples, threshold 300 A
    101.000ms  imbalance    at b: 0.500ms in, 0.900ms out, until 216.500ms; false difference 63 A
    200.000ms  loss         b to a: 40 samples lost on main, cut from b to a
    210.000ms  route        b to a: 760 samples by backup, delay 6.500ms
-   210.000ms  imbalance    at a: 6.500ms in, 0.500ms out, until 399.750ms; false difference 908 A, enough to disconnect
-   216.750ms  imbalance    at b: 0.500ms in, 6.500ms out, until 400.500ms; false difference 908 A, enough to disconnect
+   210.000ms  imbalance    at a: 6.500ms in, 0.500ms out, until 399.750ms; false difference 908 A, enough to disconnect; needs a slope of 91%
+   216.750ms  imbalance    at b: 0.500ms in, 6.500ms out, until 400.500ms; false difference 908 A, enough to disconnect; needs a slope of 91%
    216.750ms  LINK         a disconnects: misaligned samples differed by 809 A at 210.000ms; aligned, they differ by 0 A
    218.500ms  LINK         b disconnects: misaligned samples differed by 348 A at 217.750ms; aligned, they differ by 0 A
    400.000ms  route        b to a: 2,400 samples by main, delay 0.500ms
