@@ -22,7 +22,7 @@ Among the timeline's lines are these:
        600.250ms  fault        aligned samples differ by up to 4000 A, until 659.750ms
        601.000ms  JUSTIFIED    a disconnects: aligned samples differed by 1236 A at 601.000ms
        780.000ms  loss         a to b: 480 samples dropped
-       800.250ms  MISSED       b stays closed for the whole deadline of 40.000ms
+       800.250ms  MISSED       b stays closed for the whole deadline of 40.000ms; the samples were lost or late
     total justified=3 link=2 missed=1 unexplained=0 undecided=0
 
 `tmp/main reset --relay 127.0.0.1:8787` clears the run. Play it again with `--timing gps` on both devices, and the false alarms are gone. `tmp/main device --help` has the other options.

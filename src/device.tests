@@ -198,8 +198,8 @@ test "a fault that the slope hides from the devices is still on the timeline" {
   expect heads_with("disconnects", lines) == []
   expect lines.count(line => line.starts_with("110.500ms  fault ")) == 1
   expect heads_with("MISSED", lines) == [
-    "110.500ms  MISSED       a stays closed for the whole deadline of 40.000ms",
-    "110.500ms  MISSED       b stays closed for the whole deadline of 40.000ms",
+    "110.500ms  MISSED       a stays closed for the whole deadline of 40.000ms; the slope restrained it",
+    "110.500ms  MISSED       b stays closed for the whole deadline of 40.000ms; the slope restrained it",
   ]
 }
 
@@ -316,6 +316,9 @@ test "whatever the ring does, a sound device always has a reason, and GPS is nev
     amps: Int(amps) * 10,
   })
 
-  expect not outcomes(link, load, infeeds, :echo).has("UNEXPLAINED")
+  by_echo = timeline.build(link, play(link, load, infeeds, :echo))
+  expect not by_echo.any(
+    entry => entry.event is :disconnection(_, :unexplained) | :missed(_, :device)
+  )
   expect outcomes(link, load, infeeds, :gps).all(label => label is not "UNEXPLAINED" | "LINK")
 }

@@ -5,7 +5,7 @@ import ./terms { Terms }
 // `first` and `last` are samples whose aligned difference reached the threshold.
 pub data Fault { first: Size, last: Size, peak: Size }
 
-fn is_faulty(terms: Terms, recording: Recording, number: Size) -> Bool {
+pub fn is_faulty(terms: Terms, recording: Recording, number: Size) -> Bool {
   require number < recording.size()
   claim result
     == not (-terms.threshold
@@ -49,6 +49,15 @@ pub spec fn is_one_fault(terms: Terms, recording: Recording, first: Int, last: I
   }
 }
 
+// Whether the samples from `first` to `last` are of one fault, and no later faulty one is.
+pub spec fn is_rest_of_fault(terms: Terms, recording: Recording, first: Int, last: Int) -> Bool {
+  every number in max(first, 0)..recording.size() {
+    if is_faulty(terms, recording, number) {
+      is_one_fault(terms, recording, first, number) == (number <= last)
+    }
+  }
+}
+
 pub spec fn holds_every_faulty_sample(terms: Terms, recording: Recording, faults: [Fault]) -> Bool {
   every number in 0..recording.size() {
     if is_faulty(terms, recording, number) {
@@ -64,6 +73,13 @@ pub fn find(terms: Terms, recording: Recording) -> List<Fault> {
 
   // A miss is listed once for each fault, so joining two could hide one.
   claim every fault in result { is_one_fault(terms, recording, fault.first, fault.last) }
+
+  // Nor does the reason for missing one go by the samples of the next.
+  claim every fault in result {
+    every first in fault.first..=fault.last {
+      is_rest_of_fault(terms, recording, first, fault.last)
+    }
+  }
 
   // The faults are in order, and none is split in two.
   claim every index in 1..result.size {

@@ -4,6 +4,7 @@ import ./alignment { Imbalance }
 import ./faults { Fault }
 import ./line { Both, Breaker, End, Recording, Sample }
 import ./link { Link }
+import ./misses { Reason }
 import ./ring { Fate, Way }
 import ./script
 import ./terms { Slope }
@@ -139,6 +140,10 @@ fn Model.misaligned(self, end: End, number: Int) -> Int? {
   before + (after - before) * (time % @interval) / @interval
 }
 
+fn Model.seen(self, end: End, number: Int) -> Int? {
+  ((try @misaligned(end, number)) + @sent.at(end.other())[number].amps).abs()
+}
+
 // The device's limit for that remote sample, if it had that slope.
 fn Model.limit(self, end: End, number: Int, slope: Int) -> Int {
   last = numbers.last_where(own => own * @interval <= @due.at(end.other())[number])
@@ -152,8 +157,7 @@ fn Model.misleads(self, end: End, number: Int, now: Int) -> Bool {
   if not (now - @deadline <= @due.at(end.other())[number] < now) { return false }
   limit = @limit(end, number, @slope)
   if @arrival(end.other(), number) is none { return @sent.at(end)[number].amps.abs() >= limit }
-  @misaligned(end, number) is some(own)
-    and (own + @sent.at(end.other())[number].amps).abs() >= limit
+  @seen(end, number) is some(amps) and amps >= limit
 }
 
 fn Model.verdict(self, end: End, opening: Int) -> Text {
@@ -193,12 +197,25 @@ fn Model.faults(self) -> List<List<Int>> {
   found
 }
 
+// `in_time` has the samples from the miss to a deadline later.
+fn Model.reason(self, end: End, fault: [Int], in_time: [Int]) -> Reason {
+  var kept = fault.filter(number => in_time.has(number))
+  kept.retain(number => @difference(number) >= @limit(end, number, @slope))
+  if kept.is_empty() { return :slope }
+  last_taken = in_time[in_time.size - 1] * @interval
+  kept.retain(number => @arrival(end.other(), number) is some(time) and time < last_taken)
+  if kept.is_empty() { return :lost_or_late }
+  kept.retain(number => @seen(end, number) is some(amps) and amps >= @limit(end, number, @slope))
+  if kept.is_empty() { :timing } else { :device }
+}
+
 fn Model.failure_to_open(self, end: End, fault: [Int]) -> (Int, End, Text)? {
   for number in fault {
     in_time = numbers.filter(later => 0 <= (later - number) * @interval <= @deadline)
     if in_time.all(later => @sent.at(end)[later].breaker is :closed) {
       has_run_out = (samples - number) * @interval > @deadline
-      return if has_run_out { (number, end, "MISSED") } else { (fault[0], end, "UNDECIDED") }
+      if not has_run_out { return (fault[0], end, "UNDECIDED") }
+      return (number, end, "MISSED for {@reason(end, fault, in_time)}")
     }
   }
 
@@ -351,7 +368,9 @@ test "deliveries and every kind of line on the timeline agree with a slow model"
   for entry in timeline.build(link, Recording { from: sent }) {
     if entry.event is :disconnection(end, :link(:lost(named) | :misaligned(named, _))) {
       outcomes.push((entry.number, end, "LINK for sample {named}"))
-    } else if entry.event is :disconnection(end, _) | :missed(end) | :undecided(end) {
+    } else if entry.event is :missed(end, reason) {
+      outcomes.push((entry.number, end, "MISSED for {reason}"))
+    } else if entry.event is :disconnection(end, _) | :undecided(end) {
       outcomes.push((entry.number, end, entry.event.label()))
     } else {
       causes.push(entry)
@@ -359,6 +378,7 @@ test "deliveries and every kind of line on the timeline agree with a slow model"
   }
 
   expect causes == model.causes()
-  expect outcomes.sorted_by(each => (each.1 is :b, each.2 is "MISSED" | "UNDECIDED", each.0))
-    == model.outcomes()
+  expect outcomes.sorted_by(
+    each => (each.1 is :b, each.2.starts_with("MISSED") or each.2 == "UNDECIDED", each.0)
+  ) == model.outcomes()
 }

@@ -1,9 +1,10 @@
 // Puts everything that happened in a run in order, and words it for engineers.
 import ./alignment { Imbalance }
-import ./faults { Fault, is_one_fault, sat_through }
+import ./faults { Fault, is_one_fault, is_rest_of_fault, sat_through }
 import ./line { End, Recording }
 import ./link { Link }
-import ./restraint { is_enough }
+import ./misses { Reason, is_reason }
+import ./restraint { Restraint, is_enough }
 import ./ring { Fate }
 import ./terms { Slope, Terms }
 import ./verdicts { Verdict, is_sound, opens }
@@ -13,7 +14,7 @@ pub type Event =
   | imbalance(at: End, imbalance: Imbalance)
   | fault(Fault)
   | disconnection(at: End, verdict: Verdict)
-  | missed(by: End)
+  | missed(by: End, reason: Reason)
   | undecided(by: End)
 
 // `number` is the sample that the event begins at.
@@ -23,11 +24,14 @@ spec fn Entry.is_disconnection(self, end: End, number: Int) -> Bool {
   @number == number and @event is :disconnection(at, _) and at == end
 }
 
+spec fn Entry.is_miss(self, end: End) -> Bool { @event is :missed(by, _) and by == end }
+
 // Whether the recording bears it out, if it's a verdict or a miss.
 spec fn Entry.is_borne_out(self, link: Link, recording: Recording) -> Bool {
   match @event {
     :disconnection(end, verdict) => is_sound(link, recording, end, @number, verdict)
-    :missed(end) => sat_through(link.terms, recording, end, @number)
+    :missed(end, reason) => sat_through(link.terms, recording, end, @number)
+      and is_reason(link, recording, end, @number, reason)
     else => true
   }
 }
@@ -37,7 +41,7 @@ spec fn lists_misses(entries: [Entry], terms: Terms, recording: Recording, end: 
   every number in 0..recording.size() {
     if sat_through(terms, recording, end, number) {
       any entry in entries {
-        entry.event == :missed(end) and is_one_fault(terms, recording, entry.number, number)
+        entry.is_miss(end) and is_one_fault(terms, recording, entry.number, number)
       }
     }
   }
@@ -62,8 +66,8 @@ pub fn build(link: Link, recording: Recording) -> List<Entry> {
 
   found = faults.find(link.terms, recording)
   var entries = causes(link, recording, found)
-  entries.append(failures_to_open(link.terms, recording, :a, found))
-  entries.append(failures_to_open(link.terms, recording, :b, found))
+  entries.append(failures_to_open(link, recording, :a, found))
+  entries.append(failures_to_open(link, recording, :b, found))
 
   // Each device's disconnections come from just one of the lists.
   prove every end: End {
@@ -129,27 +133,38 @@ fn add_stretches(edit entries: List<Entry>, from: End, fates: [Fate]) {
   }
 }
 
-fn failures_to_open(terms: Terms, recording: Recording, end: End, found: [Fault]) -> List<Entry> {
+fn failures_to_open(link: Link, recording: Recording, end: End, found: [Fault]) -> List<Entry> {
+  require recording.size() <= link.terms.samples
+  spec terms = link.terms
   proved require faults.holds_every_faulty_sample(terms, recording, found)
   proved require every fault in found { is_one_fault(terms, recording, fault.first, fault.last) }
+  proved require every fault in found {
+    every first in fault.first..=fault.last {
+      is_rest_of_fault(terms, recording, first, fault.last)
+    }
+  }
+
   claim lists_misses(result, terms, recording, end)
   claim every entry in result {
-    entry.event == :undecided(end)
-      or (entry.event == :missed(end) and sat_through(terms, recording, end, entry.number))
+    entry.event == :undecided(end) or (entry.is_miss(end) and entry.is_borne_out(link, recording))
   }
 
   var entries = List<Entry>()
-  responses = faults.responses(terms, recording, end, found)
+  restraint = Restraint.of(link.terms, recording.from.at(end))
+  responses = faults.responses(link.terms, recording, end, found)
   for index, response in responses {
     invariant every earlier in 0..index {
       if responses[earlier] is :missed(number) {
-        entries.has(Entry { number, event: :missed(end) })
+        entries.any(entry => entry.number == number and entry.is_miss(end))
       }
     }
 
     match response {
       :opened => {}
-      :missed(number) => entries.push(Entry { number, event: :missed(end) })
+      :missed(number) => {
+        reason = misses.reason(link, recording, end, restraint, number, found[index].last)
+        entries.push(Entry { number, event: :missed(end, reason) })
+      }
       :undecided => entries.push(Entry { number: found[index].first, event: :undecided(end) })
     }
   }
@@ -183,7 +198,7 @@ pub table Event.label(self) -> Str {
   :disconnection(_, :justified(_)) => "JUSTIFIED"
   :disconnection(_, :link(_))      => "LINK"
   :disconnection(_, :unexplained)  => "UNEXPLAINED"
-  :missed(_)                       => "MISSED"
+  :missed(_, _)                    => "MISSED"
   :undecided(_)                    => "UNDECIDED"
 }
 
@@ -217,7 +232,7 @@ fn describe(link: Link, recording: Recording, event: Event) -> Text {
     :fault(fault) =>
       "aligned samples differ by up to {fault.peak} A, until {taken_at(link, fault.last)}"
     :disconnection(at, verdict) => "{at} disconnects: {describe_verdict(link, recording, verdict)}"
-    :missed(by) => "{by} stays closed for the whole deadline of {ms(link.terms.deadline)}"
+    :missed(by, reason) => "{by} stays closed for the whole deadline of {ms(link.terms.deadline)}; {describe_reason(reason)}"
     :undecided(by) => "{by} is still closed, but the samples end before the deadline"
   }
 }
@@ -251,6 +266,13 @@ fn describe_verdict(link: Link, recording: Recording, verdict: Verdict) -> Text 
       "the line was healthy, but the remote sample of {taken_at(link, number)} was lost"
     :unexplained => "neither the line nor the link gave it a reason"
   }
+}
+
+table describe_reason(reason: Reason) -> Str {
+  :slope        => "the slope restrained it"
+  :lost_or_late => "the samples were lost or late"
+  :timing       => "the link's timing hid the fault"
+  :device       => "suspect the device"
 }
 
 fn taken_at(link: Link, number: Size) -> Text { ms(number * link.terms.interval) }

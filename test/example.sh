@@ -43,7 +43,7 @@ run finished: 4000 of 4000 samples, threshold 300 A
    601.000ms  JUSTIFIED    b disconnects: aligned samples differed by 1236 A at 601.000ms
    780.000ms  loss         a to b: 480 samples dropped
    800.250ms  fault        aligned samples differ by up to 4000 A, until 859.750ms
-   800.250ms  MISSED       b stays closed for the whole deadline of 40.000ms
+   800.250ms  MISSED       b stays closed for the whole deadline of 40.000ms; the samples were lost or late
    801.000ms  JUSTIFIED    a disconnects: aligned samples differed by 1236 A at 801.000ms
    900.000ms  route        a to b: 400 samples by main, delay 0.500ms
 total justified=3 link=2 missed=1 unexplained=0 undecided=0
