@@ -5,6 +5,7 @@ import socket
 import subprocess
 import threading
 import time
+from collections import Counter
 from concurrent.futures import ThreadPoolExecutor
 from contextlib import contextmanager
 
@@ -69,14 +70,14 @@ def serving(ring, **settings):
     assert relay.returncode == 0
 
 
-def play_currents(end, amps_of):
-    lines = (f"sample {n} {amps_of(end, n)} {breaker(n)}\n" for n in range(SAMPLES))
+def play_currents(end, amps_of, breaker_of):
+    lines = (f"sample {n} {amps_of(end, n)} {breaker_of(n)}\n" for n in range(SAMPLES))
     assert exchange(f"device {end}\n" + "".join(lines))[-1] == "done"
 
 
-def timeline_after(ring, amps_of):
+def timeline_after(ring, amps_of, breaker_of=breaker):
     with serving(ring), ThreadPoolExecutor(2) as pool:
-        list(pool.map(lambda end: play_currents(end, amps_of), "ab"))
+        list(pool.map(lambda end: play_currents(end, amps_of, breaker_of), "ab"))
         started = time.monotonic()
         lines = exchange("timeline\n")
         print(f"{len(lines)} lines took {time.monotonic() - started:.1f} s")
@@ -111,6 +112,27 @@ ring = "frequency 1\ninterval 4us\nduration 1s\nthreshold 300\nmain a 4us b\nbac
 lines = timeline_after(ring, lambda end, n: n + 1000 * (n < 100_000) if end == "a" else -n)
 endings = [line.split("; ")[1] for line in lines if "  imbalance  " in line]
 assert endings == ["false difference 10 A"] * 2, endings
+
+# A cycle holds the whole run, and the load falls all the way, so every sample could yet be a peak.
+ring = "frequency 1\ninterval 1us\nduration 250ms\nthreshold 300\nslope 1\nmain a 1us b\nbackup a 5001us b\n"
+lines = timeline_after(ring + "at 0s reroute b backup\n", lambda end, n: (1_000_000 - 4 * n) * (1 if end == "a" else -1))
+endings = [line.split("; ", 1)[1] for line in lines if "  imbalance  " in line]
+assert endings == ["false difference 10000 A, enough to disconnect; needs a slope of 2%"] * 2, endings
+
+
+def reasons_after(ring, amps_of):
+    lines = timeline_after(ring, amps_of, lambda _: "closed")
+    return Counter(line.split("; ")[1] for line in lines if "  MISSED  " in line)
+
+
+# One fault lasts the whole run, and only the last sample of its long deadline reaches the limit.
+reasons = reasons_after(ring + "deadline 249999us\n", lambda end, n: 1_000_000 if end == "a" else -999_000 + 9000 * (n == SAMPLES - 1))
+assert reasons == {"the samples were lost or late": 2}, reasons
+
+# Every other sample is a fault of its own, and each deadline is half of the run.
+ring = "frequency 1000\ninterval 2ms\nduration 500s\ndeadline 250s\nthreshold 300\nslope 50\nmain a 1ms b\nbackup a 1ms b\n"
+reasons = reasons_after(ring, lambda end, n: 1000 if end == "a" else -1000 + (n % 2) * (500 if n % 4 == 1 else 300))
+assert reasons == {"suspect the device": SAMPLES // 4, "the slope restrained it": SAMPLES // 4}, reasons
 
 
 def check_long_names(name_size, losses):
