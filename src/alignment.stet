@@ -142,6 +142,23 @@ spec fn is_enough_to_disconnect(
   reaches(link.terms, slope, through_current_at(link.terms, recording.from.at(receiver), due), amps)
 }
 
+// Whether the slopes that restrain all of those samples are exactly the needed one and those above.
+spec fn is_needed(
+  link: Link,
+  recording: Recording,
+  receiver: End,
+  first: Int,
+  last: Int,
+  needed: Slope?,
+) -> Bool {
+  opaque
+  every slope: Slope {
+    is_enough(slope, needed) == every number in first..=last {
+      not is_enough_to_disconnect(link, recording, receiver, number, slope)
+    }
+  }
+}
+
 // Whether the receiver can compare that sample, and it has the stretch's delays.
 spec fn fits(comparison: Comparison?, stretch: Imbalance) -> Bool {
   comparison is some(found) and found.delay == stretch.delay and found.echo == stretch.echo
@@ -195,11 +212,7 @@ pub fn imbalances(link: Link, recording: Recording, receiver: End) -> List<Imbal
   // The harm of too low a slope is a false alarm, and of too high a one, a fault that's missed for
   // nothing. So the needed slope and all above it restrain every sample, and no lower one does.
   claim every stretch in result {
-    every slope: Slope {
-      is_enough(slope, stretch.needed_slope) == every number in stretch.first..=stretch.last {
-        not is_enough_to_disconnect(link, recording, receiver, number, slope)
-      }
-    }
+    is_needed(link, recording, receiver, stretch.first, stretch.last, stretch.needed_slope)
   }
 
   // Stretches are in order, and are only split by a gap or a change.
@@ -217,6 +230,10 @@ pub fn imbalances(link: Link, recording: Recording, receiver: End) -> List<Imbal
       }
     }
 
+    invariant every stretch in found {
+      is_needed(link, recording, receiver, stretch.first, stretch.last, stretch.needed_slope)
+    }
+
     Comparison { delay, echo, false_difference, .. } =
       compare(link, recording, receiver, number) else continue
     if delay == echo { continue }
@@ -231,12 +248,16 @@ pub fn imbalances(link: Link, recording: Recording, receiver: End) -> List<Imbal
       restraint.needed_slope(taken + delay, false_difference)
     }
 
+    prove is_needed(link, recording, receiver, number, number, needed_slope)
     if edit found.last() is some(open)
         and (open.last + 1, open.delay, open.echo) == (number, delay, echo) {
+      proof one_more_sample(
+        link, recording, receiver, open.first, number, open.needed_slope, needed_slope,
+      )
       open.last = number
+      open.needed_slope = steeper(open.needed_slope, needed_slope)
       if not is_left_out {
         open.false_difference = max(open.false_difference else 0, false_difference)
-        open.needed_slope = steeper(open.needed_slope, needed_slope)
       }
     } else {
       found.push(Imbalance {
@@ -251,6 +272,21 @@ pub fn imbalances(link: Link, recording: Recording, receiver: End) -> List<Imbal
   }
 
   found
+}
+
+proof fn one_more_sample(
+  link: Link,
+  recording: Recording,
+  receiver: End,
+  first: Int,
+  last: Int,
+  so_far: Slope?,
+  next: Slope?,
+) {
+  require first < last
+  require is_needed(link, recording, receiver, first, last - 1, so_far)
+  require is_needed(link, recording, receiver, last, last, next)
+  claim is_needed(link, recording, receiver, first, last, steeper(so_far, next))
 }
 
 // When each faulty sample was taken, in order.

@@ -90,6 +90,16 @@ pub fn find(terms: Terms, recording: Recording) -> List<Fault> {
   for number in 0..recording.size() {
     invariant every fault in found { fault.last < number and is_measured(terms, recording, fault) }
     invariant every fault in found { is_one_fault(terms, recording, fault.first, fault.last) }
+    invariant every fault in found {
+      every later in fault.last + 1..min(fault.last + terms.cycle_steps() + 2, number) {
+        not is_faulty(terms, recording, later)
+      }
+    }
+
+    invariant every index in 0..found.size - 1 {
+      found[index].last + terms.cycle_steps() + 2 <= number
+    }
+
     invariant if found.last() is some(fault) {
       every later in fault.last + 1..number { not is_faulty(terms, recording, later) }
     }
@@ -105,7 +115,36 @@ pub fn find(terms: Terms, recording: Recording) -> List<Fault> {
     }
   }
 
+  prove every fault in found {
+    every later in fault.last + 1..min(fault.last + terms.cycle_steps() + 2, recording.size()) {
+      not is_faulty(terms, recording, later)
+    }
+  }
+
+  prove every fault in found {
+    every first in fault.first..=fault.last {
+      is_rest_of_fault(terms, recording, first, fault.last)
+    }
+  } by {
+    ends_after_a_quiet_cycle(terms, recording, fault, first)
+  }
+
   found
+}
+
+proof fn ends_after_a_quiet_cycle(terms: Terms, recording: Recording, fault: Fault, first: Int) {
+  spec after = fault.last + terms.cycle_steps() + 2
+
+  require fault.first <= first <= fault.last < recording.size()
+  require is_one_fault(terms, recording, fault.first, fault.last)
+  require every later in fault.last + 1..min(after, recording.size()) {
+    not is_faulty(terms, recording, later)
+  }
+
+  claim is_rest_of_fault(terms, recording, first, fault.last)
+
+  prove is_over_a_cycle(terms, fault.last, after)
+  prove if after < recording.size() { is_quiet_between(terms, recording, fault.last, after) }
 }
 
 // `missed` names the first faulty sample that the device sat through. Otherwise it's `undecided` if

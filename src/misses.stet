@@ -29,6 +29,15 @@ spec fn steps_passed(link: Link, recording: Recording, end: End, first: Int, num
   if reaches_limit(terms, own, due, found.seen) { 3 } else { 2 }
 }
 
+spec fn steps_before(reason: Reason) -> Int {
+  match reason {
+    :slope => 0
+    :lost_or_late => 1
+    :timing => 2
+    :device => 3
+  }
+}
+
 // Whether it's the reason of the first step that leaves no sample. So neither the slope nor the
 // link is blamed if any one passes all three.
 pub spec fn is_reason(
@@ -39,13 +48,7 @@ pub spec fn is_reason(
   reason: Reason,
 ) -> Bool {
   opaque
-  steps = match reason {
-    :slope => 0
-    :lost_or_late => 1
-    :timing => 2
-    :device => 3
-  }
-
+  steps = steps_before(reason)
   (every number in 0..recording.size() {
     if is_chance(link, recording, first, number) {
       steps_passed(link, recording, end, first, number) <= steps
@@ -71,11 +74,40 @@ pub fn reason(
   proved require faults.is_rest_of_fault(link.terms, recording, first, last)
   claim is_reason(link, recording, end, first, result)
 
+  // The harm: a broken device is never excused if it had just one sample to open on, and time to
+  // report that.
+  claim every number in first..=last {
+    every step in first..=first + link.terms.deadline / link.terms.interval {
+      if link.from.at(end.other()).heard_at(number, step) is some(arrived)
+          and reaches_limit(
+            link.terms,
+            recording.from.at(end),
+            arrived,
+            recording.aligned_difference(number),
+          )
+          and compare(link, recording, end, number) is some(found)
+          and reaches_limit(link.terms, recording.from.at(end), arrived, found.seen) {
+        result is :device
+      }
+    }
+  }
+
   last_chance = first + link.terms.deadline / link.terms.interval
   var furthest = Reason.slope
   for number in first..min(last, last_chance) + 1 {
+    invariant every earlier in first..number {
+      steps_passed(link, recording, end, first, earlier) <= steps_before(furthest)
+    }
+
+    invariant furthest is :slope or any earlier in first..number {
+      is_chance(link, recording, first, earlier)
+        and steps_passed(link, recording, end, first, earlier) == steps_before(furthest)
+    }
+
     // A sample that isn't faulty is below every limit, so it changes nothing.
     found = obstacle(link, recording, end, restraint, last_chance, number)
+    prove steps_before(found) == steps_passed(link, recording, end, first, number)
+    prove found is :slope or is_chance(link, recording, first, number)
     if Int(found) > Int(furthest) { furthest = found }
   }
 

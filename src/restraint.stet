@@ -36,6 +36,7 @@ pub spec fn reaches(terms: Terms, slope: Int, through_current: Int, difference: 
 
 // The same, at the script's slope, for a remote sample that's due at that time.
 pub spec fn reaches_limit(terms: Terms, samples: [Sample], due: Int, difference: Int) -> Bool {
+  opaque
   reaches(terms, terms.slope, through_current_at(terms, samples, due), difference)
 }
 
@@ -158,7 +159,11 @@ pub fn Restraint.needed_slope(self, due: Size, difference: Size) -> Slope? {
   if current == 0 { none } else { Slope.of(100 * difference / current + 1) }
 }
 
-pub fn is_enough(slope: Slope, needed: Slope?) -> Bool { needed is some(least) and slope >= least }
+pub fn is_enough(slope: Slope, needed: Slope?) -> Bool {
+  claim result == (slope >= (needed else 101))
+
+  needed is some(least) and slope >= least
+}
 
 // The least slope that's enough for both.
 pub fn steeper(one: Slope?, other: Slope?) -> Slope? { max(try one, try other) }

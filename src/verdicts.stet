@@ -300,7 +300,13 @@ fn latest_clue(
     }
   }
 
-  clues.max_by(clue => (clue.time, clue.number))
+  latest = clues.max_by(clue => (clue.time, clue.number))
+  prove every clue in clues {
+    latest is some(known) and (clue.time, clue.number) <= (known.time, known.cause.number())
+  }
+
+  prove if latest is some(known) { clues.has(known) }
+  latest
 }
 
 // When and how the remote sample with that number could have misled the device, if at all.
