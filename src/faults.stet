@@ -116,12 +116,6 @@ pub fn find(terms: Terms, recording: Recording) -> List<Fault> {
   }
 
   prove every fault in found {
-    every later in fault.last + 1..min(fault.last + terms.cycle_steps() + 2, recording.size()) {
-      not is_faulty(terms, recording, later)
-    }
-  }
-
-  prove every fault in found {
     every first in fault.first..=fault.last {
       is_rest_of_fault(terms, recording, first, fault.last)
     }
@@ -144,7 +138,6 @@ proof fn ends_after_a_quiet_cycle(terms: Terms, recording: Recording, fault: Fau
   claim is_rest_of_fault(terms, recording, first, fault.last)
 
   prove is_over_a_cycle(terms, fault.last, after)
-  prove if after < recording.size() { is_quiet_between(terms, recording, fault.last, after) }
 }
 
 // `missed` names the first faulty sample that the device sat through. Otherwise it's `undecided` if

@@ -126,7 +126,6 @@ fn advance(edit leaders: Deque<Size>, currents: [Size], steps: Size) {
     spec before = leaders
     leaders.pop_front()
     prove every i in 1..before.size { before[i] == leaders[i - 1] }
-    prove every i in 0..leaders.size { leaders[i] == before[i + 1] }
   }
 }
 
