@@ -29,16 +29,39 @@ Among the timeline's lines are these:
 
 The relay keeps one run, in memory. Anyone who can reach it may play a device or reset it, so keep it on a private address.
 
+## Choosing a slope
+
+A fault outside the line sends a large current through it, and the false difference grows with that current. To play one, feed it in at a and out at b:
+
+    tmp/main serve --listen 127.0.0.1:8788 --script scripts/outside-fault.txt &
+    sleep 1
+    tmp/main device a --relay 127.0.0.1:8788 --fault 100ms 60ms 10000 &
+    tmp/main device b --relay 127.0.0.1:8788 --fault 100ms 60ms -10000
+    tmp/main timeline --relay 127.0.0.1:8788
+
+Both devices get LINK at 101.000ms, and the imbalances say what would stop that:
+
+         0.750ms  imbalance    at a: 0.900ms in, 0.500ms out, until 299.500ms; false difference 690 A, enough to disconnect; needs a slope of 27%
+         1.000ms  imbalance    at b: 0.500ms in, 0.900ms out, until 299.750ms; false difference 691 A, enough to disconnect; needs a slope of 27%
+
+Choose at least the largest slope that any line needs. Add `slope 30` to the script, start the relay again and play the same run. Both lines now say `restrained`, and neither device disconnects.
+
+Then play the real faults that you care about, to see what that costs. With `--fault 200ms 60ms 600` on a too, both devices get JUSTIFIED at 202.250ms. With `--fault 110ms 50ms 2000`, which comes during the outside fault, both miss it:
+
+       110.500ms  MISSED       a stays closed for the whole deadline of 40.000ms; the slope restrained it
+
+A device has a *limit* for each remote sample, lost or not. Find its last recorded sample that was taken at or before the remote one is due. Take its largest current, in either direction, in that sample and those up to a cycle earlier. Exactly a cycle counts. The limit is the slope's percentage of that, rounded up, or the threshold if that's larger. The simulated device, with either timing, opens when a difference reaches the limit.
+
 ## The timeline
 
-A line is faulty when the two samples of one instant add up to the threshold or more, in either direction.
+A line is faulty when the two samples of one instant add up to the threshold or more, in either direction. The slope has no part in that.
 
 | Outcome | Meaning |
 |-|-|
 | JUSTIFIED | A device disconnected, and faulty samples were taken, or were still on the ring, within the deadline before. Or one was taken after it, by half a cycle of the script's frequency or less. |
 | LINK | There were none. But within the deadline before, a sample arrived whose misalignment took the difference to the device's limit, or a lost one was due, and the device's own sample of the same number reaches that limit. |
 | UNEXPLAINED | Neither holds, so suspect the device. |
-| MISSED | A breaker stayed closed from a faulty sample until the deadline ran out. It's listed once for each fault and device. |
+| MISSED | A breaker stayed closed from a faulty sample until the deadline ran out. It's listed once for each fault and device, with a reason. |
 | UNDECIDED | The breaker is still closed after a fault, but the samples end before the deadline. |
 
 Samples can't show exactly when a fault began, and misaligned ones can show it before the aligned ones reach the threshold. That's why the half cycle after a disconnection counts. If no earlier sample justifies it, its line names the first faulty one in that half cycle. The rule has two limits:
@@ -48,10 +71,26 @@ Samples can't show exactly when a fault began, and misaligned ones can show it b
 
 A lost sample is due when it would have arrived had nothing been dropped or cut. That's along the way that it set out on, with each fiber's delay as it would have stood on entering. It's on the ring until then, though its loss line has the time at which it was taken. The limit is that a device that gives up on a sample before it's due isn't explained by it.
 
-An imbalance's false difference is the most that the misalignment shifts the device's own current, in the samples of that stretch. A sample is left out if a faulty sample was taken within half a cycle, before or after, of its own instant or of the instant that the device takes it for. Exactly half a cycle counts as within. If none is left, the line ends `false difference unknown, too near a fault`. This changes no verdict, and has two limits:
+An imbalance's false difference is the most that the misalignment shifts the device's own current, in the samples of that stretch. A sample is left out if a faulty sample was taken within half a cycle, before or after, of its own instant or of the instant that the device takes it for. Exactly half a cycle counts as within. If none is left, the line ends `false difference unknown, too near a fault`. This changes no verdict, and has three limits:
 
 - A fault too weak to reach the threshold still counts as load.
 - A stretch's last half cycle may yet be left out while the run goes on.
+- With samples over half a cycle apart, part of a fault may show in a false difference.
+
+If the false difference reaches the threshold, the line ends with two more things, which go by the samples that aren't left out. It's `enough to disconnect` if any one's false difference reaches its own limit, and otherwise `restrained`. Then it `needs a slope of 27%`, the least at which none would, or `no slope restrains it` if 100 isn't enough. This has two limits:
+
+- A needed slope is for this run's currents, and may change until the run ends.
+- An outside fault that starts or ends away from a zero crossing jumps, and needs a larger slope. The one above needs 73% if it starts at 105ms.
+
+A miss's reason goes by that fault's faulty samples, from the line's time to a deadline later, both included. They're narrowed down in this order, and the reason is that of the first step that leaves none. If any is left, it's `suspect the device`.
+
+| Keep the samples | Reason |
+|-|-|
+| whose aligned difference reaches the device's limit | `the slope restrained it` |
+| whose remote sample arrived before the device's last sample within that deadline was taken | `the samples were lost or late` |
+| that the device can compare, and whose difference then reaches the limit | `the link's timing hid the fault` |
+
+The limit of these reasons is that they assume timing by the round trip, even for a device that times by GPS.
 
 ## The script
 
@@ -93,17 +132,19 @@ These are proved of the functions that work them out, for calls that return. The
 - **Deliveries.** A delivery has the value that was sent. Each sample that isn't lost is delivered once, in the step that it's due in, unless the run ends first. A lost one never is.
 - **Delays.** A sample's delay is the sum of the delays on its route, each as it stood when the sample entered that fiber. It's lost exactly when it's dropped or meets a cut, and the cut that's named is the first. A lost one is due after that same sum, along the whole way. A sample's round trip adds the delay of the last sample to have reached its sender.
 - **Equal delays.** A sample makes no false difference if the two halves of its round trip are equal. None does if every sample that arrives, in either direction, has the same delay.
-- **Imbalances.** A device can compare a sample exactly when it isn't lost, it has a round trip, and the recording reaches the instant that the device takes it for. Every such sample whose two delays are unequal is in a stretch with those delays. A stretch ends exactly at a gap or at a change in either delay. Its false difference is the largest of the samples that aren't left out as too near a fault, and is unknown exactly when they all are.
+- **Limits.** The limit that the timeline uses for a remote sample is the one that's described above.
+- **Imbalances.** A device can compare a sample exactly when it isn't lost, it has a round trip, and the recording reaches the instant that the device takes it for. Every such sample whose two delays are unequal is in a stretch with those delays. A stretch ends exactly at a gap or at a change in either delay. Its false difference is the largest of the samples that aren't left out as too near a fault, and is unknown exactly when they all are. A slope keeps each of those samples below its own limit exactly when it's at least the needed one, and there's no needed one exactly when no slope does.
 - **Faults.** Every faulty sample is part of a fault, which ends exactly when more than a cycle of the script's frequency is quiet, and has the largest difference of its samples. A device has missed a fault exactly when it sat through one of its samples. Otherwise it's undecided exactly when its breaker is closed from one of them to the end.
-- **Verdicts.** On the timeline, every disconnection gets one verdict, which is JUSTIFIED, LINK or UNEXPLAINED as the table above says. So the link is never blamed if the recorded samples, aligned, reach the threshold from the deadline before a disconnection to half a cycle after it. A JUSTIFIED verdict names a faulty sample that counts, and names a later one only if it's the first that does. A LINK verdict names a lost or misaligned sample that was due within the deadline before, and that wasn't faulty. It's the last to have misled the device, or the later of two that tie.
-- **Misses.** The timeline is in order of time. It has a MISSED line for every fault that a device sat through, and none for a sample that it didn't.
+- **Verdicts.** On the timeline, every disconnection gets one verdict, which is JUSTIFIED, LINK or UNEXPLAINED as the table above says. So at any slope, the link is never blamed if the recorded samples, aligned, reach the threshold from the deadline before a disconnection to half a cycle after it. A JUSTIFIED verdict names a faulty sample that counts, and names a later one only if it's the first that does. A LINK verdict names a lost or misaligned sample that was due within the deadline before, and that wasn't faulty. It's the last to have misled the device, or the later of two that tie.
+- **Misses.** The timeline is in order of time. At any slope, it has a MISSED line for every fault that a device sat through, and none for a sample that it didn't. Its reason is that of the first step that leaves no sample. So the slope and the link are never blamed if one of those samples arrived in time and reached the limit, both aligned and as the device saw it.
 
-The proofs about imbalances and LINK take as given what a device sees when the delays are unequal, and the size of the false difference. That's only tested, and so is the rest:
+The proofs about imbalances, LINK and a miss's reason take as given what a device sees when the delays are unequal, and the size of the false difference. That's only tested, and so is the rest:
 
-- A slow model is compared, on random runs, with reading the script, each delivery and its order, what a device sees, when a lost sample is due, and which lines the timeline has. That covers putting the route, loss, imbalance, fault and UNDECIDED lines on it, and listing a miss just once.
+- A slow model is compared, on random runs, with reading the script, each delivery and its order, what a device sees, when a lost sample is due, and which lines the timeline has, with their needed slopes and reasons. That covers putting the route, loss, imbalance, fault and UNDECIDED lines on it, and listing a miss just once.
 - The size of a false difference is also compared with the formula 2 I sin(π f × imbalance / 2). On random runs with the usual interval, adding faulty samples never makes it larger.
 - On a simulated network, random samples sent at any pace are passed on unchanged, and the timeline is that of just the samples that both devices sent. Seats, resets, time limits, shutdowns, a full relay, the commands and their exit codes are tested there too.
-- The example above and the largest runs are played through the built program, and so are timelines with the longest site names, under a memory limit.
-- The script's limits, the simulated device, which of several earlier samples a JUSTIFIED verdict names, and the timeline's wording have examples.
+- On random runs at any slope, the simulated device never gets UNEXPLAINED, nor `suspect the device` if it times by the round trip.
+- Both examples above and the largest runs are played through the built program, and so are timelines with the longest site names, under a memory limit.
+- The script's limits, the simulated device, which of several earlier samples a JUSTIFIED verdict names, and the timeline's wording have examples. So does setting the script's slope against the needed one, to say `restrained`.
 
 The ranges of the numbers in a script or a protocol line are checked at run time, as they're read.
