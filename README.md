@@ -80,7 +80,7 @@ An imbalance's false difference is the most that the misalignment shifts the dev
 If the false difference reaches the threshold, the line ends with two more things, which go by the samples that aren't left out. It's `enough to disconnect` if any one's false difference reaches its own limit, and otherwise `restrained`. Then it `needs a slope of 27%`, the least at which none would, or `no slope restrains it` if 100 isn't enough. This has two limits:
 
 - A needed slope is for this run's currents, and may change until the run ends.
-- An outside fault that starts or ends away from a zero crossing jumps, and needs a larger slope. The one above needs 73% if it starts at 105ms.
+- An outside fault that starts or ends away from a zero crossing jumps, and needs a larger slope. The one above needs 73% if it lasts from 105ms to 160ms.
 
 A miss's reason goes by that fault's faulty samples, from the line's time to a deadline later, both included. They're narrowed down in this order, and the reason is that of the first step that leaves none. If any is left, it's `suspect the device`.
 
