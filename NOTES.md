@@ -2,7 +2,7 @@
 
 ## Open questions about the spec
 
-None.
+- **Should a joined imbalance always name the steepest slope that any of its lines needs?** It reads as its worst line does, but a smaller false difference can need a steeper slope. With `slope 30`, 690 A in an outside fault needs 27%, and 618 A at the usual load needs 62% and disconnects the line. Calling those two `restrained` would break rule 12, so in just that case the line keeps the 690 A and ends `enough to disconnect; needs a slope of 62%`. With no slope, or one of 62, it names the worst line's 27%, which is too little for the route. The alternative is to name the 62% at any slope.
 
 ## Rules that must always hold
 
@@ -17,8 +17,10 @@ None.
 9. A lost sample is never blamed for a disconnection that came before it was due, nor if it showed a real fault.
 10. No false difference comes from a sample with a faulty one within half a cycle of its own instant, or of the instant that the device takes it for. Every imbalance is listed all the same.
 11. No slope hides a fault or a miss from the timeline, or gets the link blamed for a real fault.
-12. An imbalance is called restrained exactly when the script's slope is at least the one that it needs.
+12. An imbalance, joined or not, is called restrained exactly when the script's slope is at least the one that it needs. A joined one needs enough for each of its lines.
 13. A miss is never blamed on the slope or the link if one of that fault's faulty samples, from the line's time to a deadline later, arrived in time and reached the limit, both aligned and as the device saw it.
+14. Apart from its route and imbalance lines, the brief timeline is exactly the plain one, with the same totals.
+15. Every route or imbalance line of the plain timeline goes into exactly one brief line, whose delays take in its own.
 
 ## Other rules that a user would notice
 
@@ -35,9 +37,10 @@ None.
 - Breakers start closed. One that's already open when a fault comes hasn't missed it, and one that opens late gets both MISSED and a verdict.
 - The simulated device opens on a single sample whose difference reaches its limit, closes again after a quiet cycle, and ignores lost samples.
 - A verdict, a false difference or a needed slope that may yet change isn't marked.
+- A joined imbalance's delays in and out are ranged separately, and leave out the samples between its lines.
 - A run starts once both devices have sent sample 0. A device that leaves after that stops the run, and the timeline stays until a reset. A reset is refused while a device is connected.
 - A device may be silent for a minute, and waits up to ten for the other. One that hangs up after sending a whole sample ahead, or its whole run, keeps its seat until the other dials in or that wait ends. One that has sent less gives it up, and is told which sample was expected.
-- Four timelines are sent at once. Other readers wait up to 30 s, and are then told that the relay is full.
-- A timeline needs room for 400 bytes a sample, and its reader is told that the relay is full if there isn't any. The longest run's is served under a memory limit of 256 MB, but not of 160 MB.
+- Four timelines are sent at once, whether plain or brief. Other readers wait up to 30 s, and are then told that the relay is full.
+- A timeline, plain or brief, needs room for 400 bytes a sample, and its reader is told that the relay is full if there isn't any. The longest run's is served under a memory limit of 256 MB, but not of 160 MB.
 - A shutdown is reported as one, and never as a full relay or as the other device leaving.
 - The exit code is 2 for a bad option or script, 101 if the output can't be written, 141 if its pipe is closed, and 1 for any other failure.
