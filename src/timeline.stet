@@ -5,7 +5,7 @@ import ./line { End, Recording }
 import ./link { Link }
 import ./misses { Reason, is_reason }
 import ./restraint { Restraint, is_enough }
-import ./ring { Fate }
+import ./ring { Fate, Way }
 import ./terms { Slope, Terms }
 import ./verdicts { Verdict, is_sound, opens }
 
@@ -203,7 +203,12 @@ pub table Event.label(self) -> Str {
 }
 
 pub fn Entry.line(self, link: Link, recording: Recording) -> Text {
-  "{taken_at(link, @number).pad_start(12)}  {@event.label().pad_end(11)}  {describe(link, recording, @event)}\n"
+  @line_saying(link, describe(link, recording, @event))
+}
+
+// A line with this entry's time and label.
+pub fn Entry.line_saying(self, link: Link, description: Str) -> Text {
+  "{taken_at(link, @number).pad_start(12)}  {@event.label().pad_end(11)}  {description}\n"
 }
 
 pub fn totals_line(entries: [Entry]) -> Text {
@@ -216,8 +221,7 @@ pub fn totals_line(entries: [Entry]) -> Text {
 
 fn describe(link: Link, recording: Recording, event: Event) -> Text {
   match event {
-    :samples(from, fate, count) =>
-      "{from} to {from.other()}: {describe_fate(link, from, fate, count)}"
+    :samples(from, fate, count) => describe_fate(link, from, fate, count)
     :imbalance(at, found) => {
       delays = "{ms(found.delay)} in, {ms(found.echo)} out, until {taken_at(link, found.last)}"
       size = match found.false_difference {
@@ -244,15 +248,22 @@ fn describe_need(slope: Slope, needed: Slope?) -> Text {
 }
 
 fn describe_fate(link: Link, from: End, fate: Fate, count: Size) -> Text {
-  samples = count.with_noun("sample", "samples")
   match fate {
-    :arrives(way, delay) => "{samples} by {way}, delay {ms(delay)}"
-    :dropped => "{samples} dropped"
+    :arrives(way, delay) => describe_route(from, way, count, ms(delay))
+    :dropped => "{describe_samples(from, count)} dropped"
     :cut_off(way, index) => {
       fiber = link.ring.at(from).fibers(way)[index]
-      "{samples} lost on {way}, cut from {fiber.from} to {fiber.to}"
+      "{describe_samples(from, count)} lost on {way}, cut from {fiber.from} to {fiber.to}"
     }
   }
+}
+
+pub fn describe_route(from: End, way: Way, count: Size, delay: Str) -> Text {
+  "{describe_samples(from, count)} by {way}, delay {delay}"
+}
+
+fn describe_samples(from: End, count: Size) -> Text {
+  "{from} to {from.other()}: {count.with_noun("sample", "samples")}"
 }
 
 fn describe_verdict(link: Link, recording: Recording, verdict: Verdict) -> Text {
@@ -276,4 +287,4 @@ table describe_reason(reason: Reason) -> Str {
 }
 
 fn taken_at(link: Link, number: Size) -> Text { ms(number * link.terms.interval) }
-fn ms(micros: Size) -> Text { "{micros / 1000}.{(micros % 1000).zero_pad(3)}ms" }
+pub fn ms(micros: Size) -> Text { "{micros / 1000}.{(micros % 1000).zero_pad(3)}ms" }

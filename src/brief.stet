@@ -1,0 +1,95 @@
+// The brief timeline, which joins the many lines that a jittering delay puts on the plain one.
+// A place is an index into the plain timeline.
+import ./line { End, Recording }
+import ./link { Link }
+import ./ring { Way }
+import ./timeline { Entry, Event, ms }
+
+// Lines can only join others of their own series.
+type Series = routes(from: End)
+
+table series_of(event: Event) -> Series? {
+  :samples(from, :arrives(_, _), _) => :routes(from)
+  else                              => none
+}
+
+// It stands for the plain line at `first`, and the others of that series up to `last`. Holding just
+// their places keeps the longest run's brief timeline within the memory of its plain one.
+pub type Line { first: Size, last: Size }
+
+pub fn lines(plain: [Entry]) -> List<Line> {
+  var found = List<Line>()
+  var latest = Map<Series, Size>()  // Each series' last line, as an index into `found`.
+  for place, entry in plain {
+    if series_of(entry.event) is some(series) {
+      if latest.get(series) is some(index) and joins(plain[found[index].last], entry) {
+        found[index].last = place
+        continue
+      }
+
+      latest[series] = found.size
+    }
+
+    found.push(Line { first: place, last: place })
+  }
+
+  found
+}
+
+// Whether a line joins the one before it in its series.
+fn joins(earlier: Entry, later: Entry) -> Bool {
+  match (earlier.event, later.event) {
+    // Any sample between two route lines was lost.
+    (:samples(_, :arrives(way, _), count), :samples(_, :arrives(next_way, _), _)) =>
+      way == next_way and earlier.number + count == later.number
+    else => false
+  }
+}
+
+data Delays { least: Size, greatest: Size }
+
+fn Delays.new(delay: Size) -> Delays { Delays { least: delay, greatest: delay } }
+
+fn Delays.take_in(edit self, delay: Size) {
+  @least = min(@least, delay)
+  @greatest = max(@greatest, delay)
+}
+
+data Route { from: End, way: Way, count: Size, delays: Delays }
+
+// Adds the event, if it's one of this direction's route lines.
+fn Route.add(edit self, event: Event) {
+  if event is :samples(from, :arrives(_, delay), count) and from == @from {
+    @count += count
+    @delays.take_in(delay)
+  }
+}
+
+// What a line says.
+type Content = route(Route) | unchanged(Entry)
+
+fn Line.content(self, plain: [Entry]) -> Content {
+  rest = plain[@first + 1..=@last]
+  match plain[@first].event {
+    :samples(from, :arrives(way, delay), count) => {
+      var route = Route { from, way, count, delays: Delays(delay) }
+      for entry in rest { route.add(entry.event) }
+      :route(route)
+    }
+    else => :unchanged(plain[@first])
+  }
+}
+
+pub fn Line.text(self, plain: [Entry], link: Link, recording: Recording) -> Text {
+  description = match @content(plain) {
+    :route(route) =>
+      timeline.describe_route(route.from, route.way, route.count, route.delays.text())
+    :unchanged(entry) => return entry.line(link, recording)
+  }
+
+  plain[@first].line_saying(link, description)
+}
+
+fn Delays.text(self) -> Text {
+  if @least == @greatest { ms(@least) } else { "{ms(@least)} to {ms(@greatest)}" }
+}
