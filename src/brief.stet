@@ -1,15 +1,18 @@
 // The brief timeline, which joins the many lines that a jittering delay puts on the plain one.
 // A place is an index into the plain timeline.
+import ./alignment { Imbalance }
 import ./line { End, Recording }
 import ./link { Link }
 import ./ring { Way }
+import ./terms { Terms }
 import ./timeline { Entry, Event, ms }
 
 // Lines can only join others of their own series.
-type Series = routes(from: End)
+type Series = routes(from: End) | imbalances(at: End)
 
 table series_of(event: Event) -> Series? {
   :samples(from, :arrives(_, _), _) => :routes(from)
+  :imbalance(at, _)                 => :imbalances(at)
   else                              => none
 }
 
@@ -17,12 +20,12 @@ table series_of(event: Event) -> Series? {
 // their places keeps the longest run's brief timeline within the memory of its plain one.
 pub type Line { first: Size, last: Size }
 
-pub fn lines(plain: [Entry]) -> List<Line> {
+pub fn lines(terms: Terms, plain: [Entry]) -> List<Line> {
   var found = List<Line>()
   var latest = Map<Series, Size>()  // Each series' last line, as an index into `found`.
   for place, entry in plain {
     if series_of(entry.event) is some(series) {
-      if latest.get(series) is some(index) and joins(plain[found[index].last], entry) {
+      if latest.get(series) is some(index) and joins(terms, plain[found[index].last], entry) {
         found[index].last = place
         continue
       }
@@ -37,11 +40,12 @@ pub fn lines(plain: [Entry]) -> List<Line> {
 }
 
 // Whether a line joins the one before it in its series.
-fn joins(earlier: Entry, later: Entry) -> Bool {
+fn joins(terms: Terms, earlier: Entry, later: Entry) -> Bool {
   match (earlier.event, later.event) {
     // Any sample between two route lines was lost.
     (:samples(_, :arrives(way, _), count), :samples(_, :arrives(next_way, _), _)) =>
       way == next_way and earlier.number + count == later.number
+    (:imbalance(_, one), :imbalance(_, next)) => next.first - one.last - 1 <= terms.cycle_steps()
     else => false
   }
 }
@@ -65,8 +69,37 @@ fn Route.add(edit self, event: Event) {
   }
 }
 
+data JoinedImbalance { at: End, last: Size, delays: Delays, echoes: Delays, worst: Imbalance }
+
+fn JoinedImbalance.new(at: End, first: Imbalance) -> JoinedImbalance {
+  JoinedImbalance {
+    at,
+    last: first.last,
+    delays: Delays(first.delay),
+    echoes: Delays(first.echo),
+    worst: first,
+  }
+}
+
+// Adds the event, if it's one of this device's imbalances.
+fn JoinedImbalance.add(edit self, event: Event) {
+  if event is :imbalance(at, next) and at == @at {
+    @last = next.last
+    @delays.take_in(next.delay)
+    @echoes.take_in(next.echo)
+    if is_worse(next.false_difference, @worst.false_difference) { @worst = next }
+  }
+}
+
+// An unknown false difference ranks below every figure, even 0.
+table is_worse(one: Size?, other: Size?) -> Bool {
+  some(amps) | some(other_amps) => amps > other_amps
+  some(_)    | none             => true
+  none       | _                => false
+}
+
 // What a line says.
-type Content = route(Route) | unchanged(Entry)
+type Content = route(Route) | imbalance(JoinedImbalance) | unchanged(Entry)
 
 fn Line.content(self, plain: [Entry]) -> Content {
   rest = plain[@first + 1..=@last]
@@ -76,6 +109,11 @@ fn Line.content(self, plain: [Entry]) -> Content {
       for entry in rest { route.add(entry.event) }
       :route(route)
     }
+    :imbalance(at, first) => {
+      var joined = JoinedImbalance(at, first)
+      for entry in rest { joined.add(entry.event) }
+      :imbalance(joined)
+    }
     else => :unchanged(plain[@first])
   }
 }
@@ -84,6 +122,16 @@ pub fn Line.text(self, plain: [Entry], link: Link, recording: Recording) -> Text
   description = match @content(plain) {
     :route(route) =>
       timeline.describe_route(route.from, route.way, route.count, route.delays.text())
+    :imbalance(joined) => {
+      whole = Imbalance { ..joined.worst, last: joined.last }
+      timeline.describe_imbalance(
+        link,
+        joined.at,
+        whole,
+        joined.delays.text(),
+        joined.echoes.text(),
+      )
+    }
     :unchanged(entry) => return entry.line(link, recording)
   }
 

@@ -1,9 +1,10 @@
 import ./fixtures { healthy, link_with }
+import ./terms { Slope }
 
 // The brief timeline's lines that have that word, without their margins.
 fn lines_with(word: Str, link: Link, recording: Recording) -> List<Text> {
   plain = timeline.build(link, recording)
-  lines(plain)
+  lines(link.terms, plain)
     .map(line => copy line.text(plain, link, recording).trim())
     .filter(text => text.contains(word))
 }
@@ -53,4 +54,66 @@ test "one lost sample parts two route lines, but only in its own direction" {
       "50.000ms  loss         b to a: 1 sample {wording}",
       "50.250ms  route        b to a: 599 samples by main, delay 0.600ms",
     ]
+}
+
+// One of a's imbalances, from sample `first` to `last`.
+fn stretch(first: Size, last: Size, false_difference: Size?, needed_slope: Slope?) -> Entry {
+  found = Imbalance { first, last, delay: 900, echo: 500, false_difference, needed_slope }
+  Entry { number: first, event: :imbalance(:a, found) }
+}
+
+// What each brief line says after its delays, given those lines of the script and the plain
+// timeline.
+fn endings(script_lines: Str, plain: [Entry]) -> List<Text> {
+  link = link_with(script_lines)
+  lines(link.terms, plain).map(line => {
+    text = line.text(plain, link, healthy(0))
+    copy (text.cut_text(" out, ").1 else panic("it's an imbalance")).trim()
+  })
+}
+
+test "imbalances join across a cycle of samples, and no more" {
+  // At 60 Hz a cycle is 66.7 samples, and with samples 21 ms apart it has no room for one.
+  (setting, between) = each(("", 80), ("frequency 60", 66), ("interval 21ms", 0))
+  first = stretch(0, 3, 5, 0)
+  expect endings(setting, [first, stretch(4 + between, 99, 5, 0)]).size == 1
+  expect endings(setting, [first, stretch(5 + between, 99, 5, 0)]).size == 2
+}
+
+test "each gap is measured from the imbalance just before it" {
+  expect endings("", [stretch(0, 0, 9, 0), stretch(81, 81, 5, 0), stretch(162, 164, 7, 0)])
+    == ["until 41.000ms; false difference 9 A"]
+}
+
+test "a joined imbalance reads as its worst, or the earliest of those that tie" {
+  plain = [
+    stretch(0, 0, 400, 70),
+    stretch(1, 1, 500, 51),
+    stretch(2, 2, 500, 60),
+    stretch(3, 3, 500, 40),
+    stretch(4, 4, 299, 0),
+  ]
+  expect endings("", plain)
+    == ["until 1.000ms; false difference 500 A, enough to disconnect; needs a slope of 51%"]
+}
+
+test "an unknown false difference ranks below every figure" {
+  (one, other, size) =
+    each((none, 0, "0 A"), (0, none, "0 A"), (none, none, "unknown, too near a fault"))
+  expect endings("", [stretch(0, 0, one, 0), stretch(1, 1, other, 0)])
+    == ["until 0.250ms; false difference {size}"]
+}
+
+test "imbalances join across a loss and a reroute, with a range for each of their delays" {
+  link = link_with("""
+    at 10ms delay main b a 900us
+    at 20ms delay main a b 400us
+    at 50ms drop b
+    at 60ms reroute b backup
+    at 60ms resume b
+    at 100ms drop b
+    """)
+  expect lines_with("at a:", link, healthy(1000)) == [
+    "10.000ms  imbalance    at a: 0.900ms to 6.500ms in, 0.400ms to 0.500ms out, until 99.750ms; false difference 921 A, enough to disconnect; needs a slope of 93%",
+  ]
 }

@@ -222,23 +222,25 @@ pub fn totals_line(entries: [Entry]) -> Text {
 fn describe(link: Link, recording: Recording, event: Event) -> Text {
   match event {
     :samples(from, fate, count) => describe_fate(link, from, fate, count)
-    :imbalance(at, found) => {
-      delays = "{ms(found.delay)} in, {ms(found.echo)} out, until {taken_at(link, found.last)}"
-      size = match found.false_difference {
-        none => "unknown, too near a fault"
-        some(amps) if amps >= link.terms.threshold =>
-          "{amps} A, {describe_need(link.terms.slope, found.needed_slope)}"
-        some(amps) => "{amps} A"
-      }
-
-      "at {at}: {delays}; false difference {size}"
-    }
+    :imbalance(at, found) => describe_imbalance(link, at, found, ms(found.delay), ms(found.echo))
     :fault(fault) =>
       "aligned samples differ by up to {fault.peak} A, until {taken_at(link, fault.last)}"
     :disconnection(at, verdict) => "{at} disconnects: {describe_verdict(link, recording, verdict)}"
     :missed(by, reason) => "{by} stays closed for the whole deadline of {ms(link.terms.deadline)}; {describe_reason(reason)}"
     :undecided(by) => "{by} is still closed, but the samples end before the deadline"
   }
+}
+
+// The delays come already worded, since a brief line may give a range of them.
+pub fn describe_imbalance(link: Link, at: End, found: Imbalance, delay: Str, echo: Str) -> Text {
+  size = match found.false_difference {
+    none => "unknown, too near a fault"
+    some(amps) if amps >= link.terms.threshold =>
+      "{amps} A, {describe_need(link.terms.slope, found.needed_slope)}"
+    some(amps) => "{amps} A"
+  }
+
+  "at {at}: {delay} in, {echo} out, until {taken_at(link, found.last)}; false difference {size}"
 }
 
 fn describe_need(slope: Slope, needed: Slope?) -> Text {
