@@ -41,10 +41,10 @@ fn read_deliveries(edit connection: listener.Connection, step: Int) -> List<Deli
   }
 }
 
-pub fn print_timeline(relay: settings.Peer) {
+pub fn print_timeline(relay: settings.Peer, is_brief: Bool) {
   talk_to(
     relay,
-    "timeline",
+    if is_brief { "timeline brief" } else { "timeline" },
     connection => loop {
       line = read_reply(edit connection)
       Console.print(line)

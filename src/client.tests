@@ -69,6 +69,99 @@ test "the timeline is printed whole, however long a site's name is" with scenari
   )
 }
 
+// Plays 300 ms of a line whose script has those events, and returns its plain and brief timelines.
+fn both_timelines(events: Str, a_options: Str = "", backup: Str = "6500us") -> (Text, Text) {
+  var plain = "", brief = ""
+  with_relay_for(
+    "duration 300ms\nthreshold 300\nmain a 500us b\nbackup a {backup} b\n{events}",
+    () => {
+      a = start_command("device a {relay} {a_options}")
+      expect run_command("device b {relay}") == CommandResult {}
+      expect a.wait_for_exit(1s) == 0
+      plain = run_command("timeline {relay}").stdout
+      printed = run_command("timeline --brief {relay}")
+      expect printed.exit_code == 0
+      brief = printed.stdout
+    },
+  )
+
+  (plain, brief)
+}
+
+fn lines_with(word: Str, text: Str) -> List<Text> {
+  text.lines().filter(line => line.contains(word)).map(line => copy line.trim())
+}
+
+test "a ring that jitters has a brief timeline of six lines" with scenarios {
+  jitter =
+    List.filled_by(299, i => "at {i + 1}ms delay main b a {if i % 2 == 0 { 520 } else { 480 }}us")
+  (plain, brief) = both_timelines(jitter.join("\n"))
+  expect plain.count("\n") == 901
+  expect brief == """
+    run finished: 1200 of 1200 samples, threshold 300 A
+         0.000ms  route        a to b: 1,200 samples by main, delay 0.500ms
+         0.000ms  route        b to a: 1,200 samples by main, delay 0.480ms to 0.520ms
+         1.000ms  imbalance    at a: 0.480ms to 0.520ms in, 0.500ms out, until 299.500ms; false difference 4 A
+         1.750ms  imbalance    at b: 0.500ms in, 0.480ms to 0.520ms out, until 299.750ms; false difference 4 A
+    total justified=0 link=0 missed=0 unexplained=0 undecided=0
+
+    """
+}
+
+const first_imbalance = "at 50ms delay main b a 900us\nat 100ms delay main b a 500us"
+
+test "imbalances join if exactly a cycle of samples lies between them" with scenarios {
+  (_, brief) = both_timelines("{first_imbalance}\nat 120ms delay main b a 700us")
+  expect lines_with("at a:", brief) == [
+    "50.000ms  imbalance    at a: 0.700ms to 0.900ms in, 0.500ms out, until 299.500ms; false difference 62 A",
+  ]
+}
+
+test "one more sample between them parts a's imbalances, but not b's" with scenarios {
+  (plain, brief) = both_timelines("{first_imbalance}\nat 120250us delay main b a 700us")
+  expect lines_with("at a:", plain).size == 2
+  expect lines_with("at a:", brief) == lines_with("at a:", plain)
+  expect lines_with("at b:", brief) == [
+    "51.000ms  imbalance    at b: 0.500ms in, 0.700ms to 0.900ms out, until 299.750ms; false difference 63 A",
+  ]
+}
+
+test "the brief timeline is the plain one if nothing joins" with scenarios {
+  events = "at 100ms reroute b backup\nat 200ms drop b\nat 201ms resume b"
+  (plain, brief) = both_timelines(events, backup: "500us")
+  expect brief == plain
+  expect lines_with("route        b to a", brief) == [
+    "0.000ms  route        b to a: 400 samples by main, delay 0.500ms",
+    "100.000ms  route        b to a: 400 samples by backup, delay 0.500ms",
+    "201.000ms  route        b to a: 396 samples by backup, delay 0.500ms",
+  ]
+}
+
+const during_a_fault = "at 100ms delay main b a 900us\nat 120ms delay main b a 700us"
+const fault = "--fault 100ms 60ms 4000"
+
+test "a joined imbalance has the place of its first, and the figure of a later one" with scenarios {
+  (plain, brief) = both_timelines(during_a_fault, fault)
+  expect lines_with("imbalance", plain).map(line => line.contains("unknown"))
+    == [true, true, false, false]
+  expect lines_with("at a:", brief) == [
+    "100.000ms  imbalance    at a: 0.700ms to 0.900ms in, 0.500ms out, until 299.500ms; false difference 31 A",
+  ]
+  expect lines_with("101.000ms  ", brief) == [
+    "101.000ms  imbalance    at b: 0.500ms in, 0.700ms to 0.900ms out, until 299.750ms; false difference 32 A",
+    "101.000ms  JUSTIFIED    a disconnects: aligned samples differed by 1236 A at 101.000ms",
+    "101.000ms  JUSTIFIED    b disconnects: aligned samples differed by 1236 A at 101.000ms",
+  ]
+}
+
+test "a joined imbalance is unknown if all of its lines are" with scenarios {
+  (_, brief) = both_timelines("{during_a_fault}\nat 140ms delay main b a 500us", fault)
+  expect lines_with("imbalance", brief) == [
+    "100.000ms  imbalance    at a: 0.700ms to 0.900ms in, 0.500ms out, until 139.750ms; false difference unknown, too near a fault",
+    "101.000ms  imbalance    at b: 0.500ms in, 0.700ms to 0.900ms out, until 140.500ms; false difference unknown, too near a fault",
+  ]
+}
+
 test "a device waits for the other for as long as the relay does" with scenarios {
   with_relay(() => {
     a = start_command("device a {relay}")

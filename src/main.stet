@@ -19,7 +19,7 @@ const max_script_size = 1 << 20
 type Command =
   | serve(ServeOptions)              // run the relay
   | device(end: End, DeviceOptions)  // dial in as the simulated device at one end
-  | timeline(ClientOptions)          // print the run's timeline
+  | timeline(TimelineOptions)        // print the run's timeline
   | reset(ClientOptions)             // clear the run, ready for another
 
 data ServeOptions {
@@ -32,6 +32,11 @@ data DeviceOptions {
   load: Amps = 1000,                        // the peak current that flows from a to b
   fault: List<(Duration, Duration, Amps)>,  // feed a fault from this end, with that peak current
   timing: Timing = :echo,                   // how it tells when a remote sample was taken
+}
+
+data TimelineOptions {
+  relay: settings.Peer,  // where the relay listens
+  brief: Bool,           // join the route and imbalance lines that a jittering delay makes
 }
 
 data ClientOptions {
@@ -56,7 +61,7 @@ fn main() {
         timing: options.timing,
       })
     }
-    :timeline(options) => client.print_timeline(options.relay)
+    :timeline(options) => client.print_timeline(options.relay, options.brief)
     :reset(options) => client.reset(options.relay)
   }
 }

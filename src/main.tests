@@ -404,6 +404,43 @@ test "the timeline shows how far the run has got, and outlasts the devices" with
   })
 }
 
+test "the brief timeline can be asked for before any device has dialed in" with scenarios {
+  with_relay_for("duration 300ms\nthreshold 300\nmain a 500us b\nbackup a 6500us b", () => {
+    expect ask("timeline brief") == """
+      run waiting: 0 of 1200 samples, threshold 300 A
+      total justified=0 link=0 missed=0 unexplained=0 undecided=0
+
+      """
+  })
+}
+
+test "any other word after `timeline` is refused" with scenarios {
+  with_relay(() => {
+    expect ask(each("timeline short", "timeline brief now", "timeline brief brief"))
+      == "error expected `device a`, `device b`, `timeline` or `reset`\n"
+  })
+}
+
+test "the brief timeline joins as much as has been recorded, at every stage" with scenarios {
+  with_relay_for(short_script.replace("reroute b backup", "delay main b a 600us"), () => {
+    _ = send("a", from_a)
+    _ = send("b", "device b\nsample 0 -10 closed\n")
+    expect ask("timeline brief").contains("b to a: 1 sample by main, delay 0.500ms\n")
+    _ = send("b", "sample 1 -11 closed\nsample 2 -12 closed\n")
+    has_left = each(false, true)
+    if has_left { close("b") }
+    expect ask("timeline brief") == """
+      run {if has_left { "stopped" } else { "running" }}: 3 of 4 samples, threshold 300 A
+           0.000ms  route        a to b: 2 samples by main, delay 0.500ms
+           0.000ms  route        b to a: 3 samples by main, delay 0.500ms to 0.600ms
+           1.000ms  imbalance    at a: 0.600ms in, 0.500ms out, until 1.000ms; false difference 0 A
+           2.000ms  loss         a to b: 1 sample dropped
+      total justified=0 link=0 missed=0 unexplained=0 undecided=0
+
+      """
+  })
+}
+
 const lossy_script = """
   duration 100ms
   interval 1ms
@@ -463,7 +500,7 @@ test "a reset waits for the devices to leave, and clears the bench for another r
 
 test "engineers who look on during a run change nothing in it" with scenarios {
   with_relay(() => {
-    requests = [from_a, from_b, "timeline\n", "timeline\n"]
+    requests = [from_a, from_b, "timeline\n", "timeline\n", "timeline brief\n"]
     replies = simulate(only: [], () => tasks.map_index(requests.size, i => {
       write_bytes_until("client-{i}", requests[i], 10s, reply => reply.is_closed())
         .bytes()
@@ -498,10 +535,10 @@ fn read_to_end(connection: Str, text: Str, timeout: Duration) -> Text {
 
 // Plays a run whose timeline is too long for a connection's buffer, and has that many readers ask
 // for it and then stop reading.
-fn stall_readers(count: Size) {
+fn stall_readers(count: Size, request: Str = "timeline\n") {
   lines = List.filled_by(4000, n => "sample {n} 0 {if n % 2 == 0 { "open" } else { "closed" }}\n")
   _ = tasks.map(["device a", "device b"], name => read_to_end(name, "{name}\n{lines.join("")}", 9s))
-  for reader in 0..count { _ = write_bytes("reader-{reader}", "timeline\n", 0s) }
+  for reader in 0..count { _ = write_bytes("reader-{reader}", request, 0s) }
   wait(1s)
 }
 
@@ -516,6 +553,16 @@ test "a fifth reader is told after 30 s that the relay is full" with scenarios {
   with_relay_for(long_script, () => {
     stall_readers(4)
     expect read_to_end("fifth", "timeline\n", 29s) == ""
+    expect read_to_end("fifth", "", 2s) == "error the relay is full\n"
+    expect read_to_end("reader-0", "", 1s).ends_with(long_total)
+  })
+}
+
+test "brief and plain readers share the four places" with scenarios {
+  with_relay_for(long_script, () => {
+    (four, fifth) = each(("timeline\n", "timeline brief\n"), ("timeline brief\n", "timeline\n"))
+    stall_readers(4, four)
+    expect read_to_end("fifth", fifth, 29s) == ""
     expect read_to_end("fifth", "", 2s) == "error the relay is full\n"
     expect read_to_end("reader-0", "", 1s).ends_with(long_total)
   })

@@ -5,6 +5,7 @@ import shared_state
 import server/listener
 import server/slots
 import ./bench { Shared }
+import ./brief
 import ./line { Amps, End }
 import ./link { Link }
 import ./timeline
@@ -29,14 +30,8 @@ pub fn handle_connection(edit connection: listener.Connection, link: Link) {
   request = connection.read_line(max_line_size).utf8_lossy()
   match request.words().list() {
     ["device", name] if End.from_name(name) is some(end) => serve_device(edit connection, link, end)
-    ["timeline"] => {
-      slots.run_when_free(
-        "timeline",
-        () => max_timelines_at_once,
-        30s,
-        () => send_timeline(edit connection, link),
-      ) else fail listener.EndReason.full
-    }
+    ["timeline"] => serve_timeline(edit connection, link, :plain)
+    ["timeline", "brief"] => serve_timeline(edit connection, link, :brief)
     ["reset"] => reset(edit connection)
     else => refuse(edit connection, "expected `device a`, `device b`, `timeline` or `reset`")
   }
@@ -45,7 +40,18 @@ pub fn handle_connection(edit connection: listener.Connection, link: Link) {
 // Every error is the connection's last line, since the client may be speaking some other protocol.
 fn refuse(edit connection: listener.Connection, reason: Str) { connection.send("error {reason}\n") }
 
-fn send_timeline(edit connection: listener.Connection, link: Link) {
+type Form = plain | brief
+
+fn serve_timeline(edit connection: listener.Connection, link: Link, form: Form) {
+  slots.run_when_free(
+    "timeline",
+    () => max_timelines_at_once,
+    30s,
+    () => send_timeline(edit connection, link, form),
+  ) else fail listener.EndReason.full
+}
+
+fn send_timeline(edit connection: listener.Connection, link: Link, form: Form) {
   connection.reserve_memory(
     shared_state.read(Shared, state => state.steps()) * timeline_bytes_per_step
   )
@@ -56,16 +62,28 @@ fn send_timeline(edit connection: listener.Connection, link: Link) {
   connection.send(
     "run {stage}: {recording.size()} of {link.terms.samples} samples, threshold {link.terms.threshold} A\n"
   )
+  match form {
+    :plain => send_lines(edit connection, entries, entry => entry.line(link, recording))
+    :brief => {
+      lines = brief.lines(link.terms, entries)
+      send_lines(edit connection, lines, line => line.text(entries, link, recording))
+    }
+  }
+
+  connection.send(timeline.totals_line(entries))
+}
+
+fn send_lines<T>(edit connection: listener.Connection, lines: [T], text_of: fn(T) -> Text) {
   var batch = ""
-  for entry in entries {
-    batch.add(entry.line(link, recording))
+  for line in lines {
+    batch.add(text_of(line))
     if batch.size >= timeline_batch_bytes {
       connection.send(batch)
       batch.clear()
     }
   }
 
-  connection.send(batch + timeline.totals_line(entries))
+  connection.send(batch)
 }
 
 fn reset(edit connection: listener.Connection) {

@@ -48,6 +48,19 @@ run finished: 4000 of 4000 samples, threshold 300 A
    900.000ms  route        a to b: 400 samples by main, delay 0.500ms
 total justified=3 link=2 missed=1 unexplained=0 undecided=0
 END
+
+# In the brief timeline, three lines take the place of six.
+"$PROGRAM" timeline --brief --relay "$relay" > brief
+{
+  sed -n 1,2p timeline
+  cat <<END
+     0.000ms  route        b to a: 800 samples by main, delay 0.500ms to 0.900ms
+   100.000ms  imbalance    at a: 0.900ms to 6.500ms in, 0.500ms out, until 399.750ms; false difference 908 A, enough to disconnect; needs a slope of 91%
+   101.000ms  imbalance    at b: 0.500ms in, 0.900ms to 6.500ms out, until 400.500ms; false difference 908 A, enough to disconnect; needs a slope of 91%
+END
+  sed -n '7,8p; 11,$p' timeline
+} | diff - brief
+
 exits_with 101 timeline --relay "$relay" > /dev/full
 exits_with 1 device a --relay "$relay"
 grep -q "the run is over" errors
