@@ -3,8 +3,9 @@
 import ./alignment { Imbalance }
 import ./line { End, Recording }
 import ./link { Link }
+import ./restraint { is_enough, steeper }
 import ./ring { Way }
-import ./terms { Terms }
+import ./terms { Slope, Terms }
 import ./timeline { Entry, Event, ms }
 
 // Lines can only join others of their own series.
@@ -69,7 +70,15 @@ fn Route.add(edit self, event: Event) {
   }
 }
 
-data JoinedImbalance { at: End, last: Size, delays: Delays, echoes: Delays, worst: Imbalance }
+// `steepest` is the least slope that's enough for all of its imbalances, or none if no slope is.
+data JoinedImbalance {
+  at: End,
+  last: Size,
+  delays: Delays,
+  echoes: Delays,
+  worst: Imbalance,
+  steepest: Slope?,
+}
 
 fn JoinedImbalance.new(at: End, first: Imbalance) -> JoinedImbalance {
   JoinedImbalance {
@@ -78,6 +87,7 @@ fn JoinedImbalance.new(at: End, first: Imbalance) -> JoinedImbalance {
     delays: Delays(first.delay),
     echoes: Delays(first.echo),
     worst: first,
+    steepest: first.needed_slope,
   }
 }
 
@@ -87,6 +97,7 @@ fn JoinedImbalance.add(edit self, event: Event) {
     @last = next.last
     @delays.take_in(next.delay)
     @echoes.take_in(next.echo)
+    @steepest = steeper(@steepest, next.needed_slope)
     if is_worse(next.false_difference, @worst.false_difference) { @worst = next }
   }
 }
@@ -96,6 +107,16 @@ table is_worse(one: Size?, other: Size?) -> Bool {
   some(amps) | some(other_amps) => amps > other_amps
   some(_)    | none             => true
   none       | _                => false
+}
+
+// The slope that it names is its worst imbalance's. But a milder one can need more, and it mustn't
+// be called restrained while that one is enough to disconnect.
+fn JoinedImbalance.needed_slope(self, slope: Slope) -> Slope? {
+  if is_enough(slope, @worst.needed_slope) and not is_enough(slope, @steepest) {
+    @steepest
+  } else {
+    @worst.needed_slope
+  }
 }
 
 // What a line says.
@@ -123,7 +144,8 @@ pub fn Line.text(self, plain: [Entry], link: Link, recording: Recording) -> Text
     :route(route) =>
       timeline.describe_route(route.from, route.way, route.count, route.delays.text())
     :imbalance(joined) => {
-      whole = Imbalance { ..joined.worst, last: joined.last }
+      needed_slope = joined.needed_slope(link.terms.slope)
+      whole = Imbalance { ..joined.worst, last: joined.last, needed_slope }
       timeline.describe_imbalance(
         link,
         joined.at,

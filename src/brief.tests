@@ -97,6 +97,23 @@ test "a joined imbalance reads as its worst, or the earliest of those that tie" 
     == ["until 1.000ms; false difference 500 A, enough to disconnect; needs a slope of 51%"]
 }
 
+test "it names the steepest slope only where its worst would wrongly say that it's restrained" {
+  (slope, steepest, ending) = each(
+    (50, 70, "enough to disconnect; needs a slope of 51%"),
+    (51, 70, "enough to disconnect; needs a slope of 70%"),
+    (70, 70, "restrained; needs a slope of 51%"),
+    (50, none, "enough to disconnect; needs a slope of 51%"),
+    (100, none, "enough to disconnect; no slope restrains it"),
+  )
+  plain = [
+    stretch(0, 0, 450, 60),
+    stretch(1, 1, 500, 51),
+    stretch(2, 2, 400, steepest),
+    stretch(3, 3, none, 0),
+  ]
+  expect endings("slope {slope}", plain) == ["until 0.750ms; false difference 500 A, {ending}"]
+}
+
 test "an unknown false difference ranks below every figure" {
   (one, other, size) =
     each((none, 0, "0 A"), (0, none, "0 A"), (none, none, "unknown, too near a fault"))

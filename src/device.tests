@@ -1,4 +1,5 @@
 import ./alignment { imbalances }
+import ./brief
 import ./fixtures { link_with }
 import ./line { Both, Recording }
 import ./link { Link }
@@ -200,6 +201,35 @@ test "a fault that the slope hides from the devices is still on the timeline" {
   expect heads_with("MISSED", lines) == [
     "110.500ms  MISSED       a stays closed for the whole deadline of 40.000ms; the slope restrained it",
     "110.500ms  MISSED       b stays closed for the whole deadline of 40.000ms; the slope restrained it",
+  ]
+}
+
+test "a joined imbalance isn't called restrained if a milder part of it disconnects the line" {
+  (slope, ending, false_alarms) = each(
+    (26, "enough to disconnect; needs a slope of 27%", 4),
+    (27, "enough to disconnect; needs a slope of 62%", 2),
+    (61, "enough to disconnect; needs a slope of 62%", 2),
+    (62, "restrained; needs a slope of 27%", 0),
+  )
+
+  // The outside fault makes 690 A and needs 27%. The reroute makes only 618 A, but needs 62%.
+  link = Link(script.parse("""
+    duration 300ms
+    threshold 300
+    slope {slope}
+    main a 500us b
+    backup a 4500us b
+    at 0ms delay main b a 900us
+    at 200ms reroute b backup
+    """))
+  outside = Infeed { start: 100ms, length: 60ms, amps: 10_000 }
+  infeeds: Both<List<Infeed>> = Both { a: [outside], b: [Infeed { ..outside, amps: -10_000 }] }
+  recording = play_both(link, 1000, infeeds, :echo)
+  plain = timeline.build(link, recording)
+  lines = brief.lines(link.terms, plain).map(line => line.text(plain, link, recording))
+  expect heads_with("LINK", lines).size == false_alarms
+  expect lines.filter(line => line.contains("at a:")) == [
+    "     0.750ms  imbalance    at a: 0.900ms to 4.500ms in, 0.500ms out, until 297.750ms; false difference 690 A, {ending}\n",
   ]
 }
 
