@@ -1,6 +1,7 @@
 // Compares the whole analysis with a slow model, on small random runs. The model is written from
 // README.md, and calls none of the program's rules.
 import ./alignment { Imbalance }
+import ./brief
 import ./faults { Fault }
 import ./line { Both, Breaker, End, Recording, Sample }
 import ./link { Link }
@@ -305,6 +306,72 @@ fn Model.causes(self) -> List<Entry> {
   found.sorted_by(entry => entry.number)
 }
 
+// The words of a line. A route's are `TIME route a to b: COUNT samples by WAY, delay DELAY`, and an
+// imbalance's are `TIME imbalance at a: IN in, OUT out, until TIME; false difference …`.
+type Words = List<Text>
+
+fn words_of(line: Str) -> Words { line.words().map(word => copy word) }
+
+fn micros(word: Str) -> Int {
+  word.cut('m').0.replace(".", "").to_int() else panic("it's a time")
+}
+
+// Whether both are about one direction's samples, lost or not, or about one device's imbalances.
+fn are_related(one: Words, other: Words) -> Bool {
+  if one[1] == "imbalance" { one[1..4] == other[1..4] } else { one[2..5] == other[2..5] }
+}
+
+fn Model.joins(self, before: Words, line: Words) -> Bool {
+  if line[1] == "route" { return before[1] == "route" and before[8] == line[8] }
+  between = numbers.count(number => micros(before[9]) < number * @interval < micros(line[0]))
+  between * @interval * frequency <= 1_000_000
+}
+
+fn range_of(lines: [Words], column: Int) -> Text {
+  delays = lines.map(line => copy line[column]).sorted_by(micros)
+  (least, greatest) = (delays[0], delays[delays.size - 1])
+  if least == greatest { least } else { "{least} to {greatest}" }
+}
+
+fn joined_route(lines: [Words]) -> Text {
+  count = lines.sum(line => line[5].to_int() else panic("it's a count"))
+  "{lines[0][..5].join(" ")} {count} samples by {lines[0][8]} delay {range_of(lines, 10)}"
+}
+
+fn joined_imbalance(lines: [Words]) -> Text {
+  worst = lines.sorted_by(line => -(line[12].to_int() else -1))[0]
+  var ending = worst[10..].join(" ")
+
+  // Rule 12 of NOTES.md outranks the worst line's ending.
+  tripping = lines.filter(line => line.has("disconnect;"))
+  steepest = tripping.max_by(line => line[line.size - 1].trim_suffix("%").to_int() else 101)
+  if worst.has("restrained;") and steepest is some(line) {
+    ending = (worst[10..14] + line[14..]).join(" ")
+  }
+
+  delays = "{range_of(lines, 4)} in, {range_of(lines, 6)} out"
+  "{lines[0][..4].join(" ")} {delays}, until {lines[lines.size - 1][9]} {ending}"
+}
+
+// The brief timeline, worked out from the words of the plain one.
+fn Model.brief(self, plain: [Words]) -> List<Words> {
+  var groups = List<List<Words>>()
+  for line in plain {
+    if line[1] is "route" | "imbalance"
+        and groups.find_last_where(group => are_related(line, group[0])) is some(index)
+        and @joins(groups[index][groups[index].size - 1], line) {
+      groups[index].push(line)
+    } else {
+      groups.push([line])
+    }
+  }
+
+  groups.map(lines => {
+    if lines.size == 1 { return lines[0] }
+    words_of(if lines[0][1] == "route" { joined_route(lines) } else { joined_imbalance(lines) })
+  })
+}
+
 test "deliveries and every kind of line on the timeline agree with a slow model" (
   events: List<Event>,
   load: [Current; samples],
@@ -364,8 +431,10 @@ test "deliveries and every kind of line on the timeline agree with a slow model"
     expect delivered == expected.sorted_by(each => each.0)
   }
 
+  recording = Recording { from: sent }
+  plain = timeline.build(link, recording)
   var causes = List<Entry>(), outcomes = List<(Int, End, Text)>()
-  for entry in timeline.build(link, Recording { from: sent }) {
+  for entry in plain {
     if entry.event is :disconnection(end, :link(:lost(named) | :misaligned(named, _))) {
       outcomes.push((entry.number, end, "LINK for sample {named}"))
     } else if entry.event is :missed(end, reason) {
@@ -381,4 +450,7 @@ test "deliveries and every kind of line on the timeline agree with a slow model"
   expect outcomes.sorted_by(
     each => (each.1 is :b, each.2.starts_with("MISSED") or each.2 == "UNDECIDED", each.0)
   ) == model.outcomes()
+
+  expect brief.lines(link.terms, plain).map(line => words_of(line.text(plain, link, recording)))
+    == model.brief(plain.map(entry => words_of(entry.line(link, recording))))
 }
