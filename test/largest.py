@@ -1,16 +1,13 @@
 #!/usr/bin/env python3
 """Plays the largest runs through the built relay: the largest ring, searches and timeline."""
-import os
 import socket
-import subprocess
-import threading
+import sys
 import time
 from collections import Counter
 from concurrent.futures import ThreadPoolExecutor
-from contextlib import contextmanager
 
-SAMPLES = 250_000
-PORT = int(os.environ["PORT"])
+sys.dont_write_bytecode = True
+from relay import PORT, SAMPLES, amps, breaker, exchange, play_currents, serving
 
 
 def route(name):
@@ -23,25 +20,6 @@ def script():
     return text + "".join(f"at {ms}ms delay main a main0 10ms\n" for ms in range(280_000, 0, -10))
 
 
-def exchange(request):
-    """Sends everything, closes the sending side and returns the reply's lines."""
-    with socket.create_connection(("127.0.0.1", PORT), timeout=300) as connection:
-        with ThreadPoolExecutor(1) as pool:
-            reply = pool.submit(lambda: connection.makefile().read())
-            connection.sendall(request.encode())
-            connection.shutdown(socket.SHUT_WR)
-            return reply.result().splitlines()
-
-
-def amps(end, number):
-    """Every other sample is a fault of its own."""
-    return number + 1000 * (number % 2) if end == "a" else -number
-
-
-def breaker(number):
-    return "open" if number % 2 else "closed"
-
-
 def play(end):
     lines = (f"sample {n} {amps(end, n)} {breaker(n)}\n" for n in range(SAMPLES))
     reply = exchange(f"device {end}\n" + "".join(lines))
@@ -50,29 +28,6 @@ def play(end):
     delivered = [line.split()[1:4] for line in reply if line.startswith("remote ")]
     expected = [[str(n), str(amps(other, n)), str(n * 2000 + 1_000_000)] for n in range(SAMPLES - 500)]
     assert delivered == expected
-
-
-@contextmanager
-def serving(ring, **settings):
-    with open("ring.txt", "w") as file:
-        file.write(ring)
-    command = [os.environ["PROGRAM"], "serve", "--listen", f"127.0.0.1:{PORT}", "--script", "ring.txt"]
-    with subprocess.Popen(command, stdout=subprocess.PIPE, env=os.environ | settings) as relay:
-        # A run takes seconds. If each sample's cost grew with those before it, it would take minutes.
-        watchdog = threading.Timer(120, relay.kill)
-        watchdog.start()
-        try:
-            assert relay.stdout.readline().startswith(b"listening")
-            yield
-        finally:
-            watchdog.cancel()
-            relay.terminate()
-    assert relay.returncode == 0
-
-
-def play_currents(end, amps_of, breaker_of):
-    lines = (f"sample {n} {amps_of(end, n)} {breaker_of(n)}\n" for n in range(SAMPLES))
-    assert exchange(f"device {end}\n" + "".join(lines))[-1] == "done"
 
 
 def timeline_after(ring, amps_of, breaker_of=breaker):
@@ -144,9 +99,9 @@ def check_long_names(name_size, losses):
     samples = "".join(f"sample {n} 0 closed\n" for n in range(2 * losses))
     loss = f"  loss         a to b: 1 sample lost on main, cut from {near} to {far}\n"
 
-    def read_timeline(_):
+    def read_timeline(request):
         with socket.create_connection(("127.0.0.1", PORT), timeout=300) as connection:
-            connection.sendall(b"timeline\n")
+            connection.sendall(request)
             times, line = [], ""
             for line in connection.makefile():
                 if line[12:] == loss:
@@ -156,7 +111,8 @@ def check_long_names(name_size, losses):
 
     with serving(ring, STET_MEMORY="128M"), ThreadPoolExecutor(4) as pool:
         list(pool.map(lambda end: exchange(f"device {end}\n{samples}"), "ab"))
-        list(pool.map(read_timeline, range(4)))
+        for request in (b"timeline\n", b"timeline brief\n"):
+            list(pool.map(read_timeline, [request] * 4))
 
 
 # Four readers get timelines of 100 MB, from many short lines to a few of the longest.
