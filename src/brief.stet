@@ -21,10 +21,82 @@ table series_of(event: Event) -> Series? {
 // their places keeps the longest run's brief timeline within the memory of its plain one.
 pub type Line { first: Size, last: Size }
 
+// Whether the plain line at that place goes into this one.
+spec fn Line.has(self, plain: [Entry], place: Int) -> Bool {
+  0 <= @first <= place <= @last < plain.size
+    and series_of(plain[place].event) == series_of(plain[@first].event)
+}
+
+spec fn is_next_in_series(plain: [Entry], earlier: Int, later: Int) -> Bool {
+  0 <= earlier < later < plain.size
+    and series_of(plain[later].event) == series_of(plain[earlier].event)
+    and every between in earlier + 1..later {
+      series_of(plain[between].event) != series_of(plain[later].event)
+    }
+}
+
+spec fn may_join(terms: Terms, earlier: Entry, later: Entry) -> Bool {
+  if earlier.event is :imbalance(_, one) and later.event is :imbalance(_, next) {
+    return (next.first - one.last - 1) * terms.interval * terms.frequency <= 1_000_000
+  }
+
+  earlier.event is :samples(_, :arrives(way, _), count)
+    and later.event is :samples(_, :arrives(next_way, _), _)
+    and way == next_way
+    and later.number - earlier.number == count
+}
+
 pub fn lines(terms: Terms, plain: [Entry]) -> List<Line> {
+  // The harm: no plain line is lost, or counted twice.
+  claim every place in 0..plain.size { result.any(line => line.has(plain, place)) }
+  claim every place in 0..plain.size {
+    every i in 0..result.size {
+      every j in i + 1..result.size {
+        not (result[i].has(plain, place) and result[j].has(plain, place))
+      }
+    }
+  }
+
+  // A line joins the one before it in its series exactly when the rule says so.
+  claim every later in 0..plain.size {
+    every earlier in 0..later {
+      if is_next_in_series(plain, earlier, later) {
+        result.any(line => line.first == later) == not may_join(terms, plain[earlier], plain[later])
+      }
+    }
+  }
+
+  // None is made up, they keep their order, and only routes and imbalances are joined.
+  claim every line in result { line.has(plain, line.last) }
+  claim every index in 1..result.size { result[index - 1].first < result[index].first }
+  claim every line in result {
+    line.first == line.last
+      or plain[line.first].event is :samples(_, :arrives(_, _), _) | :imbalance(_, _)
+  }
+
   var found = List<Line>()
   var latest = Map<Series, Size>()  // Each series' last line, as an index into `found`.
   for place, entry in plain {
+    invariant every line in found { line.last < place and line.has(plain, line.last) }
+    invariant every series, index in latest {
+      index < found.size and series_of(plain[found[index].first].event) == series
+    }
+
+    invariant every index, line in found {
+      if series_of(plain[line.first].event) is some(series) {
+        latest.get(series) is some(last) and (index == last or line.last < found[last].first)
+      }
+    }
+
+    invariant every i in 0..found.size {
+      every j in i + 1..found.size {
+        series_of(plain[found[i].first].event) != series_of(plain[found[j].first].event)
+          or found[i].last < found[j].first
+      }
+    }
+
+    invariant every earlier in 0..place { found.any(line => line.has(plain, earlier)) }
+
     if series_of(entry.event) is some(series) {
       if latest.get(series) is some(index) and joins(terms, plain[found[index].last], entry) {
         found[index].last = place
@@ -42,6 +114,8 @@ pub fn lines(terms: Terms, plain: [Entry]) -> List<Line> {
 
 // Whether a line joins the one before it in its series.
 fn joins(terms: Terms, earlier: Entry, later: Entry) -> Bool {
+  claim result == may_join(terms, earlier, later)
+
   match (earlier.event, later.event) {
     // Any sample between two route lines was lost.
     (:samples(_, :arrives(way, _), count), :samples(_, :arrives(next_way, _), _)) =>
@@ -122,7 +196,50 @@ fn JoinedImbalance.needed_slope(self, slope: Slope) -> Slope? {
 // What a line says.
 type Content = route(Route) | imbalance(JoinedImbalance) | unchanged(Entry)
 
+spec fn Delays.has(self, delay: Int) -> Bool { @least <= delay <= @greatest }
+
+// Whether it does justice to that plain line: its delays take in the line's, and its false
+// difference is no smaller. Any other kind of line has to be unchanged.
+spec fn Content.covers(self, entry: Entry) -> Bool {
+  match entry.event {
+    :samples(from, :arrives(_, delay), _) =>
+      self is :route(route) and route.from == from and route.delays.has(delay)
+    :imbalance(at, found) => self is :imbalance(joined)
+      and joined.at == at
+      and joined.delays.has(found.delay)
+      and joined.echoes.has(found.echo)
+      and (found.false_difference else -1) <= (joined.worst.false_difference else -1)
+    else => self is :unchanged(same) and same == entry
+  }
+}
+
+// Whether that slope restrains each of the device's imbalances, from one place to another.
+spec fn restrains_all(slope: Slope, plain: [Entry], first: Int, last: Int, end: End) -> Bool {
+  every place in max(first, 0)..min(last + 1, plain.size) {
+    if plain[place].event is :imbalance(at, found) and at == end {
+      slope >= (found.needed_slope else 101)
+    }
+  }
+}
+
 fn Line.content(self, plain: [Entry]) -> Content {
+  require @first <= @last < plain.size
+
+  // The harm: a bad route looks better than on the plain timeline.
+  claim result.covers(plain[@first])
+  claim if series_of(plain[@first].event) is not none {
+    every place in @first..=@last {
+      if @has(plain, place) { result.covers(plain[place]) }
+    }
+  }
+
+  claim if result is :imbalance(joined) {
+    every slope: Slope {
+      is_enough(slope, joined.needed_slope(slope))
+        == restrains_all(slope, plain, @first, @last, joined.at)
+    }
+  }
+
   rest = plain[@first + 1..=@last]
   match plain[@first].event {
     :samples(from, :arrives(way, delay), count) => {
@@ -132,7 +249,17 @@ fn Line.content(self, plain: [Entry]) -> Content {
     }
     :imbalance(at, first) => {
       var joined = JoinedImbalance(at, first)
-      for entry in rest { joined.add(entry.event) }
+      for index, entry in rest {
+        invariant joined.at == at
+        invariant (joined.worst.needed_slope else 101) <= (joined.steepest else 101)
+        invariant every slope: Slope {
+          is_enough(slope, joined.steepest)
+            == restrains_all(slope, plain, @first, @first + index, at)
+        }
+
+        joined.add(entry.event)
+      }
+
       :imbalance(joined)
     }
     else => :unchanged(plain[@first])
