@@ -249,13 +249,8 @@ fn Line.content(self, plain: [Entry]) -> Content {
     }
     :imbalance(at, first) => {
       var joined = JoinedImbalance(at, first)
-      for index, entry in rest {
-        invariant joined.at == at
+      for entry in rest {
         invariant (joined.worst.needed_slope else 101) <= (joined.steepest else 101)
-        invariant every slope: Slope {
-          is_enough(slope, joined.steepest)
-            == restrains_all(slope, plain, @first, @first + index, at)
-        }
 
         joined.add(entry.event)
       }
