@@ -148,17 +148,19 @@ ROUND_TRIP is the sample's delay plus that of the last sample to have reached it
 
 These are proved of the functions that work them out, for calls that return. They start from a script that's been read and from the recorded samples, and stop before anything is put into words.
 
-- **Deliveries.** A delivery has the value that was sent. Each sample that isn't lost is delivered once, in the step that it's due in, unless the run ends first. A lost one never is.
+- **Deliveries.** A delivery has the value that was sent. Each sample that isn't lost is delivered once, in the interval that it's due in, unless the run ends first. A lost one never is.
 - **Delays.** A sample's delay is the sum of the delays on its route, each as it stood when the sample entered that fiber. It's lost exactly when it's dropped or meets a cut, and the cut that's named is the first. A lost one is due after that same sum, along the whole way. A sample's round trip adds the delay of the last sample to have reached its sender.
 - **Equal delays.** A sample makes no false difference if the two halves of its round trip are equal. None does if every sample that arrives, in either direction, has the same delay.
 - **Limits.** The limit that the timeline uses for a remote sample is the one that's described above.
-- **Imbalances.** A device can compare a sample exactly when it isn't lost, it has a round trip, and the recording reaches the instant that the device takes it for. Every such sample whose two delays are unequal is in a stretch with those delays. A stretch ends exactly at a gap or at a change in either delay. Its false difference is the largest of the samples that aren't left out as too near a fault, and is unknown exactly when they all are. A slope keeps each of those samples below its own limit exactly when it's at least the needed one, and there's no needed one exactly when no slope does.
-- **Faults.** Every faulty sample is part of a fault, which ends exactly when more than a cycle of the script's frequency is quiet, and has the largest difference of its samples. A device has missed a fault exactly when it sat through one of its samples. Otherwise it's undecided exactly when its breaker is closed from one of them to the end.
+- **Imbalances.** A device can compare a sample exactly when it isn't lost, it has a round trip, and the recording reaches the instant that the device takes it for. Every such sample whose two delays are unequal is part of an imbalance with those delays. An imbalance ends exactly at a sample that can't be compared, or at a change in either delay. Its false difference is the largest among its samples that aren't too near a fault, and is unknown exactly when they all are.
+- **Needed slopes.** An imbalance's needed slope is the least that keeps the false difference of each of those samples below its limit. There's none exactly when 100 isn't enough. This doesn't prove that the device stays closed. It also sees any real difference, even one below the threshold, so it can get LINK on a line that says `restrained`.
+- **Faults.** Every faulty sample is part of a fault. A fault ends exactly when more than a cycle passes with no faulty sample, and its size is the largest difference of its samples. A device has missed it exactly when its breaker stayed closed for a whole deadline from one of its faulty samples. Otherwise it's undecided exactly when the breaker is closed from one of them to the end of the recording.
 - **Verdicts.** On the timeline, every disconnection gets one verdict, which is JUSTIFIED, LINK or UNEXPLAINED as the table above says. So at any slope, the link is never blamed if the recorded samples, aligned, reach the threshold from the deadline before a disconnection to half a cycle after it. A JUSTIFIED verdict names a faulty sample that counts, and names a later one only if it's the first that does. A LINK verdict names a lost or misaligned sample that was due within the deadline before, and that wasn't faulty. It's the last to have misled the device, or the later of two that tie.
-- **Misses.** The timeline is in order of time. At any slope, it has a MISSED line for every fault that a device sat through, and none for a sample that it didn't. Its reason is that of the first step that leaves no sample. So the slope and the link are never blamed if one of those samples arrived in time and reached the limit, both aligned and as the device saw it.
-- **The brief timeline.** Every line of the plain timeline goes into exactly one brief line, and those are in the order of their first lines. Only route and imbalance lines are joined, exactly when the rules above say so, and any other line is unchanged. A joined line's delays take in those of its lines, and its false difference is no smaller than any of theirs. The script's slope is at least the one that it names exactly when it's enough for all of its lines.
+- **Misses.** At any slope, the timeline has a MISSED line for every fault that a device missed, and for nothing else. Its reason follows the table of reasons above. So it's `suspect the device` if one of that fault's faulty samples, from the line's time to a deadline later, arrived in time and reached the limit, both aligned and as the device saw it.
+- **Order.** The timeline is in order of time.
+- **The brief timeline.** Every line of the plain timeline goes into exactly one brief line, and those are in the order of their first lines. Only route and imbalance lines are joined, exactly when the rules above say so, and any other line is unchanged. A joined line's delays take in those of its lines, and its false difference is no smaller than any of theirs. It needs more than the script's slope exactly when one of its lines does. The slope that it names may still be too little for that line.
 
-The proofs about imbalances, LINK and a miss's reason take as given what a device sees when the delays are unequal, and the size of the false difference. That's only tested, and so is the rest:
+The proofs about imbalances, needed slopes, LINK and a miss's reason take as given what a device sees when the delays are unequal, and the size of the false difference. That's only tested, and so is the rest:
 
 - A slow model is compared, on random runs, with reading the script, each delivery and its order, what a device sees, when a lost sample is due, and which lines the timeline has, with their needed slopes and reasons. That covers putting the route, loss, imbalance, fault and UNDECIDED lines on it, and listing a miss just once.
 - The same model joins the words of the plain timeline, and is compared with the brief one. That covers a joined line's time, way, count and end, that its ranges are no wider than its lines' delays, and which imbalance is the worst. Its totals, and the slope that it names when its worst alone would be `restrained`, have examples.
