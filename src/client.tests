@@ -3,6 +3,7 @@ import server/scenarios {
   CommandResult, becomes_true, close, listen_at, run_command, start_command, write_bytes, wait,
   write_file,
 }
+import ./line { End }
 import ./main
 
 const ring = """
@@ -70,13 +71,18 @@ test "the timeline is printed whole, however long a site's name is" with scenari
 }
 
 // Plays 300 ms of a line whose script has those events, and returns its plain and brief timelines.
-fn both_timelines(events: Str, a_options: Str = "", backup: Str = "6500us") -> (Text, Text) {
+fn both_timelines(
+  events: Str,
+  a_options: Str = "",
+  b_options: Str = "",
+  backup: Str = "6500us",
+) -> (Text, Text) {
   var plain = "", brief = ""
   with_relay_for(
     "duration 300ms\nthreshold 300\nmain a 500us b\nbackup a {backup} b\n{events}",
     () => {
       a = start_command("device a {relay} {a_options}")
-      expect run_command("device b {relay}") == CommandResult {}
+      expect run_command("device b {relay} {b_options}") == CommandResult {}
       expect a.wait_for_exit(1s) == 0
       plain = run_command("timeline {relay}").stdout
       printed = run_command("timeline --brief {relay}")
@@ -160,6 +166,38 @@ test "a joined imbalance is unknown if all of its lines are" with scenarios {
     "100.000ms  imbalance    at a: 0.700ms to 0.900ms in, 0.500ms out, until 139.750ms; false difference unknown, too near a fault",
     "101.000ms  imbalance    at b: 0.500ms in, 0.700ms to 0.900ms out, until 140.500ms; false difference unknown, too near a fault",
   ]
+}
+
+// The time, the verdict and the device of each disconnection.
+fn disconnections_in(text: Str) -> List<Text> {
+  lines_with("disconnects", text).map(line => copy line.cut_text(" disconnects").0)
+}
+
+const tapped = "--load 750"
+
+test "with a tapped load, an imbalance needs the slope that keeps its device closed"
+    with scenarios {
+  (slope, effect, false_alarms) = each(
+    (50, "enough to disconnect", "4.500ms  LINK         b"),
+    (63, "enough to disconnect", "13.000ms  LINK         b"),
+    (64, "restrained", ""),
+  )
+  (plain, _) = both_timelines("at 0ms delay main b a 3500us\nslope {slope}", b_options: tapped)
+  expect lines_with("imbalance", plain) == [
+    "0.750ms  imbalance    at a: 3.500ms in, 0.500ms out, until 298.250ms; false difference 466 A, restrained; needs a slope of 49%",
+    "3.750ms  imbalance    at b: 0.500ms in, 3.500ms out, until 299.750ms; false difference 350 A, {effect}; needs a slope of 64%",
+  ]
+  expect disconnections_in(plain).join("\n") == false_alarms
+}
+
+test "with a tapped load, a false difference below the threshold can be enough to disconnect"
+    with scenarios {
+  (plain, _) = both_timelines("at 0ms delay main b a 2ms", b_options: tapped)
+  expect lines_with("imbalance", plain) == [
+    "0.750ms  imbalance    at a: 2.000ms in, 0.500ms out, until 299.000ms; false difference 234 A, enough to disconnect; needs a slope of 36%",
+    "2.250ms  imbalance    at b: 0.500ms in, 2.000ms out, until 299.750ms; false difference 176 A, enough to disconnect; needs a slope of 55%",
+  ]
+  expect End.all.all(end => plain.contains("LINK         {end} disconnects"))
 }
 
 test "a device waits for the other for as long as the relay does" with scenarios {
