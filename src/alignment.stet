@@ -3,7 +3,7 @@
 // was taken by half of the imbalance, and compares it with its own current from another instant.
 import ./line { End, Recording, Sample }
 import ./link { Link }
-import ./restraint { Restraint, is_enough, reaches, steeper, through_current_at }
+import ./restraint { Restraint, is_enough, reaches, reaches_limit, steeper, through_current_at }
 import ./terms { Interval, Slope, Terms }
 
 // When such a device believes that a sample was taken.
@@ -159,6 +159,19 @@ spec fn is_needed(
   }
 }
 
+spec fn has_no_fault(terms: Terms, recording: Recording) -> Bool {
+  every number in 0..recording.size() { recording.aligned_difference(number) < terms.threshold }
+}
+
+// Whether the receiver compares that sample across unequal delays, and finds its limit reached.
+spec fn trips(link: Link, recording: Recording, receiver: End, number: Int) -> Bool {
+  if not (0 <= number < recording.size() <= link.terms.samples) { return false }
+  found = compare(link, recording, receiver, number) else return false
+  due = number * link.terms.interval + found.delay
+  found.delay != found.echo
+    and reaches_limit(link.terms, recording.from.at(receiver), due, found.seen)
+}
+
 // Whether the receiver can compare that sample, and it has the stretch's delays.
 spec fn fits(comparison: Comparison?, stretch: Imbalance) -> Bool {
   comparison is some(found) and found.delay == stretch.delay and found.echo == stretch.echo
@@ -213,6 +226,17 @@ pub fn imbalances(link: Link, recording: Recording, receiver: End) -> List<Imbal
   // nothing. So the needed slope and all above it restrain every sample, and no lower one does.
   claim every stretch in result {
     is_needed(link, recording, receiver, stretch.first, stretch.last, stretch.needed_slope)
+  }
+
+  // The harm, from the device's side: on a line with no fault, nothing that unequal delays can open
+  // it on is in a stretch that the script's slope is enough for.
+  claim every number in 0..recording.size() {
+    if has_no_fault(link.terms, recording) and trips(link, recording, receiver, number) {
+      result.any(stretch => {
+        stretch.first <= number <= stretch.last
+          and not is_enough(link.terms.slope, stretch.needed_slope)
+      })
+    }
   }
 
   // Stretches are in order, and are only split by a gap or a change.

@@ -13,11 +13,15 @@ fn play(link: Link, load: Amps, infeeds: List<Infeed>, timing: Timing) -> Record
 }
 
 fn play_both(link: Link, load: Amps, infeeds: Both<List<Infeed>>, timing: Timing) -> Recording {
-  var devices = Both {
-    a: Device(Setup { end: :a, load, infeeds: infeeds.a, timing }, link.terms),
-    b: Device(Setup { end: :b, load, infeeds: infeeds.b, timing }, link.terms),
-  }
+  play_setups(
+    link,
+    Setup { end: :a, load, infeeds: infeeds.a, timing },
+    Setup { end: :b, load, infeeds: infeeds.b, timing },
+  )
+}
 
+fn play_setups(link: Link, a: Setup, b: Setup) -> Recording {
+  var devices = Both { a: Device(a, link.terms), b: Device(b, link.terms) }
   var sent = Both { a: List<Amps>(), b: List<Amps>() }
   var received = Both { a: List<Delivery>(), b: List<Delivery>() }
   for step in 0..link.terms.samples {
@@ -322,24 +326,25 @@ test "a device closes again after a quiet cycle of the script's frequency" {
 
 type Change = reroute(End, Bool) | delay(End, u16) | drop(End, Bool)
 
+fn changing_link(slope: Slope, changes: [(u8, Change)]) -> Link {
+  events = changes.map(
+    ((at, change)) => "at {at}ms " + match change {
+      :reroute(end, is_main) => "reroute {end} {if is_main { "main" } else { "backup" }}"
+      :delay(end, micros) => "delay main {end} {end.other()} {micros}us"
+      :drop(end, starts) => "{if starts { "drop" } else { "resume" }} {end}"
+    }
+  )
+
+  link_with("slope {slope}\n{events.join("\n")}")
+}
+
 test "whatever the ring does, a sound device always has a reason, and GPS is never fooled" (
   changes: List<(u8, Change)>,
   load: i16,
   faults: List<(u8, u8, i8)>,
   slope: Slope,
 ) {
-  link = link_with(
-    "slope {each(0, slope)}\n"
-      + changes
-        .map(
-          ((at, change)) => "at {at}ms " + match change {
-            :reroute(end, is_main) => "reroute {end} {if is_main { "main" } else { "backup" }}"
-            :delay(end, micros) => "delay main {end} {end.other()} {micros}us"
-            :drop(end, starts) => "{if starts { "drop" } else { "resume" }} {end}"
-          }
-        )
-        .join("\n")
-  )
+  link = changing_link(each(0, slope), changes)
   infeeds = faults.map(((start, length, amps)) => Infeed {
     start: Int(start) * 1ms,
     length: Int(length) * 100us,
@@ -351,4 +356,46 @@ test "whatever the ring does, a sound device always has a reason, and GPS is nev
     entry => entry.event is :disconnection(_, :unexplained) | :missed(_, :device)
   )
   expect outcomes(link, load, infeeds, :gps).all(label => label is not "UNEXPLAINED" | "LINK")
+}
+
+// A line with no fault. b's load differs from a's by the `tap`, which is below the threshold, and
+// each outside fault sends that many hundred amps more through both ends.
+data HealthyLine { load: Load, tap: Tap, outside: List<(u8, u8, i8)> }
+type Load = Int where 0 <= it <= 3000
+type Tap = Int where -298 <= it <= 298
+
+// Plays it on that link, and returns the lines of its plain and brief timelines.
+fn HealthyLine.timelines(self, link: Link) -> (List<Text>, List<Text>) {
+  inward = @outside.map(((start, length, amps)) => Infeed {
+    start: Int(start) * 1ms,
+    length: Int(length) * 1ms,
+    amps: Int(amps) * 100,
+  })
+
+  outward = inward.map(each => Infeed { ..each, amps: -each.amps })
+  recording = play_setups(
+    link,
+    Setup { end: :a, load: @load, infeeds: inward, timing: :echo },
+    Setup { end: :b, load: @load + @tap, infeeds: outward, timing: :echo },
+  )
+  plain = timeline.build(link, recording)
+  expect not plain.any(entry => entry.event is :fault(_))
+  (
+    plain.map(entry => entry.line(link, recording)),
+    brief.lines(link.terms, plain).map(line => line.text(plain, link, recording)),
+  )
+}
+
+test "with no fault, a device only disconnects if one of its imbalances says that it's enough to" (
+  changes: List<(u8, Change)>,
+  healthy: HealthyLine,
+  slope: Slope,
+) {
+  (plain, joined) = healthy.timelines(changing_link(each(0, slope), changes))
+  for end in End.all {
+    if heads_with("{end} disconnects", plain).is_empty() { continue }
+    for lines in [plain, joined] {
+      expect lines.any(line => line.contains("at {end}:") and line.contains("enough to disconnect"))
+    }
+  }
 }
