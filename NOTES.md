@@ -21,6 +21,7 @@
 13. A miss is never blamed on the slope or the link if one of that fault's faulty samples, from the line's time to a deadline later, arrived in time and reached the limit, both aligned and as the device saw it.
 14. Apart from its route and imbalance lines, the brief timeline is exactly the plain one, with the same totals.
 15. Every route or imbalance line of the plain timeline goes into exactly one brief line, whose delays take in its own.
+16. In a run with no fault, a simulated device disconnects only if one of its imbalances says `enough to disconnect`, in either timeline.
 
 ## Other rules that a user would notice
 

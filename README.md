@@ -77,7 +77,7 @@ An imbalance's false difference is the most that the misalignment shifts the dev
 - A stretch's last half cycle may yet be left out while the run goes on.
 - With samples over half a cycle apart, part of a fault may show in a false difference.
 
-If the false difference reaches the threshold, the line ends with two more things, which go by the samples that aren't left out. It's `enough to disconnect` if any one's false difference reaches its own limit, and otherwise `restrained`. Then it `needs a slope of 27%`, the least at which none would, or `no slope restrains it` if 100 isn't enough. This has two limits:
+The line's ending goes by the difference that the device sees, which is the one that a LINK line calls misaligned. That takes in any real difference, such as a tapped load, so it can be more or less than the false difference. Of the samples that aren't left out, if any one's reaches the threshold, the line ends with two more things. It's `enough to disconnect` if any one's reaches its own limit, and otherwise `restrained`. Then it `needs a slope of 27%`, the least at which none would, or `no slope restrains it` if 100 isn't enough. This has two limits:
 
 - A needed slope is for this run's currents, and may change until the run ends.
 - An outside fault that starts or ends away from a zero crossing jumps, and needs a larger slope. The one above needs 73% if it lasts from 105ms to 160ms.
@@ -153,7 +153,7 @@ These are proved of the functions that work them out, for calls that return. The
 - **Equal delays.** A sample makes no false difference if the two halves of its round trip are equal. None does if every sample that arrives, in either direction, has the same delay.
 - **Limits.** The limit that the timeline uses for a remote sample is the one that's described above.
 - **Imbalances.** A device can compare a sample exactly when it isn't lost, it has a round trip, and the recording reaches the instant that the device takes it for. Every such sample whose two delays are unequal is part of an imbalance with those delays. An imbalance ends exactly at a sample that can't be compared, or at a change in either delay. Its false difference is the largest among its samples that aren't too near a fault, and is unknown exactly when they all are.
-- **Needed slopes.** An imbalance's needed slope is the least that keeps the false difference of each of those samples below its limit. There's none exactly when 100 isn't enough. This doesn't prove that the device stays closed. It also sees any real difference, even one below the threshold, so it can get LINK on a line that says `restrained`.
+- **Needed slopes.** An imbalance's needed slope is the least that keeps the difference that the device sees below its limit, in each of those samples. There's none exactly when 100 isn't enough. In a run with no fault, any sample that reaches its limit across unequal delays is in an imbalance that needs more than the script's slope. That the simulated device stays closed otherwise is only tested.
 - **Faults.** Every faulty sample is part of a fault. A fault ends exactly when more than a cycle passes with no faulty sample, and its size is the largest difference of its samples. A device has missed it exactly when its breaker stayed closed for a whole deadline from one of its faulty samples. Otherwise it's undecided exactly when the breaker is closed from one of them to the end of the recording.
 - **Verdicts.** On the timeline, every disconnection gets one verdict, which is JUSTIFIED, LINK or UNEXPLAINED as the table above says. So at any slope, the link is never blamed if the recorded samples, aligned, reach the threshold from the deadline before a disconnection to half a cycle after it. A JUSTIFIED verdict names a faulty sample that counts, and names a later one only if it's the first that does. A LINK verdict names a lost or misaligned sample that was due within the deadline before, and that wasn't faulty. It's the last to have misled the device, or the later of two that tie.
 - **Misses.** At any slope, the timeline has a MISSED line for every fault that a device missed, and for nothing else. Its reason follows the table of reasons above. So it's `suspect the device` if one of that fault's faulty samples, from the line's time to a deadline later, arrived in time and reached the limit, both aligned and as the device saw it.
@@ -162,11 +162,11 @@ These are proved of the functions that work them out, for calls that return. The
 
 The proofs about imbalances, needed slopes, LINK and a miss's reason take as given what a device sees when the delays are unequal, and the size of the false difference. That's only tested, and so is the rest:
 
-- A slow model is compared, on random runs, with reading the script, each delivery and its order, what a device sees, when a lost sample is due, and which lines the timeline has, with their needed slopes and reasons. That covers putting the route, loss, imbalance, fault and UNDECIDED lines on it, and listing a miss just once.
+- A slow model is compared, on random runs, with reading the script, each delivery and its order, what a device sees, when a lost sample is due, and which lines the timeline has, with their needed slopes and reasons, and which imbalances have an ending. That covers putting the route, loss, imbalance, fault and UNDECIDED lines on it, and listing a miss just once.
 - The same model joins the words of the plain timeline, and is compared with the brief one. That covers a joined line's time, way, count and end, that its ranges are no wider than its lines' delays, and which imbalance is the worst. Its totals, and the slope that it names when its worst alone would be `restrained`, have examples.
 - The size of a false difference is also compared with the formula 2 I sin(π f × imbalance / 2). On random runs with the usual interval, adding faulty samples never makes it larger.
 - On a simulated network, random samples sent at any pace are passed on unchanged, and the timeline is that of just the samples that both devices sent. Seats, resets, time limits, shutdowns, a full relay, the commands and their exit codes are tested there too.
-- On random runs at any slope, the simulated device never gets UNEXPLAINED, nor `suspect the device` if it times by the round trip.
+- On random runs at any slope, the simulated device never gets UNEXPLAINED, nor `suspect the device` if it times by the round trip. With no fault, but with tapped loads and outside faults, it only disconnects if one of its imbalances says `enough to disconnect`, in both timelines.
 - The examples above and the largest runs are played through the built program. So are timelines with the longest site names, and the brief ones of the longest run with over 30,000 changes of delay, under a memory limit.
 - The script's limits, the simulated device, which of several earlier samples a JUSTIFIED verdict names, and the timeline's wording have examples. So does setting the script's slope against the needed one, to say `restrained`.
 

@@ -94,7 +94,8 @@ pub fn compare(link: Link, recording: Recording, receiver: End, number: Size) ->
 
 // A stretch of remote samples that share the same unequal delays. Its false difference is the
 // largest of those that aren't near a fault, or none if they all are. `needed_slope` is the least
-// that keeps each of those below its own limit, or none if no slope does.
+// that keeps what the device sees in each of those below its own limit, or none if no slope does.
+// So it's 0 exactly when that never reaches the threshold.
 pub data Imbalance {
   first: Size,
   last: Size,
@@ -113,21 +114,22 @@ spec fn is_clear(terms: Terms, recording: Recording, time: Int) -> Bool {
   }
 }
 
-// That sample's false difference, unless the receiver can't compare it or it's left out. It's left
+// How that sample compares, unless the receiver can't compare it or it's left out. It's left
 // out if a fault is near its own instant, or near the one that the receiver takes it for.
-spec fn counted(link: Link, recording: Recording, receiver: End, number: Int) -> Size? {
+spec fn counted(link: Link, recording: Recording, receiver: End, number: Int) -> Comparison? {
   if not (0 <= number < recording.size() <= link.terms.samples) { return none }
   found = try compare(link, recording, receiver, number)
   taken = number * link.terms.interval
   assumed = taken + found.delay - (found.delay + found.echo) / 2
   if is_clear(link.terms, recording, taken) and is_clear(link.terms, recording, assumed) {
-    found.false_difference
+    found
   } else {
     none
   }
 }
 
-// Whether that sample counts, and its false difference reaches its limit at that slope.
+// Whether that sample counts, and the difference that the device sees reaches its limit at that
+// slope.
 spec fn is_enough_to_disconnect(
   link: Link,
   recording: Recording,
@@ -137,9 +139,14 @@ spec fn is_enough_to_disconnect(
 ) -> Bool {
   opaque
   if not (0 <= number < recording.size() <= link.terms.samples) { return false }
-  amps = counted(link, recording, receiver, number) else return false
+  found = counted(link, recording, receiver, number) else return false
   due = link.ring.at(receiver.other()).due_at(number * link.terms.interval)
-  reaches(link.terms, slope, through_current_at(link.terms, recording.from.at(receiver), due), amps)
+  reaches(
+    link.terms,
+    slope,
+    through_current_at(link.terms, recording.from.at(receiver), due),
+    found.seen,
+  )
 }
 
 // Whether the slopes that restrain all of those samples are exactly the needed one and those above.
@@ -207,7 +214,7 @@ pub fn imbalances(link: Link, recording: Recording, receiver: End) -> List<Imbal
   claim every stretch in result {
     if stretch.false_difference is some(largest) {
       any number in stretch.first..=stretch.last {
-        counted(link, recording, receiver, number) == largest
+        counted(link, recording, receiver, number)?.false_difference == largest
       }
     }
   }
@@ -216,8 +223,8 @@ pub fn imbalances(link: Link, recording: Recording, receiver: End) -> List<Imbal
   // larger one.
   claim every stretch in result {
     every number in stretch.first..=stretch.last {
-      if counted(link, recording, receiver, number) is some(amps) {
-        stretch.false_difference is some(largest) and amps <= largest
+      if counted(link, recording, receiver, number) is some(found) {
+        stretch.false_difference is some(largest) and found.false_difference <= largest
       }
     }
   }
@@ -258,19 +265,15 @@ pub fn imbalances(link: Link, recording: Recording, receiver: End) -> List<Imbal
       is_needed(link, recording, receiver, stretch.first, stretch.last, stretch.needed_slope)
     }
 
-    Comparison { delay, echo, false_difference, .. } =
+    Comparison { delay, echo, seen, false_difference } =
       compare(link, recording, receiver, number) else continue
     if delay == echo { continue }
     taken = number * link.terms.interval
     is_left_out = is_near(link.terms, faulty, taken)
       or is_near(link.terms, faulty, assumed_time(taken + delay, delay + echo))
     amps: Size? = if is_left_out { none } else { false_difference }
-    prove amps == counted(link, recording, receiver, number)
-    needed_slope: Slope? = if is_left_out {
-      0
-    } else {
-      restraint.needed_slope(taken + delay, false_difference)
-    }
+    prove amps == counted(link, recording, receiver, number)?.false_difference
+    needed_slope: Slope? = if is_left_out { 0 } else { restraint.needed_slope(taken + delay, seen) }
 
     prove is_needed(link, recording, receiver, number, number, needed_slope)
     if edit found.last() is some(open)

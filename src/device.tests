@@ -126,7 +126,7 @@ test "a false difference is the healthy line's, unless the fault is too weak to 
   (backup, amps, ending) = each(
     ("6500us", 4000, "false difference 908 A, enough to disconnect; needs a slope of 91%"),
     ("2ms", 400, "false difference 234 A"),
-    ("2ms", 200, "false difference 282 A"),
+    ("2ms", 200, "false difference 282 A, enough to disconnect; needs a slope of 32%"),
   )
   line = lines_with_fault(backup, rerouted, amps).first_where(line => line.contains("at a:"))
     else panic("a has an imbalance")
@@ -360,9 +360,10 @@ test "whatever the ring does, a sound device always has a reason, and GPS is nev
 
 // A line with no fault. b's load differs from a's by the `tap`, which is below the threshold, and
 // each outside fault sends that many hundred amps more through both ends.
-data HealthyLine { load: Load, tap: Tap, outside: List<(u8, u8, i8)> }
+data HealthyLine { load: Load, tap: Tap, outside: OutsideFaults }
 type Load = Int where 0 <= it <= 3000
 type Tap = Int where -298 <= it <= 298
+type OutsideFaults = List<(u8, u8, i8)> where it.size <= 70  // More could pass 1,000,000 A.
 
 // Plays it on that link, and returns the lines of its plain and brief timelines.
 fn HealthyLine.timelines(self, link: Link) -> (List<Text>, List<Text>) {

@@ -275,7 +275,9 @@ fn Model.imbalance(self, end: End, stretch: [Int]) -> Imbalance? {
     echo,
     false_difference: counted.map(number => @shift(end, number)).max(),
     needed_slope: slopes.first_where(
-      slope => counted.all(number => @shift(end, number) < @limit(end, number, slope))
+      slope => counted.all(
+        number => @seen(end, number) is some(amps) and amps < @limit(end, number, slope)
+      )
     ),
   }
 }
@@ -345,8 +347,8 @@ fn joined_imbalance(lines: [Words]) -> Text {
   // Rule 12 of NOTES.md outranks the worst line's ending.
   tripping = lines.filter(line => line.has("disconnect;"))
   steepest = tripping.max_by(line => line[line.size - 1].trim_suffix("%").to_int() else 101)
-  if worst.has("restrained;") and steepest is some(line) {
-    ending = (worst[10..14] + line[14..]).join(" ")
+  if not worst.has("disconnect;") and steepest is some(line) {
+    ending = "false difference {worst[12]} A, {line[14..].join(" ")}"
   }
 
   delays = "{range_of(lines, 4)} in, {range_of(lines, 6)} out"
@@ -450,6 +452,14 @@ test "deliveries and every kind of line on the timeline agree with a slow model"
   expect outcomes.sorted_by(
     each => (each.1 is :b, each.2.starts_with("MISSED") or each.2 == "UNDECIDED", each.0)
   ) == model.outcomes()
+
+  // An imbalance has an ending exactly when the device sees the threshold in a sample that counts.
+  for entry in plain {
+    :imbalance(end, found) = entry.event else continue
+    counted = numbers[found.first..=found.last].filter(number => not model.is_left_out(end, number))
+    expect entry.line(link, recording).contains(" A, ")
+      == counted.any(number => model.seen(end, number) is some(amps) and amps >= threshold)
+  }
 
   expect brief.lines(link.terms, plain).map(line => words_of(line.text(plain, link, recording)))
     == model.brief(plain.map(entry => words_of(entry.line(link, recording))))

@@ -235,9 +235,8 @@ fn describe(link: Link, recording: Recording, event: Event) -> Text {
 pub fn describe_imbalance(link: Link, at: End, found: Imbalance, delay: Str, echo: Str) -> Text {
   size = match found.false_difference {
     none => "unknown, too near a fault"
-    some(amps) if amps >= link.terms.threshold =>
-      "{amps} A, {describe_need(link.terms.slope, found.needed_slope)}"
-    some(amps) => "{amps} A"
+    some(amps) if found.needed_slope == 0 => "{amps} A"
+    some(amps) => "{amps} A, {describe_need(link.terms.slope, found.needed_slope)}"
   }
 
   "at {at}: {delay} in, {echo} out, until {taken_at(link, found.last)}; false difference {size}"
