@@ -200,6 +200,26 @@ test "with a tapped load, a false difference below the threshold can be enough t
   expect End.all.all(end => plain.contains("LINK         {end} disconnects"))
 }
 
+test "a brief line names the slope that keeps both devices closed" with scenarios {
+  (slope_line, effect, false_alarms) = each(
+    ("", "enough to disconnect", 4),
+    ("slope 27", "enough to disconnect", 2),
+    ("slope 47", "restrained", 0),
+  )
+
+  // The outside fault makes the largest false difference, but the later delay needs more slope.
+  (_, brief) = both_timelines(
+    "at 0ms delay main b a 900us\nat 200ms delay main b a 3500us\n{slope_line}",
+    "--fault 100ms 60ms 10000",
+    "--fault 100ms 60ms -10000",
+  )
+  expect lines_with("imbalance", brief) == [
+    "0.750ms  imbalance    at a: 0.900ms to 3.500ms in, 0.500ms out, until 298.250ms; false difference 690 A, {effect}; needs a slope of 47%",
+    "1.000ms  imbalance    at b: 0.500ms in, 0.900ms to 3.500ms out, until 299.750ms; false difference 691 A, {effect}; needs a slope of 47%",
+  ]
+  expect disconnections_in(brief).size == false_alarms
+}
+
 test "a device waits for the other for as long as the relay does" with scenarios {
   with_relay(() => {
     a = start_command("device a {relay}")
