@@ -233,10 +233,13 @@ fn Line.content(self, plain: [Entry]) -> Content {
     }
   }
 
+  // Whatever the script's slope, the one that's named is the least that restrains all of its lines.
   claim if result is :imbalance(joined) {
-    every slope: Slope {
-      is_enough(slope, joined.needed_slope(slope))
-        == restrains_all(slope, plain, @first, @last, joined.at)
+    every scripted: Slope {
+      every slope: Slope {
+        is_enough(slope, joined.needed_slope(scripted))
+          == restrains_all(slope, plain, @first, @last, joined.at)
+      }
     }
   }
 

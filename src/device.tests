@@ -400,3 +400,24 @@ test "with no fault, a device only disconnects if one of its imbalances says tha
     }
   }
 }
+
+// The steepest slope that those lines ask for, or none if one says that no slope will do.
+fn slope_asked_for(lines: [Text]) -> Slope? {
+  if lines.any(line => line.contains("no slope restrains it")) { return none }
+  named = lines.filter_map(line => (try line.cut_text("needs a slope of ").1).cut('%').0.to_int())
+  Slope(named.max() else 0)
+}
+
+test "with no fault, both timelines ask for one slope, and it keeps the devices closed" (
+  delays: [(End, u8); 4],
+  healthy: HealthyLine,
+  slope: Slope,
+) {
+  // These delays are short enough for a slope to help, and their imbalances join.
+  changes = List.filled_by(4, i => (u8(50 * i), Change.delay(delays[i].0, 16 * u16(delays[i].1))))
+  (plain, joined) = healthy.timelines(changing_link(each(0, slope), changes))
+  expect slope_asked_for(joined) == slope_asked_for(plain)
+  if slope_asked_for(joined) is some(asked) {
+    expect heads_with("disconnects", healthy.timelines(changing_link(asked, changes)).0) == []
+  }
+}
