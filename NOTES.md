@@ -2,7 +2,7 @@
 
 ## Open questions about the spec
 
-- **Should a joined imbalance always name the steepest slope that any of its lines needs?** It reads as its worst line does, but a smaller false difference can need a steeper slope. With `slope 30`, 690 A in an outside fault needs 27%, and 618 A at the usual load needs 62% and disconnects the line. Calling those two `restrained` would break rule 12, so in just that case the line keeps the 690 A and ends `enough to disconnect; needs a slope of 62%`. With no slope, or one of 62, it names the worst line's 27%, which is too little for the route. The alternative is to name the 62% at any slope.
+None.
 
 ## Rules that must always hold
 
@@ -17,7 +17,7 @@
 9. A lost sample is never blamed for a disconnection that came before it was due, nor if it showed a real fault.
 10. No false difference comes from a sample with a faulty one within half a cycle of its own instant, or of the instant that the device takes it for. Every imbalance is listed all the same.
 11. No slope hides a fault or a miss from the timeline, or gets the link blamed for a real fault.
-12. An imbalance, joined or not, is called restrained exactly when the script's slope is at least the one that it needs. A joined one needs enough for each of its lines.
+12. An imbalance, joined or not, is called restrained exactly when the script's slope is at least the one that it needs. A joined one names the steepest that any of its lines needs.
 13. A miss is never blamed on the slope or the link if one of that fault's faulty samples, from the line's time to a deadline later, arrived in time and reached the limit, both aligned and as the device saw it.
 14. Apart from its route and imbalance lines, the brief timeline is exactly the plain one, with the same totals.
 15. Every route or imbalance line of the plain timeline goes into exactly one brief line, whose delays take in its own.

@@ -44,7 +44,7 @@ Both devices get LINK at 101.000ms, and the imbalances say what would stop that:
          0.750ms  imbalance    at a: 0.900ms in, 0.500ms out, until 299.500ms; false difference 690 A, enough to disconnect; needs a slope of 27%
          1.000ms  imbalance    at b: 0.500ms in, 0.900ms out, until 299.750ms; false difference 691 A, enough to disconnect; needs a slope of 27%
 
-Choose at least the largest slope that any line of the plain timeline needs, since a brief one can name less. Add `slope 30` to the script, start the relay again and play the same run. Both lines now say `restrained`, and neither device disconnects.
+Choose at least the largest slope that any line needs. Add `slope 30` to the script, start the relay again and play the same run. Both lines now say `restrained`, and neither device disconnects.
 
 Then play the real faults that you care about, to see what that costs. With `--fault 200ms 60ms 600` on a too, both devices get JUSTIFIED at 202.250ms. With `--fault 110ms 50ms 2000`, which comes during the outside fault, both miss it:
 
@@ -107,9 +107,7 @@ These three lines take the place of six, and the rest are unchanged:
 A joined line has the time and the place of its first. Each of its delays is the least and the greatest of its lines' delays, or one figure if those are the same.
 
 - **Routes.** One direction's route lines join while they name the same way, and no sample is lost between them. Their counts add up.
-- **Imbalances.** One device's imbalances join while the samples between each and the next, if any, last a cycle or less, at one interval each. The joined one runs until its last does. From `false difference` on, it reads as the worst of them does. That's the one with the largest false difference, or the earliest of those that tie. An unknown one ranks below every figure.
-
-A smaller false difference can need a steeper slope than the worst one does. So if the worst is `restrained` and another is `enough to disconnect`, the joined line keeps the worst's figure, but says `enough to disconnect` and what the steepest of them needs. The limit is that in any other case it names the worst's slope, which may be too little for the others.
+- **Imbalances.** One device's imbalances join while the samples between each and the next, if any, last a cycle or less, at one interval each. The joined one runs until its last does. It keeps the largest of their false differences, and an unknown one ranks below every figure. It has an ending if any of them does, and names the steepest slope that any needs. `no slope restrains it` is steeper than every figure.
 
 ## The script
 
@@ -158,15 +156,15 @@ These are proved of the functions that work them out, for calls that return. The
 - **Verdicts.** On the timeline, every disconnection gets one verdict, which is JUSTIFIED, LINK or UNEXPLAINED as the table above says. So at any slope, the link is never blamed if the recorded samples, aligned, reach the threshold from the deadline before a disconnection to half a cycle after it. A JUSTIFIED verdict names a faulty sample that counts, and names a later one only if it's the first that does. A LINK verdict names a lost or misaligned sample that was due within the deadline before, and that wasn't faulty. It's the last to have misled the device, or the later of two that tie.
 - **Misses.** At any slope, the timeline has a MISSED line for every fault that a device missed, and for nothing else. Its reason follows the table of reasons above. So it's `suspect the device` if one of that fault's faulty samples, from the line's time to a deadline later, arrived in time and reached the limit, both aligned and as the device saw it.
 - **Order.** The timeline is in order of time.
-- **The brief timeline.** Every line of the plain timeline goes into exactly one brief line, and those are in the order of their first lines. Only route and imbalance lines are joined, exactly when the rules above say so, and any other line is unchanged. A joined line's delays take in those of its lines, and its false difference is no smaller than any of theirs. It needs more than the script's slope exactly when one of its lines does. The slope that it names may still be too little for that line.
+- **The brief timeline.** Every line of the plain timeline goes into exactly one brief line, and those are in the order of their first lines. Only route and imbalance lines are joined, exactly when the rules above say so, and any other line is unchanged. A joined line's delays take in those of its lines, and its false difference is no smaller than any of theirs. Its needed slope is the least that's enough for all of them.
 
 The proofs about imbalances, needed slopes, LINK and a miss's reason take as given what a device sees when the delays are unequal, and the size of the false difference. That's only tested, and so is the rest:
 
 - A slow model is compared, on random runs, with reading the script, each delivery and its order, what a device sees, when a lost sample is due, and which lines the timeline has, with their needed slopes and reasons, and which imbalances have an ending. That covers putting the route, loss, imbalance, fault and UNDECIDED lines on it, and listing a miss just once.
-- The same model joins the words of the plain timeline, and is compared with the brief one. That covers a joined line's time, way, count and end, that its ranges are no wider than its lines' delays, and which imbalance is the worst. Its totals, and the slope that it names when its worst alone would be `restrained`, have examples.
+- The same model joins the words of the plain timeline, and is compared with the brief one. That covers a joined line's time, way, count and end, that its ranges are no wider than its lines' delays, and its false difference and ending. Its totals have examples.
 - The size of a false difference is also compared with the formula 2 I sin(π f × imbalance / 2). On random runs with the usual interval, adding faulty samples never makes it larger.
 - On a simulated network, random samples sent at any pace are passed on unchanged, and the timeline is that of just the samples that both devices sent. Seats, resets, time limits, shutdowns, a full relay, the commands and their exit codes are tested there too.
-- On random runs at any slope, the simulated device never gets UNEXPLAINED, nor `suspect the device` if it times by the round trip. With no fault, but with tapped loads and outside faults, it only disconnects if one of its imbalances says `enough to disconnect`, in both timelines.
+- On random runs at any slope, the simulated device never gets UNEXPLAINED, nor `suspect the device` if it times by the round trip. With no fault, but with tapped loads and outside faults, it only disconnects if one of its imbalances says `enough to disconnect`, in both timelines. Both ask for the same slope, and with that one it stays closed.
 - The examples above and the largest runs are played through the built program. So are timelines with the longest site names, and the brief ones of the longest run with over 30,000 changes of delay, under a memory limit.
 - The script's limits, the simulated device, which of several earlier samples a JUSTIFIED verdict names, and the timeline's wording have examples. So does setting the script's slope against the needed one, to say `restrained`.
 

@@ -144,52 +144,24 @@ fn Route.add(edit self, event: Event) {
   }
 }
 
-// `steepest` is the least slope that's enough for all of its imbalances, or none if no slope is.
-data JoinedImbalance {
-  at: End,
-  last: Size,
-  delays: Delays,
-  echoes: Delays,
-  worst: Imbalance,
-  steepest: Slope?,
-}
+// `whole` runs to the end of the last imbalance, and has the largest false difference and the
+// steepest needed slope of them all. Those two may come from different ones.
+data JoinedImbalance { at: End, delays: Delays, echoes: Delays, whole: Imbalance }
 
 fn JoinedImbalance.new(at: End, first: Imbalance) -> JoinedImbalance {
-  JoinedImbalance {
-    at,
-    last: first.last,
-    delays: Delays(first.delay),
-    echoes: Delays(first.echo),
-    worst: first,
-    steepest: first.needed_slope,
-  }
+  JoinedImbalance { at, delays: Delays(first.delay), echoes: Delays(first.echo), whole: first }
 }
 
 // Adds the event, if it's one of this device's imbalances.
 fn JoinedImbalance.add(edit self, event: Event) {
   if event is :imbalance(at, next) and at == @at {
-    @last = next.last
     @delays.take_in(next.delay)
     @echoes.take_in(next.echo)
-    @steepest = steeper(@steepest, next.needed_slope)
-    if is_worse(next.false_difference, @worst.false_difference) { @worst = next }
-  }
-}
-
-// An unknown false difference ranks below every figure, even 0.
-table is_worse(one: Size?, other: Size?) -> Bool {
-  some(amps) | some(other_amps) => amps > other_amps
-  some(_)    | none             => true
-  none       | _                => false
-}
-
-// The slope that it names is its worst imbalance's. But a milder one can need more, and it mustn't
-// be called restrained while that one is enough to disconnect.
-fn JoinedImbalance.needed_slope(self, slope: Slope) -> Slope? {
-  if is_enough(slope, @worst.needed_slope) and not is_enough(slope, @steepest) {
-    @steepest
-  } else {
-    @worst.needed_slope
+    @whole.last = next.last
+    @whole.needed_slope = steeper(@whole.needed_slope, next.needed_slope)
+    if next.false_difference is some(amps) {
+      @whole.false_difference = max(@whole.false_difference else 0, amps)
+    }
   }
 }
 
@@ -208,7 +180,7 @@ spec fn Content.covers(self, entry: Entry) -> Bool {
       and joined.at == at
       and joined.delays.has(found.delay)
       and joined.echoes.has(found.echo)
-      and (found.false_difference else -1) <= (joined.worst.false_difference else -1)
+      and (found.false_difference else -1) <= (joined.whole.false_difference else -1)
     else => self is :unchanged(same) and same == entry
   }
 }
@@ -233,13 +205,11 @@ fn Line.content(self, plain: [Entry]) -> Content {
     }
   }
 
-  // Whatever the script's slope, the one that's named is the least that restrains all of its lines.
+  // The slope that it names is the least that restrains all of its lines.
   claim if result is :imbalance(joined) {
-    every scripted: Slope {
-      every slope: Slope {
-        is_enough(slope, joined.needed_slope(scripted))
-          == restrains_all(slope, plain, @first, @last, joined.at)
-      }
+    every slope: Slope {
+      is_enough(slope, joined.whole.needed_slope)
+        == restrains_all(slope, plain, @first, @last, joined.at)
     }
   }
 
@@ -252,12 +222,7 @@ fn Line.content(self, plain: [Entry]) -> Content {
     }
     :imbalance(at, first) => {
       var joined = JoinedImbalance(at, first)
-      for entry in rest {
-        invariant (joined.worst.needed_slope else 101) <= (joined.steepest else 101)
-
-        joined.add(entry.event)
-      }
-
+      for entry in rest { joined.add(entry.event) }
       :imbalance(joined)
     }
     else => :unchanged(plain[@first])
@@ -268,17 +233,13 @@ pub fn Line.text(self, plain: [Entry], link: Link, recording: Recording) -> Text
   description = match @content(plain) {
     :route(route) =>
       timeline.describe_route(route.from, route.way, route.count, route.delays.text())
-    :imbalance(joined) => {
-      needed_slope = joined.needed_slope(link.terms.slope)
-      whole = Imbalance { ..joined.worst, last: joined.last, needed_slope }
-      timeline.describe_imbalance(
-        link,
-        joined.at,
-        whole,
-        joined.delays.text(),
-        joined.echoes.text(),
-      )
-    }
+    :imbalance(joined) => timeline.describe_imbalance(
+      link,
+      joined.at,
+      joined.whole,
+      joined.delays.text(),
+      joined.echoes.text(),
+    )
     :unchanged(entry) => return entry.line(link, recording)
   }
 

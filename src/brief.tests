@@ -85,7 +85,7 @@ test "each gap is measured from the imbalance just before it" {
     == ["until 41.000ms; false difference 9 A"]
 }
 
-test "a joined imbalance reads as its worst, or the earliest of those that tie" {
+test "a joined imbalance has the largest false difference, and the steepest slope" {
   plain = [
     stretch(0, 0, 400, 70),
     stretch(1, 1, 500, 51),
@@ -94,15 +94,23 @@ test "a joined imbalance reads as its worst, or the earliest of those that tie" 
     stretch(4, 4, 299, 0),
   ]
   expect endings("", plain)
-    == ["until 1.000ms; false difference 500 A, enough to disconnect; needs a slope of 51%"]
+    == ["until 1.000ms; false difference 500 A, enough to disconnect; needs a slope of 70%"]
 }
 
-test "it names the steepest slope only where its worst would wrongly say that it's restrained" {
+test "it has an ending if any of its lines does, even one with a smaller false difference" {
+  (one, other) = each((0, 36), (36, 0))
+  expect endings("", [stretch(0, 0, 290, one), stretch(1, 1, 234, other)])
+    == ["until 0.250ms; false difference 290 A, enough to disconnect; needs a slope of 36%"]
+  expect endings("", [stretch(0, 0, 310, 0), stretch(1, 1, 234, 0)])
+    == ["until 0.250ms; false difference 310 A"]
+}
+
+test "it names the steepest slope whatever the script's is, and none is steeper than any figure" {
   (slope, steepest, ending) = each(
-    (50, 70, "enough to disconnect; needs a slope of 51%"),
+    (50, 70, "enough to disconnect; needs a slope of 70%"),
     (51, 70, "enough to disconnect; needs a slope of 70%"),
-    (70, 70, "restrained; needs a slope of 51%"),
-    (50, none, "enough to disconnect; needs a slope of 51%"),
+    (70, 70, "restrained; needs a slope of 70%"),
+    (50, none, "enough to disconnect; no slope restrains it"),
     (100, none, "enough to disconnect; no slope restrains it"),
   )
   plain = [

@@ -210,10 +210,10 @@ test "a fault that the slope hides from the devices is still on the timeline" {
 
 test "a joined imbalance isn't called restrained if a milder part of it disconnects the line" {
   (slope, ending, false_alarms) = each(
-    (26, "enough to disconnect; needs a slope of 27%", 4),
+    (26, "enough to disconnect; needs a slope of 62%", 4),
     (27, "enough to disconnect; needs a slope of 62%", 2),
     (61, "enough to disconnect; needs a slope of 62%", 2),
-    (62, "restrained; needs a slope of 27%", 0),
+    (62, "restrained; needs a slope of 62%", 0),
   )
 
   // The outside fault makes 690 A and needs 27%. The reroute makes only 618 A, but needs 62%.

@@ -341,18 +341,15 @@ fn joined_route(lines: [Words]) -> Text {
 }
 
 fn joined_imbalance(lines: [Words]) -> Text {
-  worst = lines.sorted_by(line => -(line[12].to_int() else -1))[0]
-  var ending = worst[10..].join(" ")
+  largest = lines.filter_map(line => line[12].to_int()).max()
+  var ending = if largest is some(amps) { "{amps} A" } else { "unknown, too near a fault" }
 
-  // Rule 12 of NOTES.md outranks the worst line's ending.
-  tripping = lines.filter(line => line.has("disconnect;"))
-  steepest = tripping.max_by(line => line[line.size - 1].trim_suffix("%").to_int() else 101)
-  if not worst.has("disconnect;") and steepest is some(line) {
-    ending = "false difference {worst[12]} A, {line[14..].join(" ")}"
-  }
-
+  // A line that no slope restrains ends with no figure, and is steeper than any that does.
+  with_endings = lines.filter(line => line[13] == "A,")
+  steepest = with_endings.max_by(line => line[line.size - 1].trim_suffix("%").to_int() else 101)
+  if steepest is some(line) { ending.add(", {line[14..].join(" ")}") }
   delays = "{range_of(lines, 4)} in, {range_of(lines, 6)} out"
-  "{lines[0][..4].join(" ")} {delays}, until {lines[lines.size - 1][9]} {ending}"
+  "{lines[0][..4].join(" ")} {delays}, until {lines[lines.size - 1][9]} false difference {ending}"
 }
 
 // The brief timeline, worked out from the words of the plain one.
