@@ -220,6 +220,18 @@ test "a brief line names the slope that keeps both devices closed" with scenario
   expect disconnections_in(brief).size == false_alarms
 }
 
+test "a fault that's over doesn't justify the next false alarm" with scenarios {
+  events = "at 150ms reroute b backup\n{each("", "deadline 1s")}"
+  (plain, _) = both_timelines(events, "--fault 100ms 20ms 4000")
+  expect lines_with("disconnects", plain) == [
+    "101.000ms  JUSTIFIED    a disconnects: aligned samples differed by 1236 A at 101.000ms",
+    "101.000ms  JUSTIFIED    b disconnects: aligned samples differed by 1236 A at 101.000ms",
+    "156.750ms  LINK         a disconnects: misaligned samples differed by 809 A at 150.000ms; aligned, they differ by 0 A",
+    "158.500ms  LINK         b disconnects: misaligned samples differed by 348 A at 157.750ms; aligned, they differ by 0 A",
+  ]
+  expect plain.ends_with("total justified=2 link=2 missed=0 unexplained=0 undecided=0\n")
+}
+
 test "a device waits for the other for as long as the relay does" with scenarios {
   with_relay(() => {
     a = start_command("device a {relay}")

@@ -237,6 +237,37 @@ test "a joined imbalance isn't called restrained if a milder part of it disconne
   ]
 }
 
+// a's outcomes when a fault's last sample leaves the ring at 120.250ms. It's open from 101.000ms
+// until the sample before `closed_at`, if that's given, and from 150.000ms on.
+fn outcomes_at_a(closed_at: Int?) -> List<Text> {
+  link = Link(script.parse("duration 300ms\nthreshold 300\nmain a 500us b\nbackup a 6500us b"))
+  var from = play(link, 1000, [Infeed { start: 100ms, length: 20ms, amps: 4000 }], :echo).from
+  for number in 0..from.a.size {
+    time = number * 250
+    is_open = time >= 150_000 or (closed_at is some(closing) and 101_000 <= time < closing)
+    from.a[number].breaker = if is_open { :open } else { :closed }
+  }
+
+  recording = Recording { from }
+  timeline.build(link, recording)
+    .filter(entry => entry.event is :disconnection(:a, _) | :missed(:a, _))
+    .map(entry => copy entry.line(link, recording).trim())
+}
+
+test "a verdict looks back exactly half a cycle before its breaker closed again" {
+  first = "101.000ms  JUSTIFIED    a disconnects: aligned samples differed by 1236 A at 101.000ms"
+  late = "150.000ms  JUSTIFIED    a disconnects: aligned samples differed by 314 A at 119.750ms"
+  expect outcomes_at_a(130_250) == [first, late]
+  expect outcomes_at_a(130_500) == [
+    first,
+    "150.000ms  UNEXPLAINED  a disconnects: neither the line nor the link gave it a reason",
+  ]
+  expect outcomes_at_a(none) == [
+    "100.250ms  MISSED       a stays closed for the whole deadline of 40.000ms; suspect the device",
+    late,
+  ]
+}
+
 test "a current beyond the protocol's range is an error" {
   expect play(link_with(""), 999_000, [fault], :echo) fails TooMuchCurrent {}
 }

@@ -81,6 +81,17 @@ test "a lost sample counts from when it's due, however far it got" {
   expect verdict(events, faulty, 287) == :unexplained
 }
 
+test "a lost sample doesn't explain an opening after the breaker has long since closed again" {
+  // Sample 100 is due when sample 102 is taken, and half a cycle is 40 samples.
+  link = link_with("at 25ms drop b\nat 25.25ms resume b")
+  (closed_at, second) = each((142, Verdict.link(:lost(100))), (143, Verdict.unexplained))
+  recording = with_open(with_open(healthy(1000), :a, 103, closed_at - 1), :a, 200, 799)
+
+  // The other breaker has no part in it.
+  expect disconnections(link, with_open(recording, :b, 103, 190), :a).map(each => each.verdict)
+    == [:link(:lost(100)), second]
+}
+
 test "each opening is a disconnection, even at the first sample" {
   recording = with_open(with_open(healthy(0), :b, 0, 5), :b, 7, 7)
   expect disconnections(link_with(""), recording, :b).map(each => each.number) == [0, 7]
