@@ -17,7 +17,6 @@ const threshold = 10
 
 // A script's times are in ticks, each of which is `tick` microseconds.
 const interval_ticks = 4
-const deadline_ticks = 9
 const usual_delays: [Int; 3] = [2, 5, 6]  // The span on main, and the two on backup.
 
 type Span = Int where 0 <= it < 3
@@ -154,8 +153,19 @@ fn Model.limit(self, end: End, number: Int, slope: Int) -> Int {
   max((slope * largest + 99) / 100, threshold)
 }
 
+// Whether a verdict on that device's opening at `now` looks as far back as that time.
+fn Model.looks_back_to(self, end: End, now: Int, time: Int) -> Bool {
+  breakers = @sent.at(end).map(sample => sample.breaker)
+  closed_again = numbers[1..].last_where(
+    number => number * @interval < now and breakers[number - 1..=number] == [:open, :closed]
+  )
+  time >= now - @deadline
+    and not (closed_again is some(number) and F64((number * @interval - time) * frequency) > 0.5e6)
+}
+
 fn Model.misleads(self, end: End, number: Int, now: Int) -> Bool {
-  if not (now - @deadline <= @due.at(end.other())[number] < now) { return false }
+  due_time = @due.at(end.other())[number]
+  if not (due_time < now and @looks_back_to(end, now, due_time)) { return false }
   limit = @limit(end, number, @slope)
   if @arrival(end.other(), number) is none { return @sent.at(end)[number].amps.abs() >= limit }
   @seen(end, number) is some(amps) and amps >= limit
@@ -165,7 +175,9 @@ fn Model.verdict(self, end: End, opening: Int) -> Text {
   now = opening * @interval
   for number in 0..=opening {
     times = [number * @interval, @due.a[number], @due.b[number]]
-    if @is_faulty(number) and times.any(time => time >= now - @deadline) { return "JUSTIFIED" }
+    if @is_faulty(number) and times.any(time => @looks_back_to(end, now, time)) {
+      return "JUSTIFIED"
+    }
   }
 
   for number in opening + 1..samples {
@@ -380,7 +392,8 @@ test "deliveries and every kind of line on the timeline agree with a slow model"
 ) {
   // Short ticks show an error of one microsecond, and longer ones let the run outlast half a cycle.
   // With the longest, five samples make a cycle, so a run can hold several faults.
-  tick = each(1, 10, 50)
+  // Only a deadline of over half a cycle can reach further back than closing again allows.
+  (tick, deadline_ticks) = each((1, 9), (10, 9), (50, 9), (50, 41))
   (interval, deadline) = (interval_ticks * tick, deadline_ticks * tick)
 
   // With a slope, the load is heavier, so that most slopes raise the limit above the threshold.

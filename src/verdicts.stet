@@ -20,6 +20,12 @@ pub fn opens(samples: [Sample], number: Size) -> Bool {
   samples[number].breaker is :open and (number == 0 or samples[number - 1].breaker is :closed)
 }
 
+spec fn closes_again(samples: [Sample], number: Int) -> Bool {
+  0 < number < samples.size
+    and samples[number - 1].breaker is :open
+    and samples[number].breaker is :closed
+}
+
 // When the sender's sample with that number is due, by the script's own fibers.
 spec fn due_at(link: Link, sender: End, number: Int) -> Int {
   link.ring.at(sender).due_at(number * link.terms.interval)
@@ -134,6 +140,15 @@ spec fn is_last_to_explain(
   }
 }
 
+// When the sample that a verdict names left the ring, or misled the device.
+spec fn mattered_until(link: Link, end: End, verdict: Verdict) -> Int? {
+  match verdict {
+    :justified(number) => max(due_at(link, :a, number), due_at(link, :b, number))
+    :link(cause) => due_at(link, end.other(), cause.number())
+    :unexplained => none
+  }
+}
+
 pub fn disconnections(link: Link, recording: Recording, end: End) -> List<Disconnection> {
   require recording.size() <= link.terms.samples
   spec own = recording.from.at(end)
@@ -166,6 +181,16 @@ pub fn disconnections(link: Link, recording: Recording, end: End) -> List<Discon
     if each.verdict is :link(cause) {
       recording.aligned_difference(cause.number()) < link.terms.threshold
         and due_at(link, end.other(), cause.number()) < each.number * link.terms.interval
+    }
+  }
+
+  // Nothing that's over and done with excuses a disconnection: the sample that a verdict names
+  // still mattered half a cycle before each time that the breaker had closed again.
+  claim every each in result {
+    every closing in 0..each.number {
+      if closes_again(own, closing) and mattered_until(link, end, each.verdict) is some(time) {
+        2 * (closing * link.terms.interval - time) * link.terms.frequency <= 1_000_000
+      }
     }
   }
 
