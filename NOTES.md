@@ -10,8 +10,8 @@ None.
 2. A sample is lost only if the script says so. Any other is delivered once, when it's due and never before.
 3. A sample's delay is the sum of the delays of the fibers that it really crossed.
 4. Equal delays never make a false difference.
-5. A disconnection is never blamed on the link if the correctly aligned samples reach the threshold from the deadline before it to half a cycle after it.
-6. No disconnection is JUSTIFIED without a faulty sample that counts: one that both devices sent, and that was taken or was still on the ring within the deadline before, or was taken within half a cycle after.
+5. A disconnection is never blamed on the link if the correctly aligned samples reach the threshold from as far as its verdict looks back to half a cycle after it. A verdict looks back by the deadline, but no further than half a cycle before that breaker last closed again.
+6. No disconnection is JUSTIFIED without a faulty sample that counts: one that both devices sent, and that was taken or was still on the ring as far back as the verdict looks, or was taken within half a cycle after.
 7. Every disconnection gets one verdict, and no fault that a device sat through goes unreported.
 8. The same script and samples give the same timeline, however fast either device runs.
 9. A lost sample is never blamed for a disconnection that came before it was due, nor if it showed a real fault.

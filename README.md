@@ -58,11 +58,13 @@ A line is faulty when the two samples of one instant add up to the threshold or 
 
 | Outcome | Meaning |
 |-|-|
-| JUSTIFIED | A device disconnected, and faulty samples were taken, or were still on the ring, within the deadline before. Or one was taken after it, by half a cycle of the script's frequency or less. |
-| LINK | There were none. But within the deadline before, a sample arrived whose misalignment took the difference to the device's limit, or a lost one was due, and the device's own sample of the same number reaches that limit. |
+| JUSTIFIED | A device disconnected, and faulty samples were taken, or were still on the ring, within the look-back. Or one was taken after it, by half a cycle of the script's frequency or less. |
+| LINK | There were none. But within the look-back, a sample arrived whose misalignment took the difference to the device's limit, or a lost one was due, and the device's own sample of the same number reaches that limit. |
 | UNEXPLAINED | Neither holds, so suspect the device. |
 | MISSED | A breaker stayed closed from a faulty sample until the deadline ran out. It's listed once for each fault and device, with a reason. |
 | UNDECIDED | The breaker is still closed after a fault, but the samples end before the deadline. |
+
+A verdict's *look-back* is the deadline before the disconnection, but goes no further than half a cycle before that breaker last closed again. Exactly half a cycle counts. A breaker closes again at its first `closed` sample after an `open` one, so a device's first verdict has the whole deadline.
 
 Samples can't show exactly when a fault began, and misaligned ones can show it before the aligned ones reach the threshold. That's why the half cycle after a disconnection counts. If no earlier sample justifies it, its line names the first faulty one in that half cycle. The rule has two limits:
 
@@ -153,7 +155,7 @@ These are proved of the functions that work them out, for calls that return. The
 - **Imbalances.** A device can compare a sample exactly when it isn't lost, it has a round trip, and the recording reaches the instant that the device takes it for. Every such sample whose two delays are unequal is part of an imbalance with those delays. An imbalance ends exactly at a sample that can't be compared, or at a change in either delay. Its false difference is the largest among its samples that aren't too near a fault, and is unknown exactly when they all are.
 - **Needed slopes.** An imbalance's needed slope is the least that keeps the difference that the device sees below its limit, in each of those samples. There's none exactly when 100 isn't enough. In a run with no fault, any sample that reaches its limit across unequal delays is in an imbalance that needs more than the script's slope. That the simulated device stays closed otherwise is only tested.
 - **Faults.** Every faulty sample is part of a fault. A fault ends exactly when more than a cycle passes with no faulty sample, and its size is the largest difference of its samples. A device has missed it exactly when its breaker stayed closed for a whole deadline from one of its faulty samples. Otherwise it's undecided exactly when the breaker is closed from one of them to the end of the recording.
-- **Verdicts.** On the timeline, every disconnection gets one verdict, which is JUSTIFIED, LINK or UNEXPLAINED as the table above says. So at any slope, the link is never blamed if the recorded samples, aligned, reach the threshold from the deadline before a disconnection to half a cycle after it. A JUSTIFIED verdict names a faulty sample that counts, and names a later one only if it's the first that does. A LINK verdict names a lost or misaligned sample that was due within the deadline before, and that wasn't faulty. It's the last to have misled the device, or the later of two that tie.
+- **Verdicts.** On the timeline, every disconnection gets one verdict, which is JUSTIFIED, LINK or UNEXPLAINED as the table above says. So at any slope, the link is never blamed if the recorded samples, aligned, reach the threshold from the start of the look-back to half a cycle after the disconnection. A JUSTIFIED verdict names a faulty sample that counts, and names a later one only if it's the first that does. A LINK verdict names a lost or misaligned sample that was due within the look-back, and that wasn't faulty. It's the last to have misled the device, or the later of two that tie. Neither names a sample that had left the ring over half a cycle before that breaker closed again.
 - **Misses.** At any slope, the timeline has a MISSED line for every fault that a device missed, and for nothing else. Its reason follows the table of reasons above. So it's `suspect the device` if one of that fault's faulty samples, from the line's time to a deadline later, arrived in time and reached the limit, both aligned and as the device saw it.
 - **Order.** The timeline is in order of time.
 - **The brief timeline.** Every line of the plain timeline goes into exactly one brief line, and those are in the order of their first lines. Only route and imbalance lines are joined, exactly when the rules above say so, and any other line is unchanged. A joined line's delays take in those of its lines, and its false difference is no smaller than any of theirs. Its needed slope is the least that's enough for all of them.

@@ -3,6 +3,7 @@ import ./alignment { Comparison, compare }
 import ./line { End, Recording, Sample }
 import ./link { Link }
 import ./restraint { Restraint, reaches_limit }
+import ./terms { Terms }
 
 // How the link could have misled a device about the remote sample with that number.
 pub type Cause = misaligned(number: Size, comparison: Comparison) | lost(number: Size)
@@ -26,6 +27,25 @@ spec fn closes_again(samples: [Sample], number: Int) -> Bool {
     and samples[number].breaker is :closed
 }
 
+// The last sample before that one at which the breaker closed again.
+spec fn last_closing(samples: [Sample], before: Int) -> Int? {
+  decreases before
+  claim if result is some(last) { last < before and closes_again(samples, last) }
+  claim every number in (result else 0) + 1..before { not closes_again(samples, number) }
+
+  if before <= 0 { return none }
+  if closes_again(samples, before - 1) { before - 1 } else { last_closing(samples, before - 1) }
+}
+
+// The earliest time that counts for the verdict on that opening. It's the deadline before, but no
+// further back than half a cycle before the breaker last closed again.
+spec fn looks_back_to(terms: Terms, samples: [Sample], opening: Int) -> Int {
+  opaque
+  by_deadline = opening * terms.interval - terms.deadline
+  closing = last_closing(samples, opening) else return by_deadline
+  max(by_deadline, closing * terms.interval - terms.half_cycle())
+}
+
 // When the sender's sample with that number is due, by the script's own fibers.
 spec fn due_at(link: Link, sender: End, number: Int) -> Int {
   link.ring.at(sender).due_at(number * link.terms.interval)
@@ -40,13 +60,13 @@ fn settled_at(link: Link, number: Size) -> Int {
 }
 
 // Whether sample `number` is faulty, and counts for a device that opened at sample `opening`. It
-// was taken, or was still on the ring, within the deadline before, or it was taken within half a
-// cycle after.
-spec fn justifies(link: Link, recording: Recording, number: Int, opening: Int) -> Bool {
+// was taken, or was still on the ring, as far back as the verdict looks, or it was taken within
+// half a cycle after.
+spec fn justifies(link: Link, recording: Recording, end: End, number: Int, opening: Int) -> Bool {
   0 <= number < recording.size() <= link.terms.samples
     and recording.aligned_difference(number) >= link.terms.threshold
     and if number <= opening {
-      settled_at(link, number) >= opening * link.terms.interval - link.terms.deadline
+      settled_at(link, number) >= looks_back_to(link.terms, recording.from.at(end), opening)
     } else {
       2 * (number - opening) * link.terms.interval * link.terms.frequency <= 1_000_000
     }
@@ -62,21 +82,27 @@ pub spec fn is_sound(
   opaque
   match verdict {
     // A sample from after the opening is only named if it's the first that counts.
-    :justified(number) => justifies(link, recording, number, opening)
-      and (number <= opening or none_justifies(link, recording, opening, number))
+    :justified(number) => justifies(link, recording, end, number, opening)
+      and (number <= opening or none_justifies(link, recording, end, opening, number))
     :link(cause) => misleads(link, recording, end, cause)
       and explains(link, recording, end, cause.number(), opening)
       and is_last_to_explain(link, recording, end, cause.number(), opening)
-      and none_justifies(link, recording, opening, recording.size())
-    :unexplained => none_justifies(link, recording, opening, recording.size())
+      and none_justifies(link, recording, end, opening, recording.size())
+    :unexplained => none_justifies(link, recording, end, opening, recording.size())
       and every number in 0..recording.size() {
         not explains(link, recording, end, number, opening)
       }
   }
 }
 
-spec fn none_justifies(link: Link, recording: Recording, opening: Int, before: Int) -> Bool {
-  every number in 0..before { not justifies(link, recording, number, opening) }
+spec fn none_justifies(
+  link: Link,
+  recording: Recording,
+  end: End,
+  opening: Int,
+  before: Int,
+) -> Bool {
+  every number in 0..before { not justifies(link, recording, end, number, opening) }
 }
 
 // A lost sample misleads a device that reads the gap as no current.
@@ -118,11 +144,11 @@ spec fn misled_at(link: Link, recording: Recording, end: End, number: Int) -> In
   if misleads(link, recording, end, :misaligned(number, comparison)) { due } else { none }
 }
 
-// Whether that sample misled the device within the deadline before it opened.
+// Whether that sample misled the device before it opened, as far back as the verdict looks.
 spec fn explains(link: Link, recording: Recording, end: End, number: Int, opening: Int) -> Bool {
-  opened = opening * link.terms.interval
   misled_at(link, recording, end, number) is some(time)
-    and opened - link.terms.deadline <= time < opened
+    and looks_back_to(link.terms, recording.from.at(end), opening) <= time
+    and time < opening * link.terms.interval
 }
 
 // Whether no other sample that explains the opening was due later, or as late and taken later.
@@ -162,11 +188,11 @@ pub fn disconnections(link: Link, recording: Recording, end: End) -> List<Discon
   claim every each in result { is_sound(link, recording, end, each.number, each.verdict) }
 
   // The harm: nobody is sent to look at the link when the line itself was faulty, at any time from
-  // the deadline before the disconnection to half a cycle after it.
+  // as far back as the verdict looks to half a cycle after the disconnection.
   claim every each in result {
     every number in 0..recording.size() {
       if each.verdict is :link(_)
-          and (each.number - number) * link.terms.interval <= link.terms.deadline
+          and number * link.terms.interval >= looks_back_to(link.terms, own, each.number)
           and 2 * (number - each.number) * link.terms.interval * link.terms.frequency <= 1_000_000 {
         -link.terms.threshold
           < recording.from.a[number].amps + recording.from.b[number].amps
@@ -194,11 +220,13 @@ pub fn disconnections(link: Link, recording: Recording, end: End) -> List<Discon
     }
   }
 
-  restraint = Restraint.of(link.terms, recording.from.at(end))
+  samples = recording.from.at(end)
+  restraint = Restraint.of(link.terms, samples)
   var found = List<Disconnection>()
   var fault: Size? = none  // Of the faulty samples so far, the one that settles last.
   var coming = first_fault_from(link, recording, 0)  // The first that's still to come.
   var clue: Clue? = none
+  var closed_again: Size? = none  // The last sample at which the breaker did.
   for step in 0..recording.size() {
     invariant every number: Size {
       found.count(each => each.number == number)
@@ -224,6 +252,7 @@ pub fn disconnections(link: Link, recording: Recording, end: End) -> List<Discon
     }
 
     invariant is_latest(clue, link, recording, end, 0, step)
+    invariant closed_again == last_closing(own, step)
 
     if recording.aligned_difference(step) >= link.terms.threshold
         and not (fault is some(known) and settled_at(link, known) > settled_at(link, step)) {
@@ -232,8 +261,9 @@ pub fn disconnections(link: Link, recording: Recording, end: End) -> List<Discon
 
     if coming == step { coming = first_fault_from(link, recording, step + 1) }
 
-    if opens(recording.from.at(end), step) {
-      since = step * link.terms.interval - link.terms.deadline
+    if opens(samples, step) {
+      since = earliest_time(link.terms, step, closed_again)
+      prove since == looks_back_to(link.terms, own, step)
       verdict: Verdict = if fault is some(known) and settled_at(link, known) >= since {
         :justified(known)
       } else if coming is some(next) and next - step <= link.terms.half_cycle_steps() {
@@ -249,11 +279,23 @@ pub fn disconnections(link: Link, recording: Recording, end: End) -> List<Discon
       found.push(Disconnection { number: step, verdict })
     }
 
+    if step > 0 and samples[step - 1].breaker is :open and samples[step].breaker is :closed {
+      closed_again = step
+    }
+
     // A breaker is reported at the start of its step, so this only counts for later ones.
     clue = latest_clue(link, recording, end, restraint, step) else clue
   }
 
   found
+}
+
+// How far a verdict looks back. What's over half a cycle old when the breaker closes again is done
+// with.
+fn earliest_time(terms: Terms, opening: Size, closed_again: Size?) -> Int {
+  by_deadline = opening * terms.interval - terms.deadline
+  closing = closed_again else return by_deadline
+  max(by_deadline, closing * terms.interval - terms.half_cycle())
 }
 
 fn first_fault_from(link: Link, recording: Recording, from: Size) -> Size? {
