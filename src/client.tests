@@ -277,6 +277,43 @@ test "a bad slope is refused with its line's number, and exit code 2" with scena
   })
 }
 
+test "an event after the run's end is refused with its line's number, and exit code 2"
+    with scenarios {
+  with_relay(() => {
+    (event, is_late) = each(
+      ("at 210m reroute b backup", true),
+      ("at 300001us drop a", true),
+      ("at 300ms reroute b backup", false),
+    )
+    rest = "threshold 300\nmain a 500us b\nbackup a 6500us b\n{event}\n"
+    (script, line) = each(("duration 300ms\n{rest}", 5), ("{rest}duration 300ms", 4))
+    write_file("late.txt", script)
+
+    // The port is taken, so a relay that accepts its script then fails to listen.
+    ended = run_command("serve --listen 127.0.0.1:8090 --script late.txt")
+    expect ended.exit_code == if is_late { 2 } else { 1 }
+    expect ended.stderr.contains("line {line}: this event is later than the duration") == is_late
+  })
+}
+
+test "a device refuses a fault that starts after the last sample, and the run still waits"
+    with scenarios {
+  with_relay_for("duration 300ms\nthreshold 300\nmain a 500us b\nbackup a 6500us b", () => {
+    // b is already waiting, so one sample from a would start the run.
+    b = start_command("device b {relay}")
+    wait(1s)
+    refused = run_command("device a {relay} --fault {each("100m", "300ms")} 60ms 4000")
+    expect refused.exit_code == 2
+    expect refused.stderr.contains("starts after the run's last sample, at 299.75ms")
+    expect run_command("timeline {relay}").stdout.starts_with("run waiting: 0 of 1200 samples")
+
+    expect run_command("device a {relay} --fault 290ms 60ms 4000") == CommandResult {}
+    expect b.wait_for_exit(1s) == 0
+    expect disconnections_in(run_command("timeline {relay}").stdout)
+      == ["291.000ms  JUSTIFIED    a", "291.000ms  JUSTIFIED    b"]
+  })
+}
+
 test "a script may be 1 MiB, and no more" with scenarios {
   with_relay(() => {
     (size, exit_code) = each((1 << 20, 1), ((1 << 20) + 1, 2))
