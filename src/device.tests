@@ -286,6 +286,26 @@ fn Device.take_currents(edit self, count: Size) -> List<Amps> {
   currents
 }
 
+// Each fault starts that many microseconds from the last sample, which is taken at 99 ms.
+test "a device plays only if each of its faults starts by the last sample" (
+  faults: List<(i8, u16)>,
+) {
+  infeeds = faults.map(((offset, length)) => Infeed {
+    start: 99ms + Int(offset) * 1us,
+    length: Int(length) * 1us,
+    amps: 1,
+  })
+
+  has_played = {
+    var device = lone_device(50, 1000, infeeds, :echo)
+    device.take_currents(1).size == 1
+  } catch _ {
+    false
+  }
+
+  expect has_played == faults.all(((offset, _)) => offset <= 0)
+}
+
 test "the wave has the script's frequency" {
   var slow = lone_device(125, 1000, [], :echo), usual = lone_device(60, 1000, [], :echo)
   expect slow.take_currents(10) == [0, 707, 1000, 707, 0, -707, -1000, -707, 0, 707]

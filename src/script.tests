@@ -158,3 +158,35 @@ test "a deadline has to leave a device time to report" {
   expect parse("{base}deadline 249us") fails Error { problem: :short_deadline, .. }
   expect parse("{base}deadline 250us").terms.deadline == 250
 }
+
+const every_event: List<Text> = [
+  "reroute b backup",
+  "delay main a b 1ms",
+  "cut backup hill a",
+  "repair main b a",
+  "drop a",
+  "resume b",
+]
+
+// Each event is that many microseconds from the duration, which needn't be whole intervals.
+test "a script is read only if all of its events are in the run, and else the first is named" (
+  extra: u16,
+  events: List<(i8, u8)>,
+  place: u8,
+) {
+  duration = 200 + Int(extra)
+  var lines: List<Text> = ["threshold 300"] + ring_lines.lines().map(line => copy line)
+  var late = List<Text>()
+  for (offset, kind) in events {
+    line = "at {duration + offset}us {every_event[kind % every_event.size]}"
+    lines.push(line)
+    if offset > 0 { late.push(line) }
+  }
+
+  lines.insert(Int(place) % (lines.size + 1), "duration {duration}us")
+  if lines.find_where(line => late.has(line)) is some(index) {
+    expect parse(lines.join("\n")) fails Error { line_number: index + 1, .. }
+  } else {
+    expect parse(lines.join("\n")).terms.samples == duration.ceil_div(250)
+  }
+}
