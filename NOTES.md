@@ -22,6 +22,7 @@ None.
 14. Apart from its route and imbalance lines, the brief timeline is exactly the plain one, with the same totals.
 15. Every route or imbalance line of the plain timeline goes into exactly one brief line, whose delays take in its own.
 16. In a run with no fault, a simulated device disconnects only if one of its imbalances says `enough to disconnect`, in either timeline.
+17. No run is played with an event later than its duration, or with a simulated fault that starts after its last sample.
 
 ## Other rules that a user would notice
 
@@ -30,6 +31,7 @@ None.
 - A sample keeps to the way that it set out on, so after a reroute later samples can overtake it.
 - A cut doesn't reroute anything by itself.
 - A script is at most 1 MiB. Its events may be in any order, but one that names a fiber has to come after that route's line. Of two changes to one thing at one time, the later line wins.
+- Of several events that are later than the duration, the first in the script is named, and only if the script has no other mistake.
 - A script's times are read to the nanosecond, and finer digits are ignored. A script is refused if a time then has a part of a microsecond, or if the deadline is shorter than one interval.
 - A device learns of a change in its outgoing delay only when that's echoed. So rerouting both directions at once still makes a short imbalance.
 - Faulty samples belong to one fault until more than a whole cycle is quiet. One sample is enough to make a fault.

@@ -25,7 +25,7 @@ Among the timeline's lines are these:
        800.250ms  MISSED       b stays closed for the whole deadline of 40.000ms; the samples were lost or late
     total justified=3 link=2 missed=1 unexplained=0 undecided=0
 
-`tmp/main reset --relay 127.0.0.1:8787` clears the run. Play it again with `--timing gps` on both devices, and the false alarms are gone. `tmp/main device --help` has the other options.
+`tmp/main reset --relay 127.0.0.1:8787` clears the run. Play it again with `--timing gps` on both devices, and the false alarms are gone. `tmp/main device --help` has the other options. A `--fault` may run past the run's end, but if one starts after the last sample, the device says so, sends no sample and exits with 2.
 
 The relay keeps one run, in memory. Anyone who can reach it may play a device or reset it, so keep it on a private address.
 
@@ -113,7 +113,7 @@ A joined line has the time and the place of its first. Each of its delays is the
 
 ## The script
 
-Times have units, as in `250us` or `1.5ms`, and `#` begins a comment. [scripts/reroute.txt](scripts/reroute.txt) is an example.
+Times have units, as in `250us` or `1.5ms`, and `#` begins a comment. [scripts/reroute.txt](scripts/reroute.txt) is an example. A script is refused if an event is later than its duration, wherever that line stands, so `at 210m` (minutes) can't pass for `at 210ms`.
 
 | Line | Meaning |
 |-|-|
@@ -167,6 +167,7 @@ The proofs about imbalances, needed slopes, LINK and a miss's reason take as giv
 - The size of a false difference is also compared with the formula 2 I sin(π f × imbalance / 2). On random runs with the usual interval, adding faulty samples never makes it larger.
 - On a simulated network, random samples sent at any pace are passed on unchanged, and the timeline is that of just the samples that both devices sent. Seats, resets, time limits, shutdowns, a full relay, the commands and their exit codes are tested there too.
 - On random runs at any slope, the simulated device never gets UNEXPLAINED, nor `suspect the device` if it times by the round trip. With no fault, but with tapped loads and outside faults, it only disconnects if one of its imbalances says `enough to disconnect`, in both timelines. Both ask for the same slope, and with that one it stays closed.
+- Random events and faults on both sides of the run's end are refused exactly when they're too late.
 - The examples above and the largest runs are played through the built program. So are timelines with the longest site names, and the brief ones of the longest run with over 30,000 changes of delay, under a memory limit.
 - The script's limits, the simulated device, which of several earlier samples a JUSTIFIED verdict names, and the timeline's wording have examples. So does setting the script's slope against the needed one, to say `restrained`.
 

@@ -1,5 +1,5 @@
 import math { pi }
-import ./fixtures { healthy, link_with, with_fault }
+import ./fixtures { EventTime, healthy, link_with, with_fault }
 
 test "the current between two samples is interpolated" {
   samples: List<Sample> = [
@@ -80,7 +80,7 @@ test "each imbalance is measured by itself" {
 type Number = Int where 0 <= it < 800
 
 test "a real fault never moves an imbalance, or makes it look worse than on the healthy line" (
-  delays: List<(u8, End, u16)>,
+  delays: List<(EventTime, End, u16)>,
   load: i16,
   faulty: List<(Number, i16)>,
 ) {

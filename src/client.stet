@@ -18,7 +18,14 @@ pub fn run_device(relay: settings.Peer, setup: Setup) {
   talk_to(relay, "device {setup.end}", connection => {
     welcome = read_reply(edit connection)
     terms = wire.parse_welcome(welcome) else fail unexpected(welcome)
-    var device = Device(setup, terms), received = List<Delivery>()
+    var device = Device(setup, terms) catch late {
+      fail config.exit_error(
+        2,
+        "the fault at {late.start} starts after the run's last sample, at {late.last_sample}",
+      )
+    }
+
+    var received = List<Delivery>()
     for step in 0..terms.samples {
       sample = device.take_sample(received) catch _ {
         fail config.exit_error(2, "the load and the faults add up to more than 1000000 amps")

@@ -24,7 +24,15 @@ pub type Device {
   last_alarm: Size? = none,
 }
 
+// No sample would show such a fault, so the run would look clean.
+pub data LateFault { start: Duration, last_sample: Duration }
+
 pub fn Device.new(take setup: Setup, terms: Terms) -> Device {
+  last_sample = (terms.samples - 1) * terms.interval * 1us
+  for infeed in setup.infeeds {
+    if infeed.start > last_sample { fail LateFault { start: infeed.start, last_sample } }
+  }
+
   Device { setup, terms, restraint: Restraint(terms) }
 }
 

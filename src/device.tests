@@ -1,6 +1,6 @@
 import ./alignment { imbalances }
 import ./brief
-import ./fixtures { link_with }
+import ./fixtures { EventTime, FaultStart, link_with }
 import ./line { Both, Recording }
 import ./link { Link }
 import ./script
@@ -377,7 +377,7 @@ test "a device closes again after a quiet cycle of the script's frequency" {
 
 type Change = reroute(End, Bool) | delay(End, u16) | drop(End, Bool)
 
-fn changing_link(slope: Slope, changes: [(u8, Change)]) -> Link {
+fn changing_link(slope: Slope, changes: [(EventTime, Change)]) -> Link {
   events = changes.map(
     ((at, change)) => "at {at}ms " + match change {
       :reroute(end, is_main) => "reroute {end} {if is_main { "main" } else { "backup" }}"
@@ -390,14 +390,14 @@ fn changing_link(slope: Slope, changes: [(u8, Change)]) -> Link {
 }
 
 test "whatever the ring does, a sound device always has a reason, and GPS is never fooled" (
-  changes: List<(u8, Change)>,
+  changes: List<(EventTime, Change)>,
   load: i16,
-  faults: List<(u8, u8, i8)>,
+  faults: List<(FaultStart, u8, i8)>,
   slope: Slope,
 ) {
   link = changing_link(each(0, slope), changes)
   infeeds = faults.map(((start, length, amps)) => Infeed {
-    start: Int(start) * 1ms,
+    start: start * 1ms,
     length: Int(length) * 100us,
     amps: Int(amps) * 10,
   })
@@ -414,12 +414,12 @@ test "whatever the ring does, a sound device always has a reason, and GPS is nev
 data HealthyLine { load: Load, tap: Tap, outside: OutsideFaults }
 type Load = Int where 0 <= it <= 3000
 type Tap = Int where -298 <= it <= 298
-type OutsideFaults = List<(u8, u8, i8)> where it.size <= 70  // More could pass 1,000,000 A.
+type OutsideFaults = List<(FaultStart, u8, i8)> where it.size <= 70  // More could pass 1,000,000 A.
 
 // Plays it on that link, and returns the lines of its plain and brief timelines.
 fn HealthyLine.timelines(self, link: Link) -> (List<Text>, List<Text>) {
   inward = @outside.map(((start, length, amps)) => Infeed {
-    start: Int(start) * 1ms,
+    start: start * 1ms,
     length: Int(length) * 1ms,
     amps: Int(amps) * 100,
   })
@@ -439,7 +439,7 @@ fn HealthyLine.timelines(self, link: Link) -> (List<Text>, List<Text>) {
 }
 
 test "with no fault, a device only disconnects if one of its imbalances says that it's enough to" (
-  changes: List<(u8, Change)>,
+  changes: List<(EventTime, Change)>,
   healthy: HealthyLine,
   slope: Slope,
 ) {
@@ -465,7 +465,8 @@ test "with no fault, both timelines ask for one slope, and it keeps the devices 
   slope: Slope,
 ) {
   // These delays are short enough for a slope to help, and their imbalances join.
-  changes = List.filled_by(4, i => (u8(50 * i), Change.delay(delays[i].0, 16 * u16(delays[i].1))))
+  changes =
+    List.filled_by(4, i => (EventTime(50 * i), Change.delay(delays[i].0, 16 * u16(delays[i].1))))
   (plain, joined) = healthy.timelines(changing_link(each(0, slope), changes))
   expect slope_asked_for(joined) == slope_asked_for(plain)
   if slope_asked_for(joined) is some(asked) {

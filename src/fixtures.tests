@@ -13,6 +13,10 @@ pub fn link_with(events: Str) -> Link {
   )
 }
 
+// The milliseconds at which that run may have an event, and at which a device's fault may start.
+pub type EventTime = Int where 0 <= it <= 200
+pub type FaultStart = Int where 0 <= it < 200
+
 // A healthy line that carries a load with this peak, and whose breakers stay closed.
 pub fn healthy(peak: Amps) -> Recording {
   wave = List.filled_by(

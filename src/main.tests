@@ -344,7 +344,7 @@ test "either device stops the run by leaving, and its seat stays empty" with sce
 
 test "a device that has sent its whole run keeps its seat, even if that's one sample"
     with scenarios {
-  with_relay_for(short_script.replace("duration 4ms", "duration 1ms"), () => {
+  with_relay_for(short_script.replace("interval 1ms", "interval 4ms"), () => {
     _ = send("a", "device a\nsample 0 10 closed\n")
     close("a")
     wait(1s)

@@ -20,7 +20,7 @@ const interval_ticks = 4
 const usual_delays: [Int; 3] = [2, 5, 6]  // The span on main, and the two on backup.
 
 type Span = Int where 0 <= it < 3
-type When = Int where 0 <= it <= 100
+type When = Int where 0 <= it <= samples * interval_ticks
 type Lag = Int where 0 <= it <= 30
 type Number = Int where 0 <= it < samples
 type Current = Int where -15 <= it <= 15

@@ -24,6 +24,7 @@ pub table Problem | message: LogLine {
   bad_route       | "expected 1 to 100 spans from a to b, as in `a 2ms hill 3ms b`"
   bad_site        | "a site's name is letters, digits, - and _, and comes once on the ring"
   no_such_fiber   | "no fiber on that way leads from the first site to the second"
+  late_event      | "this event is later than the duration"
   incomplete      | "a script needs duration, threshold, main and backup"
   bad_duration    | "the duration has to cover 1 to 250000 samples"
   short_deadline  | "the deadline has to be at least one interval, or no device could meet it"
@@ -41,6 +42,9 @@ Error is Shown {
   }
 }
 
+// The duration may be on a later line, so an event's time is checked once all have been read.
+data EventLine { line_number: Int, at: Time }
+
 // What has been read so far.
 type Draft {
   given: Set<Text> = Set(),
@@ -51,6 +55,7 @@ type Draft {
   slope: Slope = 0,
   duration: Time? = none,
   threshold: Threshold? = none,
+  events: List<EventLine> = [],
   from: Both<Direction> = Both {
     a: Direction { main: [], backup: [] },
     b: Direction { main: [], backup: [] },
@@ -61,13 +66,17 @@ pub fn parse(text: Str) -> Script fails Error {
   var draft = Draft {}
   for index, line in text.lines() {
     words = line.cut('#').0.words().list()
-    draft.read_line(words) catch problem { fail Error { line_number: index + 1, problem } }
+    line_number = index + 1
+    draft.read_line(line_number, words) catch problem { fail Error { line_number, problem } }
   }
 
-  draft.finish() catch problem { fail Error { line_number: none, problem } }
+  late_line = draft.first_late_line()
+  script = draft.finish() catch problem { fail Error { line_number: none, problem } }
+  if late_line is not none { fail Error { line_number: late_line, problem: :late_event } }
+  script
 }
 
-fn Draft.read_line(edit self, words: [Str]) {
+fn Draft.read_line(edit self, line_number: Int, words: [Str]) {
   keyword = words.first() else return
   if keyword != "at" and not @given.add(keyword) { fail Problem.repeated }
   match words {
@@ -78,7 +87,11 @@ fn Draft.read_line(edit self, words: [Str]) {
     ["duration", word] => @duration = parse_time(word)
     ["deadline", word] => @deadline = parse_time(word)
     ["main" | "backup", ..] => @read_route(parse_way(keyword), words[1..])
-    ["at", word, ..] => @read_event(parse_time(word), words[2..])
+    ["at", word, ..] => {
+      at = parse_time(word)
+      @read_event(at, words[2..])
+      @events.push(EventLine { line_number, at })
+    }
     else => fail Problem.unknown_line
   }
 }
@@ -120,6 +133,11 @@ fn Draft.fiber(self, way: Way, from: Str, to: Str) -> edit Fiber fails Problem {
   }
 
   fail Problem.no_such_fiber
+}
+
+fn Draft.first_late_line(self) -> Int? {
+  duration = try @duration
+  @events.first_where(event => event.at > duration)?.line_number
 }
 
 fn Draft.finish(take self) -> Script {
