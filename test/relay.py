@@ -8,6 +8,7 @@ from contextlib import contextmanager
 
 SAMPLES = 250_000
 PORT = int(os.environ["PORT"])
+FULL = (1, "error the relay is full")  # As read_timeline returns it.
 
 
 def exchange(request):
@@ -18,6 +19,17 @@ def exchange(request):
             connection.sendall(request.encode())
             connection.shutdown(socket.SHUT_WR)
             return reply.result().splitlines()
+
+
+def read_timeline(request):
+    """Reads to the end, with the sending side open. Returns the number of lines, and the last."""
+    with socket.create_connection(("127.0.0.1", PORT), timeout=300) as connection:
+        connection.sendall(request.encode())
+        count, tail = 0, b""
+        while chunk := connection.recv(1 << 20):
+            count += chunk.count(b"\n")
+            tail = (tail + chunk)[-200:]
+        return count, tail.decode().splitlines()[-1]
 
 
 def amps(end, number):
