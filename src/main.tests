@@ -598,6 +598,18 @@ test "a shutdown doesn't tell a waiting reader that the relay is full" with scen
   })
 }
 
+test "a shutdown leaves a reader some time to finish its timeline" with scenarios {
+  with_relay_for(long_script, () => {
+    stall_readers(1, each("timeline\n", "timeline brief\n"))
+    (_, reply) = tasks.all(send_sigterm, () => {
+      wait(1500ms)
+      read_to_end("reader-0", "", 1s)
+    })
+
+    expect reply.ends_with(long_total)
+  })
+}
+
 test "a shutdown doesn't tell a device that the other one left" with scenarios {
   with_relay(() => {
     _ = send("a", from_a)

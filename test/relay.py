@@ -21,14 +21,15 @@ def exchange(request):
             return reply.result().splitlines()
 
 
-def read_timeline(request):
+def read_timeline(request, between_reads=lambda: None):
     """Reads to the end, with the sending side open. Returns the number of lines, and the last."""
     with socket.create_connection(("127.0.0.1", PORT), timeout=300) as connection:
         connection.sendall(request.encode())
         count, tail = 0, b""
-        while chunk := connection.recv(1 << 20):
+        while chunk := connection.recv(1 << 16):
             count += chunk.count(b"\n")
             tail = (tail + chunk)[-200:]
+            between_reads()
         return count, tail.decode().splitlines()[-1]
 
 
@@ -52,13 +53,13 @@ def serving(ring, **settings):
         watchdog.start()
         try:
             assert relay.stdout.readline().startswith(b"listening")
-            yield
+            yield relay
         finally:
             watchdog.cancel()
             relay.terminate()
     assert relay.returncode == 0
 
 
-def play_currents(end, amps_of, breaker_of):
-    lines = (f"sample {n} {amps_of(end, n)} {breaker_of(n)}\n" for n in range(SAMPLES))
+def play_currents(end, amps_of, breaker_of, samples=SAMPLES):
+    lines = (f"sample {n} {amps_of(end, n)} {breaker_of(n)}\n" for n in range(samples))
     assert exchange(f"device {end}\n" + "".join(lines))[-1] == "done"
