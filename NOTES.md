@@ -23,6 +23,7 @@ None.
 15. Every route or imbalance line of the plain timeline goes into exactly one brief line, whose delays take in its own.
 16. In a run with no fault, a simulated device disconnects only if one of its imbalances says `enough to disconnect`, in either timeline.
 17. No run is played with an event later than its duration, or with a simulated fault that starts after its last sample.
+18. A reader that keeps reading gets the whole timeline, or is told why not.
 
 ## Other rules that a user would notice
 
@@ -44,6 +45,7 @@ None.
 - A run starts once both devices have sent sample 0. A device that leaves after that stops the run, and the timeline stays until a reset. A reset is refused while a device is connected.
 - A device may be silent for a minute, and waits up to ten for the other. One that hangs up after sending a whole sample ahead, or its whole run, keeps its seat until the other dials in or that wait ends. One that has sent less gives it up, and is told which sample was expected.
 - Four timelines are sent at once, whether plain or brief. Other readers wait up to 30 s, and are then told that the relay is full.
-- A timeline, plain or brief, needs room for 400 bytes a sample, and its reader is told that the relay is full if there isn't any. The longest run's is served under a memory limit of 256 MB, but not of 160 MB.
+- A timeline, plain or brief, waits for room for 400 bytes a sample, and a very busy run's takes more. Its reader is told that the relay is full if there isn't enough, before any line is sent. That can also happen to readers who ask at once for a very busy run that would fit for one.
+- The longest run's timeline is served under a memory limit of 256 MB, but not of 160 MB, if the plain one has up to a million lines. One of 1,242,006 lines is served under 300 MB, but not 280 MB. The busiest that's been tried has 1,360,670, and is served under 340 MB, but not 300 MB.
 - A shutdown is reported as one, and never as a full relay or as the other device leaving.
 - The exit code is 2 for a bad option or script, 101 if the output can't be written, 141 if its pipe is closed, and 1 for any other failure.

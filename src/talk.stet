@@ -2,17 +2,20 @@
 import cores
 import net
 import shared_state
+import tasks
 import server/listener
 import server/slots
-import ./bench { Shared }
+import ./bench { Shared, Stage }
 import ./brief
-import ./line { Amps, End }
+import ./line { Amps, End, Recording }
 import ./link { Link }
-import ./timeline
+import ./timeline { Entry }
 import ./wire { max_line_size }
 
 const max_wait_for_other_device = 10m
-const timeline_bytes_per_step = 400  // The most that it takes, when every step has events.
+
+// What a reader waits to have room for. A run with lines for most of its steps can take more.
+const timeline_bytes_per_step = 400
 
 // Lines are gathered by size and not by number, since a site's name can make one very long.
 const timeline_batch_bytes = 32 << 10
@@ -51,23 +54,46 @@ fn serve_timeline(edit connection: listener.Connection, link: Link, form: Form) 
   ) else fail listener.EndReason.full
 }
 
+// All that a reader is sent from. `joined` has the brief timeline's lines, if it asked for those.
+data Snapshot {
+  stage: Stage,
+  recording: Frozen<Recording>,
+  entries: Frozen<List<Entry>>,
+  joined: Frozen<List<brief.Line>>?,
+}
+
+fn take_snapshot(link: Link, form: Form) -> Snapshot? {
+  (stage, recording) = shared_state.read(
+    Shared,
+    state => (state.stage(link.terms.samples), Frozen.of(state.recording())),
+  )
+  entries = try cores.compute(() => Frozen.of(timeline.build(link, recording)))
+  joined = if form is :brief { Frozen.of(brief.lines(link.terms, entries)) } else { none }
+  Snapshot { stage, recording, entries, joined }
+}
+
 fn send_timeline(edit connection: listener.Connection, link: Link, form: Form) {
   connection.reserve_memory(
     shared_state.read(Shared, state => state.steps()) * timeline_bytes_per_step
   )
-  (stage, recording) =
-    shared_state.read(Shared, state => (state.stage(link.terms.samples), state.recording()))
-  entries = cores.compute(() => Frozen.of(timeline.build(link, recording)))
-    else fail listener.EndReason.full
+
+  // Everything large is made here, before the first line is sent. If memory runs out, that ends
+  // just the isolated task, and the connection is still there to say so.
+  snapshot = tasks.isolated(() => take_snapshot(link, form)) catch tasks.StopReport(report) {
+    if report.reason is :panic | :cpu {
+      return refuse(edit connection, "the timeline couldn't be built")
+    }
+
+    none
+  }
+
+  Snapshot { stage, recording, entries, joined } = snapshot else fail listener.EndReason.full
   connection.send(
     "run {stage}: {recording.size()} of {link.terms.samples} samples, threshold {link.terms.threshold} A\n"
   )
-  match form {
-    :plain => send_lines(edit connection, entries, entry => entry.line(link, recording))
-    :brief => {
-      lines = brief.lines(link.terms, entries)
-      send_lines(edit connection, lines, line => line.text(entries, link, recording))
-    }
+  match joined {
+    none => send_lines(edit connection, entries, entry => entry.line(link, recording))
+    some(lines) => send_lines(edit connection, lines, line => line.text(entries, link, recording))
   }
 
   connection.send(timeline.totals_line(entries))

@@ -55,6 +55,12 @@ for megabytes in range(48, 136, 8):
         for (_, request, _), reply in zip(readers, pool.map(lambda reader: read_after(*reader), readers)):
             assert reply in (whole[request], FULL), (megabytes, reply)
 
+# NOTES.md gives what the longest such run needs.
+with serving(busiest_ring(250_000), STET_MEMORY="340M"):
+    play(250_000)
+    sizes = [read_timeline(request)[0] for request in REQUESTS]
+    assert sizes == [1_360_670, 416_674], sizes
+
 # Time runs out: a shutdown begins with the first bytes, and the rest would take over 10 s to read.
 for request in REQUESTS:
     with serving(ring) as relay:
