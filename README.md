@@ -130,7 +130,7 @@ Times have units, as in `250us` or `1.5ms`, and `#` begins a comment. [scripts/r
 
 ## The protocol
 
-It's lines of text over TCP, and a last line without its newline is ignored. A connection begins with `timeline`, `timeline brief`, `reset`, `device a` or `device b`. An error is the line `error REASON`, and closes the connection. A timeline ends with its `total` line, and a reset is answered by `ok`.
+It's lines of text over TCP, and a last line without its newline is ignored. A connection begins with `timeline`, `timeline brief`, `reset`, `device a` or `device b`. An error is the line `error REASON`, and closes the connection. A timeline ends with its `total` line, unless a shutdown's error cuts it short, and a reset is answered by `ok`.
 
 Time is simulated, and is written in microseconds. Both devices take sample N at N × INTERVAL.
 
@@ -169,7 +169,7 @@ The proofs about imbalances, needed slopes, LINK and a miss's reason take as giv
 - On random runs at any slope, the simulated device never gets UNEXPLAINED, nor `suspect the device` if it times by the round trip. With no fault, but with tapped loads and outside faults, it only disconnects if one of its imbalances says `enough to disconnect`, in both timelines. Both ask for the same slope, and with that one it stays closed.
 - Random events and faults on both sides of the run's end are refused exactly when they're too late.
 - The examples above and the largest runs are played through the built program. So are timelines with the longest site names, and the brief ones of the longest run with over 30,000 changes of delay, under a memory limit.
-- Readers of runs with five lines a sample, alone and several at once, get the whole timeline or `error the relay is full` from the built program, under many memory limits.
+- Readers of runs with five lines a sample, alone and several at once, get the whole timeline or `error the relay is full` from the built program, under many memory limits. A slow one is told of a shutdown.
 - The script's limits, the simulated device, which of several earlier samples a JUSTIFIED verdict names, and the timeline's wording have examples. So does setting the script's slope against the needed one, to say `restrained`.
 
 The ranges of the numbers in a script or a protocol line are checked at run time, as they're read.

@@ -598,15 +598,16 @@ test "a shutdown doesn't tell a waiting reader that the relay is full" with scen
   })
 }
 
-test "a shutdown leaves a reader some time to finish its timeline" with scenarios {
+test "a shutdown leaves a reader two seconds to finish, and then says why it can't" with scenarios {
   with_relay_for(long_script, () => {
+    (pause, last_line) = each((1900ms, long_total), (2100ms, shutting_down))
     stall_readers(1, each("timeline\n", "timeline brief\n"))
     (_, reply) = tasks.all(send_sigterm, () => {
-      wait(1500ms)
+      wait(pause)
       read_to_end("reader-0", "", 1s)
     })
 
-    expect reply.ends_with(long_total)
+    expect reply.ends_with("\n{last_line}")
   })
 }
 

@@ -1,6 +1,7 @@
 // Handles one connection. README.md describes the protocol.
 import cores
 import net
+import runtime
 import shared_state
 import tasks
 import server/listener
@@ -22,6 +23,10 @@ const timeline_batch_bytes = 32 << 10
 
 // A timeline stays in memory until its reader has taken all of it, however slowly.
 const max_timelines_at_once = 4
+
+// How much of a shutdown a timeline may use. The rest is for telling its reader why it was cut
+// short.
+const timeline_time_in_shutdown = 2s
 
 pub const options: listener.Options = listener.Options {
   files_per_connection: 0,
@@ -106,6 +111,10 @@ fn send_lines<T>(edit connection: listener.Connection, lines: [T], text_of: fn(T
     if batch.size >= timeline_batch_bytes {
       connection.send(batch)
       batch.clear()
+      if runtime.read(:since_sigterm_ms) is some(ms) and ms * 1ms >= timeline_time_in_shutdown {
+        connection.mark_idle()  // Or the listener would reset it, with no goodbye.
+        fail listener.EndReason.draining
+      }
     }
   }
 
