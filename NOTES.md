@@ -2,7 +2,7 @@
 
 ## Open questions about the spec
 
-None.
+- **Should the relay wait longer for a very slow reader?** Rule 18 holds for a reader that the relay can see reading. One whose connection takes no more for a minute, for a few seconds when memory is short, or through the rest of a shutdown, counts as having stopped. It's cut off with no reply, as there's no room to send one. In a shutdown, which takes at most 4 s, that happened to a reader at 20 KB a second, and not to one at 60 KB.
 
 ## Rules that must always hold
 
@@ -46,7 +46,6 @@ None.
 - A device may be silent for a minute, and waits up to ten for the other. One that hangs up after sending a whole sample ahead, or its whole run, keeps its seat until the other dials in or that wait ends. One that has sent less gives it up, and is told which sample was expected.
 - Four timelines are sent at once, whether plain or brief. Other readers wait up to 30 s, and are then told that the relay is full.
 - A timeline, plain or brief, waits for room for 400 bytes a sample, and a very busy run's takes more. Its reader is told that the relay is full if there isn't enough, before any line is sent. That can also happen to readers who ask at once for a very busy run that would fit for one.
-- The longest run's timeline is served under a memory limit of 256 MB, but not of 160 MB, if the plain one has up to a million lines. One of 1,242,006 lines is served under 300 MB, but not 280 MB. The busiest that's been tried has 1,360,670, and is served under 340 MB, but not 300 MB.
+- The longest run's timelines are served under a memory limit of 256 MB if the plain one has up to a million lines, and never under 160 MB. One of 1,242,006 lines is served under 300 MB, but not 280 MB. The busiest that's been tried has 1,360,670, and is served under 340 MB, but not 300 MB.
 - A shutdown is reported as one, and never as a full relay or as the other device leaving. A timeline that's being sent has 2 s to finish, and then ends with that error.
-- A reader counts as having stopped if its connection takes no more for a minute, for a few seconds when memory is short, or through the rest of a shutdown. It's cut off with no reply, as there's no room to send one. In a shutdown, that can happen to one that reads under about 50 KB a second.
 - The exit code is 2 for a bad option or script, 101 if the output can't be written, 141 if its pipe is closed, and 1 for any other failure.
