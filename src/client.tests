@@ -3,8 +3,10 @@ import server/scenarios {
   CommandResult, becomes_true, close, listen_at, run_command, start_command, write_bytes, wait,
   write_file,
 }
+import ./fixtures { script_with }
 import ./line { End }
 import ./main
+import ./scenes { with_relay }
 
 const ring = """
   frequency 60
@@ -18,17 +20,6 @@ const ring = """
 
 const relay = "--relay 127.0.0.1:8090"
 
-fn with_relay(scene: fn()) { with_relay_for(ring, scene) }
-
-fn with_relay_for(script: Str, scene: fn()) {
-  scenarios.run(
-    main.main,
-    settings: ["serve", "--listen", "127.0.0.1:8090", "--script", "ring.txt"],
-    files: [("ring.txt", script.bytes)],
-    scene,
-  )
-}
-
 // Plays both devices to the end of the run, and returns its timeline.
 fn play(options: Str) -> Text {
   a = start_command("device a {relay} {options}")
@@ -40,7 +31,7 @@ fn play(options: Str) -> Text {
 }
 
 test "the devices play the load that they're given, at the script's frequency" with scenarios {
-  with_relay(() => {
+  with_relay(ring, () => {
     // 2 × 2000 A × sin(π × 60 Hz × 3 ms) is 2143 A, whose crest falls between two samples.
     expect play("--load 2000")
       .contains("at a: 6.500ms in, 0.500ms out, until 46.000ms; false difference 2140 A")
@@ -53,7 +44,7 @@ test "the devices play the load that they're given, at the script's frequency" w
 test "the devices and the timeline use the script's threshold" with scenarios {
   // The usual load of 1000 A makes a false difference of 1070 A.
   (threshold, false_alarms) = each((1000, "link=2"), (1100, "link=0"))
-  with_relay_for(ring.replace("threshold 300", "threshold {threshold}"), () => {
+  with_relay(ring.replace("threshold 300", "threshold {threshold}"), () => {
     text = play("")
     expect text.starts_with("run finished: 50 of 50 samples, threshold {threshold} A\n")
     expect text.ends_with("total justified=0 {false_alarms} missed=0 unexplained=0 undecided=0\n")
@@ -62,7 +53,7 @@ test "the devices and the timeline use the script's threshold" with scenarios {
 
 test "the timeline is printed whole, however long a site's name is" with scenarios {
   site = "x".repeat(100_000)
-  with_relay_for(
+  with_relay(
     ring.replace("500us b\nb", "0us {site} 500us b\nb") + "\nat 0s cut main a {site}",
     () => {
       expect play("").contains("50 samples lost on main, cut from a to {site}\n")
@@ -78,18 +69,15 @@ fn both_timelines(
   backup: Str = "6500us",
 ) -> (Text, Text) {
   var plain = "", brief = ""
-  with_relay_for(
-    "duration 300ms\nthreshold 300\nmain a 500us b\nbackup a {backup} b\n{events}",
-    () => {
-      a = start_command("device a {relay} {a_options}")
-      expect run_command("device b {relay} {b_options}") == CommandResult {}
-      expect a.wait_for_exit(1s) == 0
-      plain = run_command("timeline {relay}").stdout
-      printed = run_command("timeline --brief {relay}")
-      expect printed.exit_code == 0
-      brief = printed.stdout
-    },
-  )
+  with_relay(script_with(events, backup: backup), () => {
+    a = start_command("device a {relay} {a_options}")
+    expect run_command("device b {relay} {b_options}") == CommandResult {}
+    expect a.wait_for_exit(1s) == 0
+    plain = run_command("timeline {relay}").stdout
+    printed = run_command("timeline --brief {relay}")
+    expect printed.exit_code == 0
+    brief = printed.stdout
+  })
 
   (plain, brief)
 }
@@ -233,7 +221,7 @@ test "a fault that's over doesn't justify the next false alarm" with scenarios {
 }
 
 test "a device waits for the other for as long as the relay does" with scenarios {
-  with_relay(() => {
+  with_relay(ring, () => {
     a = start_command("device a {relay}")
     wait(9m + 55s)
     expect run_command("device b {relay}") == CommandResult {}
@@ -242,7 +230,7 @@ test "a device waits for the other for as long as the relay does" with scenarios
 }
 
 test "a refusal is passed on, with exit code 1" with scenarios {
-  with_relay(() => {
+  with_relay(ring, () => {
     _ = write_bytes("a", "device a\n", 1s)
     (command, reason) = each(("device a", "already has a device"), ("reset", "still connected"))
     refused = run_command("{command} {relay}")
@@ -251,7 +239,7 @@ test "a refusal is passed on, with exit code 1" with scenarios {
 }
 
 test "a bad option or script gives exit code 2" with scenarios {
-  with_relay(() => {
+  with_relay(ring, () => {
     write_file("bad.txt", "\nthreshold 0")
     (command, reason) = each(
       ("serve --listen 127.0.0.1:8091 --script bad.txt", "line 2: the threshold is from 1"),
@@ -265,7 +253,7 @@ test "a bad option or script gives exit code 2" with scenarios {
 }
 
 test "a bad slope is refused with its line's number, and exit code 2" with scenarios {
-  with_relay(() => {
+  with_relay(ring, () => {
     write_file("bad.txt", "{ring}\n\nslope {each("101", "-1", "30%", "2.5")}")
     write_file("twice.txt", "{ring}\nslope 0\nslope 30")
     (file, reason) = each(
@@ -279,14 +267,14 @@ test "a bad slope is refused with its line's number, and exit code 2" with scena
 
 test "an event after the run's end is refused with its line's number, and exit code 2"
     with scenarios {
-  with_relay(() => {
+  with_relay(ring, () => {
     (event, is_late) = each(
       ("at 210m reroute b backup", true),
       ("at 300001us drop a", true),
       ("at 300ms reroute b backup", false),
     )
-    rest = "threshold 300\nmain a 500us b\nbackup a 6500us b\n{event}\n"
-    (script, line) = each(("duration 300ms\n{rest}", 5), ("{rest}duration 300ms", 4))
+    duration_last = script_with("{event}\nduration 300ms").trim_prefix("duration 300ms\n")
+    (script, line) = each((script_with(event), 5), (copy duration_last, 4))
     write_file("late.txt", script)
 
     // The port is taken, so a relay that accepts its script then fails to listen.
@@ -298,7 +286,7 @@ test "an event after the run's end is refused with its line's number, and exit c
 
 test "a device refuses a fault that starts after the last sample, and the run still waits"
     with scenarios {
-  with_relay_for("duration 300ms\nthreshold 300\nmain a 500us b\nbackup a 6500us b", () => {
+  with_relay(script_with(""), () => {
     // b is already waiting, so one sample from a would start the run.
     b = start_command("device b {relay}")
     wait(1s)
@@ -315,7 +303,7 @@ test "a device refuses a fault that starts after the last sample, and the run st
 }
 
 test "a script may be 1 MiB, and no more" with scenarios {
-  with_relay(() => {
+  with_relay(ring, () => {
     (size, exit_code) = each((1 << 20, 1), ((1 << 20) + 1, 2))
     write_file("large.txt", "{ring}#".pad_end(size))
 

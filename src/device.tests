@@ -1,9 +1,8 @@
 import ./alignment { imbalances }
 import ./brief
-import ./fixtures { EventTime, FaultStart, link_with }
+import ./fixtures { EventTime, FaultStart, link_of, link_with, script_with }
 import ./line { Both, Recording }
 import ./link { Link }
-import ./script
 import ./terms { Hertz, Slope }
 import ./timeline
 
@@ -60,13 +59,7 @@ test "both devices clear a fault, unless one of them can't hear the other" {
 
 // This imbalance is too small to disconnect a healthy line, but lets a device see a fault early.
 fn slightly_unbalanced() -> Link {
-  Link(script.parse("""
-    duration 200ms
-    threshold 300
-    main a 500us b
-    backup a 2ms b
-    at 0ms delay main b a 2ms
-    """))
+  link_of(script_with("at 0ms delay main b a 2ms", duration: "200ms", backup: "2ms"))
 }
 
 test "a fault justifies the disconnections that come before its samples reach the threshold" {
@@ -94,13 +87,7 @@ test "the link isn't blamed for a fault, wherever in the cycle it begins" {
 // The imbalance and disconnection lines of a 300 ms run, in which a feeds a fault with that peak
 // from 100 ms to 160 ms.
 fn lines_with_fault(backup: Str, events: Str, amps: Amps) -> List<Text> {
-  link = Link(script.parse("""
-    duration 300ms
-    threshold 300
-    main a 500us b
-    backup a {backup} b
-    {events}
-    """))
+  link = link_of(script_with(events, backup: backup))
   recording = play(link, 1000, [Infeed { start: 100ms, length: 60ms, amps }], :echo)
   timeline.build(link, recording)
     .filter(entry => entry.event is :imbalance(_, _) | :disconnection(_, _))
@@ -144,14 +131,7 @@ test "an imbalance that lasts only during a fault is listed, but not measured" {
 // The timeline of a route with 0.4 ms of imbalance, when 10 kA more flows through it from 100 ms to
 // 160 ms. a feeds the real faults.
 fn with_outside_fault(slope_line: Str, real_faults: List<Infeed>) -> List<Text> {
-  link = Link(script.parse("""
-    duration 300ms
-    threshold 300
-    main a 500us b
-    backup a 900us b
-    at 0ms reroute b backup
-    {slope_line}
-    """))
+  link = link_of(script_with("{rerouted}\n{slope_line}", backup: "900us"))
   outside = Infeed { start: 100ms, length: 60ms, amps: 10_000 }
   infeeds = Both { a: real_faults + [outside], b: [Infeed { ..outside, amps: -10_000 }] }
   recording = play_both(link, 1000, infeeds, :echo)
@@ -217,15 +197,8 @@ test "a joined imbalance isn't called restrained if a milder part of it disconne
   )
 
   // The outside fault makes 690 A and needs 27%. The reroute makes only 618 A, but needs 62%.
-  link = Link(script.parse("""
-    duration 300ms
-    threshold 300
-    slope {slope}
-    main a 500us b
-    backup a 4500us b
-    at 0ms delay main b a 900us
-    at 200ms reroute b backup
-    """))
+  events = "at 0ms delay main b a 900us\nat 200ms reroute b backup"
+  link = link_of(script_with("slope {slope}\n{events}", backup: "4500us"))
   outside = Infeed { start: 100ms, length: 60ms, amps: 10_000 }
   infeeds: Both<List<Infeed>> = Both { a: [outside], b: [Infeed { ..outside, amps: -10_000 }] }
   recording = play_both(link, 1000, infeeds, :echo)
@@ -240,7 +213,7 @@ test "a joined imbalance isn't called restrained if a milder part of it disconne
 // a's outcomes when a fault's last sample leaves the ring at 120.250ms. It's open from 101.000ms
 // until the sample before `closed_at`, if that's given, and from 150.000ms on.
 fn outcomes_at_a(closed_at: Int?) -> List<Text> {
-  link = Link(script.parse("duration 300ms\nthreshold 300\nmain a 500us b\nbackup a 6500us b"))
+  link = link_of(script_with(""))
   var from = play(link, 1000, [Infeed { start: 100ms, length: 20ms, amps: 4000 }], :echo).from
   for number in 0..from.a.size {
     time = number * 250

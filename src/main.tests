@@ -1,10 +1,10 @@
 // These tests run the real main on a simulated network and clock.
 import tasks
 import server/scenarios { checkpoint, close, send_sigterm, wait, write_bytes, write_bytes_until }
+import ./fixtures { link_of, script_with }
 import ./line { Both, Recording, Sample }
+import ./scenes { with_relay }
 import ./timeline
-
-const serve_arguments: List<Text> = ["serve", "--listen", "127.0.0.1:8090", "--script", "ring.txt"]
 
 const short_script = """
   duration 4ms
@@ -16,17 +16,6 @@ const short_script = """
   at 2ms drop a
   at 3ms resume a
   """
-
-fn with_relay(scene: fn()) { with_relay_for(short_script, scene) }
-
-fn with_relay_for(ring: Str, scene: fn()) {
-  scenarios.run(
-    main,
-    settings: serve_arguments.map(word => word[..]),
-    files: [("ring.txt", ring.bytes)],
-    scene,
-  )
-}
 
 // Sends text on the named connection, which stays open, and returns what arrives within a second.
 fn send(connection: Str, text: Str) -> Text {
@@ -40,14 +29,14 @@ const seat_taken = "error that end already has a device\n"
 
 test "the welcome ends with the slope, only if it's above 0" with scenarios {
   (line, ending) = each(("slope 30", " 30"), ("slope 1", " 1"), ("slope 0", ""), ("", ""))
-  with_relay_for("duration 300ms\nthreshold 300\nmain a 500us b\nbackup a 900us b\n{line}", () => {
+  with_relay(script_with(line, backup: "900us"), () => {
     end = each(End.all)
     expect send(end.name, "device {end}\n") == "welcome 50 250 1200 300 40000{ending}\n"
   })
 }
 
 test "each end has one seat, which is free again once its device hangs up" with scenarios {
-  with_relay(() => {
+  with_relay(short_script, () => {
     expect send("a", "device a\n") == welcome
     expect send("b", "device b\n") == welcome
     expect send("second", "device a\n") == seat_taken
@@ -57,14 +46,14 @@ test "each end has one seat, which is free again once its device hangs up" with 
 }
 
 test "of the devices that dial in at once for one end, just one is seated" with scenarios {
-  with_relay(() => {
+  with_relay(short_script, () => {
     replies = simulate(only: [], () => tasks.map_index(3, i => send("device-{i}", "device a\n")))
     expect replies.sorted() == [seat_taken, seat_taken, welcome]
   })
 }
 
 test "a bad request closes the connection" with scenarios {
-  with_relay(() => {
+  with_relay(short_script, () => {
     reply = write_bytes("client", each("device c\n", "\n", "x".repeat(300)), 1s)
     expect reply.bytes().starts_with("error ")
     expect reply.is_closed()
@@ -72,14 +61,14 @@ test "a bad request closes the connection" with scenarios {
 }
 
 test "a line that's too long is refused as such" with scenarios {
-  with_relay(() => {
+  with_relay(short_script, () => {
     expect send("a", "device a".pad_end(256) + "\n") == welcome
     expect send("b", "device b".pad_end(300) + "\n") == "error the line is too long\n"
   })
 }
 
 test "a silent device loses its seat after a minute" with scenarios {
-  with_relay(() => {
+  with_relay(short_script, () => {
     expect send("a", "device a\n") == welcome
     wait(61s)
     expect receive("a") == "error nothing was sent for too long\n"
@@ -88,7 +77,7 @@ test "a silent device loses its seat after a minute" with scenarios {
 }
 
 test "a shutdown doesn't wait for an idle device" with scenarios {
-  with_relay(() => {
+  with_relay(short_script, () => {
     expect send("a", "device a\n") == welcome
     since = checkpoint()
     send_sigterm()
@@ -107,7 +96,7 @@ const to_a = "{welcome}remote 0 -10 500 -\nok 0\nok 1\nremote 1 -11 2500 2000\no
 const to_b = "{welcome}remote 0 10 500 -\nok 0\nremote 1 11 1500 1000\nok 1\nok 2\nremote 3 13 3500 2000\nok 3\ndone\n"
 
 test "a sample is answered once the other device has sent its own" with scenarios {
-  with_relay(() => {
+  with_relay(short_script, () => {
     expect send("a", "device a\nsample 0 1000000 closed\n") == welcome
     wait(5m)
     expect send("b", "device b\nsample 0 -1000000 closed\n")
@@ -118,7 +107,7 @@ test "a sample is answered once the other device has sent its own" with scenario
 
 test "a device that's waiting hears at once that the other has sent a sample, or left"
     with scenarios {
-  with_relay(() => {
+  with_relay(short_script, () => {
     _ = send("a", from_a)
     _ = send("b", "device b\nsample 0 -10 closed\n")
     expect write_bytes("a", "", 10ms).bytes() == "remote 0 -10 500 -\nok 0\n".bytes
@@ -129,7 +118,7 @@ test "a device that's waiting hears at once that the other has sent a sample, or
 
 test "devices that run at once get the same samples, however their tasks interleave"
     with scenarios {
-  with_relay(() => {
+  with_relay(short_script, () => {
     replies = simulate(only: [], () => tasks.map([from_a, from_b], lines => {
       write_bytes_until(lines.lines()[0], lines, 10s, reply => reply.is_closed())
         .bytes()
@@ -194,7 +183,7 @@ fn busy_replies(end: End, remote: [Sample]) -> Text {
 
 // The timeline of those samples, worked out with no connection or bench involved.
 fn busy_timeline(stage: Str, sent: Both<[Sample; 8]>, steps: Size) -> Text {
-  link = Link(script.parse(busy_script))
+  link = link_of(busy_script)
   recording = Recording { from: Both { a: copy sent.a[..steps], b: copy sent.b[..steps] } }
   entries = timeline.build(link, recording)
   "run {stage}: {steps} of 8 samples, threshold 300 A\n"
@@ -209,7 +198,7 @@ test "any samples are passed on and recorded unchanged, at whatever pace they're
   sent: Both<[Sample; 8]>,
   turns: Turns,
 ) with scenarios {
-  with_relay_for(busy_script, () => {
+  with_relay(busy_script, () => {
     var unsent: Both<Text> = Both { a: "device a\n", b: "device b\n" }
     var replies: Both<Text> = Both { a: "", b: "" }
     for end in End.all {
@@ -239,7 +228,7 @@ test "any samples are passed on and recorded unchanged, at whatever pace they're
 }
 
 test "a bad sample ends the run, and the other device is told" with scenarios {
-  with_relay(() => {
+  with_relay(short_script, () => {
     bad = each(
       "sample 0 1 closed",
       "sample 2 1 closed",
@@ -255,7 +244,7 @@ test "a bad sample ends the run, and the other device is told" with scenarios {
 }
 
 test "a device that hangs up before the run starts leaves no sample behind" with scenarios {
-  with_relay(() => {
+  with_relay(short_script, () => {
     expect send("first", "device a\nsample 0 999 closed\n") == welcome
     close("first")
     expect send("a", from_a) == welcome
@@ -264,7 +253,7 @@ test "a device that hangs up before the run starts leaves no sample behind" with
 }
 
 test "a device that hangs up partway through its second sample gives up its seat" with scenarios {
-  with_relay(() => {
+  with_relay(short_script, () => {
     expect send("first", "device a\nsample 0 999 closed\nsam") == welcome
     close("first")
     expect ask("reset") == "ok\n"
@@ -275,7 +264,7 @@ test "a device that hangs up partway through its second sample gives up its seat
 
 test "wherever a lone device hangs up, it keeps its seat only if it has sent a sample ahead"
     with scenarios {
-  with_relay(() => {
+  with_relay(short_script, () => {
     sent = from_a.first_bytes(each(0..=from_a.size)) + each("", "\n", "nonsense\n")
     _ = send("first", sent)
     close("first")
@@ -290,7 +279,7 @@ test "wherever a lone device hangs up, it keeps its seat only if it has sent a s
 
 test "a device that hangs up just as the other starts is either in the run or leaves no trace"
     with scenarios {
-  with_relay(() => {
+  with_relay(short_script, () => {
     _ = send("first", "device a\nsample 0 999 closed\n")
     _ = send("b", "device b\n")
     samples = from_b.trim_prefix("device b\n")
@@ -309,7 +298,7 @@ test "a device that hangs up just as the other starts is either in the run or le
 // A scene's `close` is like closing the sending side: the relay's replies still go out.
 test "a device that closes its sending side after sending samples ahead plays them all"
     with scenarios {
-  with_relay(() => {
+  with_relay(short_script, () => {
     expect send("a", from_a) == welcome
     close("a")
     wait(5s)
@@ -321,7 +310,7 @@ test "a device that closes its sending side after sending samples ahead plays th
 
 test "a device that hangs up while it waits for the last sample doesn't stop the run"
     with scenarios {
-  with_relay(() => {
+  with_relay(short_script, () => {
     (start, last) = from_b.cut_text("sample 3")
     _ = send("b", start)
     _ = send("a", from_a)
@@ -333,7 +322,7 @@ test "a device that hangs up while it waits for the last sample doesn't stop the
 }
 
 test "either device stops the run by leaving, and its seat stays empty" with scenarios {
-  with_relay(() => {
+  with_relay(short_script, () => {
     for end in End.all { _ = send(end.name, "device {end}\nsample 0 0 closed\n") }
     leaver = each(End.all)
     close(leaver.name)
@@ -344,7 +333,7 @@ test "either device stops the run by leaving, and its seat stays empty" with sce
 
 test "a device that has sent its whole run keeps its seat, even if that's one sample"
     with scenarios {
-  with_relay_for(short_script.replace("interval 1ms", "interval 4ms"), () => {
+  with_relay(short_script.replace("interval 1ms", "interval 4ms"), () => {
     _ = send("a", "device a\nsample 0 10 closed\n")
     close("a")
     wait(1s)
@@ -353,7 +342,7 @@ test "a device that has sent its whole run keeps its seat, even if that's one sa
 }
 
 test "a device waits ten minutes for the other" with scenarios {
-  with_relay(() => {
+  with_relay(short_script, () => {
     expect send("a", from_a) == welcome
     wait(9m + 55s)
     expect receive("a") == ""
@@ -363,7 +352,7 @@ test "a device waits ten minutes for the other" with scenarios {
 }
 
 test "a shutdown tells a device that's waiting for the other" with scenarios {
-  with_relay(() => {
+  with_relay(short_script, () => {
     expect send("a", from_a) == welcome
     since = checkpoint()
     send_sigterm()
@@ -394,7 +383,7 @@ const short_timeline = """
   """
 
 test "the timeline shows how far the run has got, and outlasts the devices" with scenarios {
-  with_relay(() => {
+  with_relay(short_script, () => {
     _ = send("a", from_a)
     expect ask("timeline").starts_with("run waiting: 0 of 4 samples")
     _ = send("b", "device b\nsample 0 -10 closed\n")
@@ -405,7 +394,7 @@ test "the timeline shows how far the run has got, and outlasts the devices" with
 }
 
 test "the brief timeline can be asked for before any device has dialed in" with scenarios {
-  with_relay_for("duration 300ms\nthreshold 300\nmain a 500us b\nbackup a 6500us b", () => {
+  with_relay(script_with(""), () => {
     expect ask("timeline brief") == """
       run waiting: 0 of 1200 samples, threshold 300 A
       total justified=0 link=0 missed=0 unexplained=0 undecided=0
@@ -415,14 +404,14 @@ test "the brief timeline can be asked for before any device has dialed in" with 
 }
 
 test "any other word after `timeline` is refused" with scenarios {
-  with_relay(() => {
+  with_relay(short_script, () => {
     expect ask(each("timeline short", "timeline brief now", "timeline brief brief"))
       == "error expected `device a`, `device b`, `timeline` or `reset`\n"
   })
 }
 
 test "the brief timeline joins as much as has been recorded, at every stage" with scenarios {
-  with_relay_for(short_script.replace("reroute b backup", "delay main b a 600us"), () => {
+  with_relay(short_script.replace("reroute b backup", "delay main b a 600us"), () => {
     _ = send("a", from_a)
     _ = send("b", "device b\nsample 0 -10 closed\n")
     expect ask("timeline brief").contains("b to a: 1 sample by main, delay 0.500ms\n")
@@ -441,14 +430,8 @@ test "the brief timeline joins as much as has been recorded, at every stage" wit
   })
 }
 
-const lossy_script = """
-  duration 100ms
-  interval 1ms
-  threshold 300
-  main a 1ms b
-  backup a 2ms b
-  at 20ms drop a
-  """
+const lossy_script: Text =
+  script_with("interval 1ms\nat 20ms drop a", duration: "100ms", main: "1ms", backup: "2ms")
 
 // Has b send its whole run ahead, and a its first 40 samples. b opens at sample 30, and its sample
 // 40 is faulty.
@@ -465,7 +448,7 @@ fn play_until_the_fault() {
 }
 
 test "a sample that only one device sent justifies nothing" with scenarios {
-  with_relay_for(lossy_script, () => {
+  with_relay(lossy_script, () => {
     play_until_the_fault()
     close("a")
     text = ask("timeline")
@@ -475,7 +458,7 @@ test "a sample that only one device sent justifies nothing" with scenarios {
 }
 
 test "a verdict can change until the half cycle after it is recorded" with scenarios {
-  with_relay_for(lossy_script, () => {
+  with_relay(lossy_script, () => {
     play_until_the_fault()
     expect ask("timeline").contains("30.000ms  LINK         b disconnects")
     _ = send("a", "sample 40 1000 closed\n")
@@ -486,7 +469,7 @@ test "a verdict can change until the half cycle after it is recorded" with scena
 }
 
 test "a reset waits for the devices to leave, and clears the bench for another run" with scenarios {
-  with_relay(() => {
+  with_relay(short_script, () => {
     for run in 0..2 {
       expect send("a{run}", from_a) == welcome
       expect ask("reset") == "error a device is still connected\n"
@@ -499,7 +482,7 @@ test "a reset waits for the devices to leave, and clears the bench for another r
 }
 
 test "engineers who look on during a run change nothing in it" with scenarios {
-  with_relay(() => {
+  with_relay(short_script, () => {
     requests = [from_a, from_b, "timeline\n", "timeline\n", "timeline brief\n"]
     replies = simulate(only: [], () => tasks.map_index(requests.size, i => {
       write_bytes_until("client-{i}", requests[i], 10s, reply => reply.is_closed())
@@ -514,7 +497,7 @@ test "engineers who look on during a run change nothing in it" with scenarios {
 }
 
 test "a reset that races with the devices never cuts into their run" with scenarios {
-  with_relay(() => {
+  with_relay(short_script, () => {
     requests = [from_a, "reset\n", from_b]
     replies = simulate(only: [], () => tasks.map_index(requests.size, i => {
       write_bytes_until("client-{i}", requests[i], 10s, reply => reply.is_closed())
@@ -526,7 +509,7 @@ test "a reset that races with the devices never cuts into their run" with scenar
   })
 }
 
-const long_script = "duration 1s\nthreshold 300\nmain a 500us b\nbackup a 2ms b\n"
+const long_script: Text = script_with("", duration: "1s", backup: "2ms")
 const long_total = "total justified=0 link=0 missed=0 unexplained=4000 undecided=0\n"
 
 fn read_to_end(connection: Str, text: Str, timeout: Duration) -> Text {
@@ -543,14 +526,14 @@ fn stall_readers(count: Size, request: Str = "timeline\n") {
 }
 
 test "three stalled readers hold up nobody" with scenarios {
-  with_relay_for(long_script, () => {
+  with_relay(long_script, () => {
     stall_readers(3)
     expect ask("timeline").ends_with(long_total)
   })
 }
 
 test "a fifth reader is told after 30 s that the relay is full" with scenarios {
-  with_relay_for(long_script, () => {
+  with_relay(long_script, () => {
     stall_readers(4)
     expect read_to_end("fifth", "timeline\n", 29s) == ""
     expect read_to_end("fifth", "", 2s) == "error the relay is full\n"
@@ -559,7 +542,7 @@ test "a fifth reader is told after 30 s that the relay is full" with scenarios {
 }
 
 test "brief and plain readers share the four places" with scenarios {
-  with_relay_for(long_script, () => {
+  with_relay(long_script, () => {
     (four, fifth) = each(("timeline\n", "timeline brief\n"), ("timeline brief\n", "timeline\n"))
     stall_readers(4, four)
     expect read_to_end("fifth", fifth, 29s) == ""
@@ -569,7 +552,7 @@ test "brief and plain readers share the four places" with scenarios {
 }
 
 test "a fifth reader is served once another finishes or hangs up" with scenarios {
-  with_relay_for(long_script, () => {
+  with_relay(long_script, () => {
     stall_readers(4)
     expect read_to_end("fifth", "timeline\n", 20s) == ""
     if each(true, false) { close("reader-0") } else { _ = read_to_end("reader-0", "", 1s) }
@@ -579,7 +562,7 @@ test "a fifth reader is served once another finishes or hangs up" with scenarios
 
 test "stalled readers don't hold up a reset, and still get the run that they asked for"
     with scenarios {
-  with_relay_for(long_script, () => {
+  with_relay(long_script, () => {
     stall_readers(4)
     expect ask("reset") == "ok\n"
     expect send("a", "device a\n").starts_with("welcome ")
@@ -590,7 +573,7 @@ test "stalled readers don't hold up a reset, and still get the run that they ask
 const shutting_down = "error the relay is shutting down\n"
 
 test "a shutdown doesn't tell a waiting reader that the relay is full" with scenarios {
-  with_relay_for(long_script, () => {
+  with_relay(long_script, () => {
     stall_readers(4)
     expect read_to_end("fifth", "timeline\n", 1s) == ""
     send_sigterm()
@@ -599,7 +582,7 @@ test "a shutdown doesn't tell a waiting reader that the relay is full" with scen
 }
 
 test "a shutdown leaves a reader two seconds to finish, and then says why it can't" with scenarios {
-  with_relay_for(long_script, () => {
+  with_relay(long_script, () => {
     (pause, last_line) = each((1900ms, long_total), (2100ms, shutting_down))
     stall_readers(1, each("timeline\n", "timeline brief\n"))
     (_, reply) = tasks.all(send_sigterm, () => {
@@ -612,7 +595,7 @@ test "a shutdown leaves a reader two seconds to finish, and then says why it can
 }
 
 test "a shutdown doesn't tell a device that the other one left" with scenarios {
-  with_relay(() => {
+  with_relay(short_script, () => {
     _ = send("a", from_a)
     _ = send("b", "device b\nsample 0 -10 closed\n")
     simulate(only: [], () => tasks.all(send_sigterm, () => {
@@ -625,7 +608,7 @@ test "a shutdown doesn't tell a device that the other one left" with scenarios {
 
 test "however far either device has got, a shutdown is the reason that both are given"
     with scenarios {
-  with_relay(() => {
+  with_relay(short_script, () => {
     sender = each(End.all)
     (sent, others) = (each(0..3), each(0..=4))
     for (end, count) in [(sender.other(), others), (sender, sent)] {

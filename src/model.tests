@@ -3,11 +3,10 @@
 import ./alignment { Imbalance }
 import ./brief
 import ./faults { Fault }
+import ./fixtures { link_of }
 import ./line { Both, Breaker, End, Recording, Sample }
-import ./link { Link }
 import ./misses { Reason }
 import ./ring { Fate, Way }
-import ./script
 import ./terms { Slope }
 import ./timeline { Entry }
 
@@ -416,7 +415,7 @@ test "deliveries and every kind of line on the timeline agree with a slow model"
   }
 
   model = Model { interval, deadline, slope, fates, due: due_times, sent }
-  link = Link(script.parse("""
+  link = link_of("""
     frequency {frequency}
     interval {interval}us
     duration {samples * interval}us
@@ -426,7 +425,7 @@ test "deliveries and every kind of line on the timeline agree with a slow model"
     main a {2 * tick}us b
     backup a {5 * tick}us x {6 * tick}us b
     {events.map(event => event.line(tick)).join("\n")}
-    """))
+    """)
 
   for end in End.all {
     var delivered = List<(Int, Int, Int, Int?)>(), expected = List<(Int, Int, Int, Int?)>()

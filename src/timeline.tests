@@ -1,6 +1,7 @@
-import ./fixtures { healthy, link_with, with_fault, with_open }
+import ./fixtures {
+  healthy, link_of, link_with, script_with, slow_ring, steady, through_at, with_fault, with_open,
+}
 import ./line { Amps, Both, Sample }
-import ./script
 
 fn text_of(link: Link, recording: Recording) -> Text {
   entries = build(link, recording)
@@ -40,7 +41,7 @@ test "every kind of event is worded, in order of time" {
 }
 
 test "the lines give the script's own threshold, deadline and fibers" {
-  link = Link(script.parse("""
+  link = link_of("""
     duration 8ms
     interval 1ms
     threshold 50
@@ -51,7 +52,7 @@ test "the lines give the script's own threshold, deadline and fibers" {
     at 1ms repair main a ford
     at 2ms reroute b backup
     at 3ms reroute b main
-    """))
+    """)
   var from = Both {
     a: List.filled(8, Sample { amps: 0, breaker: :closed }),
     b: List.filled(8, Sample { amps: 0, breaker: :closed }),
@@ -94,24 +95,10 @@ test "a run with no samples has an empty timeline" {
   expect build(link_with(""), Recording { from: Both { a: [], b: [] } }) == []
 }
 
-// The timeline of a steady 1000 A, with a sample each millisecond, in which b opens at 30 ms.
-// `changes` replaces some of b's samples.
-fn with_b_opening(script_lines: Str, changes: [(Size, Amps)]) -> Text {
-  link = Link(script.parse("""
-    duration 100ms
-    interval 1ms
-    threshold 300
-    main a 1ms b
-    backup a 2ms b
-    {script_lines}
-    """))
-  var from = Both {
-    a: List.filled(100, Sample { amps: 1000, breaker: :closed }),
-    b: List.filled(100, Sample { amps: -1000, breaker: :closed }),
-  }
-
-  for (number, amps) in changes { from.b[number].amps = amps }
-  text_of(link, with_open(Recording { from }, :b, 30, 99))
+// The timeline of a steady 100 ms, in which b opens at 30 ms.
+fn with_b_opening(lines: Str, changes: [(End, Size, Amps)]) -> Text {
+  script = script_with("interval 1ms\n{lines}", duration: "100ms", main: "1ms", backup: "2ms")
+  text_of(link_of(script), with_open(steady(changes, samples: 100), :b, 30, 99))
 }
 
 fn justified_by(evidence: Str) -> Text {
@@ -122,51 +109,29 @@ const drop = "at 20ms drop a"
 const blames_the_loss = "30.000ms  LINK         b disconnects: the line was healthy, but the remote sample of 28.000ms was lost\n"
 
 test "a fault up to half a cycle after a disconnection outranks the link" {
-  text = with_b_opening(drop, [(40, -700)])
+  text = with_b_opening(drop, [(:b, 40, -700)])
   expect text.contains(justified_by("300 A at 40.000ms"))
   expect text.ends_with("total justified=1 link=0 missed=1 unexplained=0 undecided=0\n")
-  expect with_b_opening(drop, [(40, -701)]).contains(blames_the_loss)
-  expect with_b_opening(drop, [(41, -700)]).contains(blames_the_loss)
+  expect with_b_opening(drop, [(:b, 40, -701)]).contains(blames_the_loss)
+  expect with_b_opening(drop, [(:b, 41, -700)]).contains(blames_the_loss)
 }
 
 test "the half cycle is that of the script's frequency" {
   lines = "{drop}\nfrequency 60"
-  expect with_b_opening(lines, [(38, -700)]).contains(justified_by("300 A at 38.000ms"))
-  expect with_b_opening(lines, [(39, -700)]).contains(blames_the_loss)
+  expect with_b_opening(lines, [(:b, 38, -700)]).contains(justified_by("300 A at 38.000ms"))
+  expect with_b_opening(lines, [(:b, 39, -700)]).contains(blames_the_loss)
 }
 
 test "a fault up to half a cycle later justifies what nothing else explains" {
-  expect with_b_opening("", [(40, -700)]).contains(justified_by("300 A at 40.000ms"))
-  expect with_b_opening("", [(41, -700)]).contains("30.000ms  UNEXPLAINED  b disconnects")
+  expect with_b_opening("", [(:b, 40, -700)]).contains(justified_by("300 A at 40.000ms"))
+  expect with_b_opening("", [(:b, 41, -700)]).contains("30.000ms  UNEXPLAINED  b disconnects")
 }
 
 test "a verdict names the first faulty sample after it, unless one before it counts" {
-  expect with_b_opening(drop, [(33, -600), (35, -500)]).contains(justified_by("400 A at 33.000ms"))
-  expect with_b_opening(drop, [(25, -650), (33, -600), (35, -500)])
+  expect with_b_opening(drop, [(:b, 33, -600), (:b, 35, -500)])
+    .contains(justified_by("400 A at 33.000ms"))
+  expect with_b_opening(drop, [(:b, 25, -650), (:b, 33, -600), (:b, 35, -500)])
     .contains(justified_by("350 A at 25.000ms"))
-}
-
-// 300 ms with a sample each millisecond. The main way takes 6 ms, and the backup takes 50.
-fn slow_ring(events: Str) -> Link {
-  Link(script.parse("""
-    duration 300ms
-    interval 1ms
-    threshold 300
-    main a 6ms b
-    backup a 20ms hill 30ms b
-    {events}
-    """))
-}
-
-// A steady 1000 A for that ring, with both breakers closed. `changes` replaces some of the samples.
-fn steady(changes: [(End, Size, Amps)]) -> Recording {
-  var from = Both {
-    a: List.filled(300, Sample { amps: 1000, breaker: :closed }),
-    b: List.filled(300, Sample { amps: -1000, breaker: :closed }),
-  }
-
-  for (end, number, amps) in changes { from.at(end)[number].amps = amps }
-  Recording { from }
 }
 
 // The timeline's lines with those labels, each without its time.
@@ -268,23 +233,20 @@ fn false_differences(events: Str, recording: Recording) -> List<Text> {
     .map(line => copy (line.cut(';').1 else panic("it has a second part")).trim())
 }
 
-// The changes that have a healthy line carry 400 A more in that sample.
-fn surge_at(number: Size) -> List<(End, Size, Amps)> { [(:a, number, 1400), (:b, number, -1400)] }
-
 const counted = "false difference 400 A, enough to disconnect; needs a slope of 29%"
 const left_out = "false difference 0 A"
 const unknown = "false difference unknown, too near a fault"
 
 test "samples within half a cycle of a faulty one make no false difference" {
   (surge, ending) = each((89, counted), (90, left_out), (110, left_out), (111, counted))
-  recording = steady(surge_at(surge) + [(:b, 100, -500)])
+  recording = steady(through_at(surge, 1400) + [(:b, 100, -500)])
   expect false_differences("at 0ms delay main b a 12ms", recording) == [ending, ending]
 }
 
 test "a sample counts if a fault lies between its two instants, but is far from both" {
   // a takes sample 85 for 115, and b takes 115 for 85. Each also sets the surge against 55 ms, but
   // the fault there leaves that out.
-  recording = steady(surge_at(85) + [(:b, 55, -500), (:b, 100, -500)])
+  recording = steady(through_at(85, 1400) + [(:b, 55, -500), (:b, 100, -500)])
 
   // The surge is over a cycle old when either sample is due, so their limits go by 1000 A.
   ending = "false difference 400 A, enough to disconnect; needs a slope of 41%"
@@ -295,7 +257,7 @@ test "a sample in the middle of a fault counts if no faulty one is within half a
   // At 40 Hz, samples 100 and 126 are one fault, and each is just over half a cycle from 113 ms.
   // a takes sample 113 for 0.4 ms later. b's imbalance is the echo of that, in sample 120.
   events = "frequency 40\nat 113ms delay main b a 6800us\nat 114ms delay main b a 6ms"
-  recording = steady(surge_at(113) + [(:b, 100, -500), (:b, 126, -500)])
+  recording = steady(through_at(113, 1400) + [(:b, 100, -500), (:b, 126, -500)])
   expect lines_labeled(["fault"], slow_ring(events), recording).size == 1
   expect false_differences(events, recording) == ["false difference 160 A", unknown]
 }
@@ -309,7 +271,7 @@ test "the instant that a sample is taken for counts to the microsecond" {
 
 test "a stretch's last half cycle is left out once a fault is recorded after it" {
   events = "at 0ms delay main b a 12ms"
-  whole = steady(surge_at(95) + [(:b, 100, -500)])
+  whole = steady(through_at(95, 1400) + [(:b, 100, -500)])
   (size, ending) = each((100, counted), (101, left_out))
   so_far = Recording { from: Both { a: whole.from.a[..size], b: whole.from.b[..size] } }
   expect false_differences(events, so_far) == [ending, ending]
@@ -319,11 +281,6 @@ test "with samples over half a cycle apart, one that counts can be read off a fa
   // Half a cycle is 0.5 ms. a takes sample 99 for 0.25 ms later, a quarter of the way to the fault.
   events = "frequency 1000\nat 99ms delay main b a 6500us\nat 100ms drop b"
   expect false_differences(events, steady([(:a, 100, 2000)]))[0] == "false difference 250 A"
-}
-
-// The changes that have a healthy line carry that current in one sample.
-fn through_at(number: Size, amps: Amps) -> List<(End, Size, Amps)> {
-  [(:a, number, amps), (:b, number, -amps)]
 }
 
 test "a lost sample only explains a disconnection if the device's own reaches its limit" {
