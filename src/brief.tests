@@ -1,15 +1,10 @@
 import ./fixtures { healthy, link_with }
+import ./reading { brief_timeline, lines_with }
 import ./terms { Slope }
 
-// The brief timeline's lines that have that word, without their margins.
-fn lines_with(word: Str, link: Link, recording: Recording) -> List<Text> {
-  plain = timeline.build(link, recording)
-  lines(link.terms, plain)
-    .map(line => copy line.text(plain, link, recording).trim())
-    .filter(text => text.contains(word))
+fn b_to_a(events: Str) -> List<Text> {
+  lines_with("b to a", brief_timeline(link_with(events), healthy(1000)))
 }
-
-fn b_to_a(events: Str) -> List<Text> { lines_with("b to a", link_with(events), healthy(1000)) }
 
 test "a direction's route lines join, with the least and the greatest of their delays" {
   link = link_with("""
@@ -18,7 +13,7 @@ test "a direction's route lines join, with the least and the greatest of their d
     at 20ms delay main b a 480us
     at 30ms delay main b a 510us
     """)
-  expect lines_with("route", link, healthy(1000)) == [
+  expect lines_with("route", brief_timeline(link, healthy(1000))) == [
     "0.000ms  route        a to b: 800 samples by main, delay 0.500ms to 0.700ms",
     "0.000ms  route        b to a: 800 samples by main, delay 0.480ms to 0.520ms",
   ]
@@ -138,7 +133,7 @@ test "imbalances join across a loss and a reroute, with a range for each of thei
     at 60ms resume b
     at 100ms drop b
     """)
-  expect lines_with("at a:", link, healthy(1000)) == [
+  expect lines_with("at a:", brief_timeline(link, healthy(1000))) == [
     "10.000ms  imbalance    at a: 0.900ms to 6.500ms in, 0.400ms to 0.500ms out, until 99.750ms; false difference 921 A, enough to disconnect; needs a slope of 93%",
   ]
 }

@@ -6,6 +6,7 @@ import server/scenarios {
 import ./fixtures { script_with }
 import ./line { End }
 import ./main
+import ./reading { disconnections_in, lines_with }
 import ./scenes { with_relay }
 
 const ring = """
@@ -82,10 +83,6 @@ fn both_timelines(
   (plain, brief)
 }
 
-fn lines_with(word: Str, text: Str) -> List<Text> {
-  text.lines().filter(line => line.contains(word)).map(line => copy line.trim())
-}
-
 test "a ring that jitters has a brief timeline of six lines" with scenarios {
   jitter =
     List.filled_by(299, i => "at {i + 1}ms delay main b a {if i % 2 == 0 { 520 } else { 480 }}us")
@@ -154,11 +151,6 @@ test "a joined imbalance is unknown if all of its lines are" with scenarios {
     "100.000ms  imbalance    at a: 0.700ms to 0.900ms in, 0.500ms out, until 139.750ms; false difference unknown, too near a fault",
     "101.000ms  imbalance    at b: 0.500ms in, 0.700ms to 0.900ms out, until 140.500ms; false difference unknown, too near a fault",
   ]
-}
-
-// The time, the verdict and the device of each disconnection.
-fn disconnections_in(text: Str) -> List<Text> {
-  lines_with("disconnects", text).map(line => copy line.cut_text(" disconnects").0)
 }
 
 const tapped = "--load 750"

@@ -1,44 +1,13 @@
 import ./alignment { imbalances }
-import ./brief
 import ./fixtures { EventTime, FaultStart, link_of, link_with, script_with }
-import ./line { Both, Recording }
+import ./line { Recording }
 import ./link { Link }
+import ./playing { infeed, play }
+import ./reading { brief_timeline, disconnections_in, lines_with, outcomes_in, plain_timeline }
 import ./terms { Hertz, Slope }
-import ./timeline
 
-// Runs two devices against each other, with a feeding the faults.
-fn play(link: Link, load: Amps, infeeds: List<Infeed>, timing: Timing) -> Recording {
-  play_both(link, load, Both { a: infeeds, b: [] }, timing)
-}
-
-fn play_both(link: Link, load: Amps, infeeds: Both<List<Infeed>>, timing: Timing) -> Recording {
-  play_setups(
-    link,
-    Setup { end: :a, load, infeeds: infeeds.a, timing },
-    Setup { end: :b, load, infeeds: infeeds.b, timing },
-  )
-}
-
-fn play_setups(link: Link, a: Setup, b: Setup) -> Recording {
-  var devices = Both { a: Device(a, link.terms), b: Device(b, link.terms) }
-  var sent = Both { a: List<Amps>(), b: List<Amps>() }
-  var received = Both { a: List<Delivery>(), b: List<Delivery>() }
-  for step in 0..link.terms.samples {
-    for end in End.all {
-      sent.at(end).push(devices.at(end).take_sample(received.at(end)).amps)
-    }
-
-    for end in End.all {
-      received.at(end) = link.deliveries(end.other(), step, sent.at(end.other()))
-    }
-  }
-
-  Recording { from: Both { a: devices.a.taken, b: devices.b.taken } }
-}
-
-fn outcomes(link: Link, load: Amps, infeeds: List<Infeed>, timing: Timing) -> List<Text> {
-  entries = timeline.build(link, play(link, load, infeeds, timing))
-  entries.map(entry => copy entry.event.label()).filter(label => label == label.upper_ascii())
+fn outcomes(link: Link, load: Amps, faults: [Infeed], timing: Timing) -> List<Text> {
+  outcomes_in(plain_timeline(link, play(link, faults, load: load, timing: timing)))
 }
 
 const fault: Infeed = Infeed { start: 100ms, length: 30ms, amps: 4000 }
@@ -64,34 +33,25 @@ fn slightly_unbalanced() -> Link {
 
 test "a fault justifies the disconnections that come before its samples reach the threshold" {
   link = slightly_unbalanced()
-  recording = play(link, 1000, [Infeed { start: 100ms, length: 60ms, amps: 400 }], :echo)
-  entries = timeline.build(link, recording)
-  lines = entries
-    .filter(entry => entry.event is :disconnection(_, _))
-    .map(entry => entry.line(link, recording))
-  expect lines == [
-    "   101.500ms  JUSTIFIED    b disconnects: aligned samples differed by 305 A at 102.750ms\n",
-    "   102.250ms  JUSTIFIED    a disconnects: aligned samples differed by 305 A at 102.750ms\n",
+  text = plain_timeline(link, play(link, [infeed(100ms, 60ms, 400)]))
+  expect lines_with("disconnects", text) == [
+    "101.500ms  JUSTIFIED    b disconnects: aligned samples differed by 305 A at 102.750ms",
+    "102.250ms  JUSTIFIED    a disconnects: aligned samples differed by 305 A at 102.750ms",
   ]
-  expect timeline.totals_line(entries)
-    == "total justified=2 link=0 missed=0 unexplained=0 undecided=0\n"
+  expect text.ends_with("\ntotal justified=2 link=0 missed=0 unexplained=0 undecided=0\n")
 }
 
 test "the link isn't blamed for a fault, wherever in the cycle it begins" {
   link = slightly_unbalanced()
-  expect outcomes(link, 1000, [], :echo) == []
-  infeed = Infeed { start: each(100..120) * 1ms, length: 60ms, amps: 400 }
-  expect outcomes(link, 1000, [infeed], :echo) == ["JUSTIFIED", "JUSTIFIED"]
+  expect outcomes_in(plain_timeline(link, play(link))) == []
+  recording = play(link, [infeed(each(100..120) * 1ms, 60ms, 400)])
+  expect outcomes_in(plain_timeline(link, recording)) == ["JUSTIFIED", "JUSTIFIED"]
 }
 
-// The imbalance and disconnection lines of a 300 ms run, in which a feeds a fault with that peak
-// from 100 ms to 160 ms.
-fn lines_with_fault(backup: Str, events: Str, amps: Amps) -> List<Text> {
+// The timeline of a 300 ms run, in which a feeds a fault with that peak from 100 ms to 160 ms.
+fn with_real_fault(backup: Str, events: Str, amps: Amps) -> Text {
   link = link_of(script_with(events, backup: backup))
-  recording = play(link, 1000, [Infeed { start: 100ms, length: 60ms, amps }], :echo)
-  timeline.build(link, recording)
-    .filter(entry => entry.event is :imbalance(_, _) | :disconnection(_, _))
-    .map(entry => copy entry.line(link, recording).trim())
+  plain_timeline(link, play(link, [infeed(100ms, 60ms, amps)]))
 }
 
 const rerouted = "at 0ms reroute b backup"
@@ -101,12 +61,15 @@ test "a real fault doesn't inflate a harmless imbalance" {
     "0.750ms  imbalance    at a: 0.900ms in, 0.500ms out, until 299.500ms; false difference 62 A",
     "1.000ms  imbalance    at b: 0.500ms in, 0.900ms out, until 299.750ms; false difference 63 A",
   ]
-  expect lines_with_fault("900us", rerouted, 0) == harmless
-  expect lines_with_fault("900us", rerouted, 4000)
-    == harmless + [
-      "101.000ms  JUSTIFIED    a disconnects: aligned samples differed by 1236 A at 101.000ms",
-      "101.000ms  JUSTIFIED    b disconnects: aligned samples differed by 1236 A at 101.000ms",
-    ]
+  (clean, faulty) =
+    (with_real_fault("900us", rerouted, 0), with_real_fault("900us", rerouted, 4000))
+  expect lines_with("imbalance", clean) == harmless
+  expect lines_with("imbalance", faulty) == harmless
+  expect lines_with("disconnects", clean) == []
+  expect lines_with("disconnects", faulty) == [
+    "101.000ms  JUSTIFIED    a disconnects: aligned samples differed by 1236 A at 101.000ms",
+    "101.000ms  JUSTIFIED    b disconnects: aligned samples differed by 1236 A at 101.000ms",
+  ]
 }
 
 test "a false difference is the healthy line's, unless the fault is too weak to show" {
@@ -115,14 +78,12 @@ test "a false difference is the healthy line's, unless the fault is too weak to 
     ("2ms", 400, "false difference 234 A"),
     ("2ms", 200, "false difference 282 A, enough to disconnect; needs a slope of 32%"),
   )
-  line = lines_with_fault(backup, rerouted, amps).first_where(line => line.contains("at a:"))
-    else panic("a has an imbalance")
-  expect line.ends_with(ending)
+  expect lines_with("at a:", with_real_fault(backup, rerouted, amps))[0].ends_with(ending)
 }
 
 test "an imbalance that lasts only during a fault is listed, but not measured" {
   events = "at 110ms reroute b backup\nat 150ms reroute b main"
-  expect lines_with_fault("900us", events, 4000).filter(line => line.contains("imbalance")) == [
+  expect lines_with("imbalance", with_real_fault("900us", events, 4000)) == [
     "110.000ms  imbalance    at a: 0.900ms in, 0.500ms out, until 149.750ms; false difference unknown, too near a fault",
     "111.000ms  imbalance    at b: 0.500ms in, 0.900ms out, until 150.750ms; false difference unknown, too near a fault",
   ]
@@ -130,23 +91,15 @@ test "an imbalance that lasts only during a fault is listed, but not measured" {
 
 // The timeline of a route with 0.4 ms of imbalance, when 10 kA more flows through it from 100 ms to
 // 160 ms. a feeds the real faults.
-fn with_outside_fault(slope_line: Str, real_faults: List<Infeed>) -> List<Text> {
-  link = link_of(script_with("{rerouted}\n{slope_line}", backup: "900us"))
-  outside = Infeed { start: 100ms, length: 60ms, amps: 10_000 }
-  infeeds = Both { a: real_faults + [outside], b: [Infeed { ..outside, amps: -10_000 }] }
-  recording = play_both(link, 1000, infeeds, :echo)
-  timeline.build(link, recording).map(entry => copy entry.line(link, recording).trim())
-}
-
-// Those that have that word, up to any colon.
-fn heads_with(word: Str, lines: [Text]) -> List<Text> {
-  lines.filter(line => line.contains(word)).map(line => copy line.cut(':').0)
+fn with_outside_fault(slope_line: Str, real_faults: [Infeed]) -> Text {
+  link = link_of(script_with("at 0ms reroute b backup\n{slope_line}", backup: "900us"))
+  plain_timeline(link, play(link, real_faults, outside: [infeed(100ms, 60ms, 10_000)]))
 }
 
 test "a slope that's steep enough rides through an outside fault" {
-  expect heads_with("disconnects", with_outside_fault("slope 27", [])) == []
-  expect heads_with("disconnects", with_outside_fault(each("slope 26", "slope 0", ""), []))
-    == ["101.000ms  LINK         a disconnects", "101.000ms  LINK         b disconnects"]
+  expect disconnections_in(with_outside_fault("slope 27", [])) == []
+  expect disconnections_in(with_outside_fault(each("slope 26", "slope 0", ""), []))
+    == ["101.000ms  LINK         a", "101.000ms  LINK         b"]
 }
 
 test "an imbalance names the least slope that rides through the outside fault" {
@@ -157,7 +110,7 @@ test "an imbalance names the least slope that rides through the outside fault" {
     ("slope 0", "enough to disconnect"),
     ("", "enough to disconnect"),
   )
-  expect with_outside_fault(slope_line, []).filter(line => line.contains("imbalance")) == [
+  expect lines_with("imbalance", with_outside_fault(slope_line, [])) == [
     "0.750ms  imbalance    at a: 0.900ms in, 0.500ms out, until 299.500ms; false difference 690 A, {effect}; needs a slope of 27%",
     "1.000ms  imbalance    at b: 0.500ms in, 0.900ms out, until 299.750ms; false difference 691 A, {effect}; needs a slope of 27%",
   ]
@@ -165,24 +118,21 @@ test "an imbalance names the least slope that rides through the outside fault" {
 
 test "an outside fault that starts or ends away from a zero crossing needs a larger slope" {
   (start, length) = each((105ms, 55ms), (100ms, 55ms))
-  outside = Infeed { start, length, amps: 10_000 }
   link = link_with("at 0ms delay main b a 900us")
-  infeeds: Both<List<Infeed>> = Both { a: [outside], b: [Infeed { ..outside, amps: -10_000 }] }
-  recording = play_both(link, 1000, infeeds, :echo)
+  recording = play(link, outside: [infeed(start, length, 10_000)])
   expect imbalances(link, recording, each(End.all)).map(found => found.needed_slope) == [73]
 }
 
 test "a slope leaves a weak fault in sight once the outside one is over" {
-  lines = with_outside_fault("slope 30", [Infeed { start: 200ms, length: 60ms, amps: 600 }])
-  expect heads_with("disconnects", lines)
-    == ["202.250ms  JUSTIFIED    a disconnects", "202.250ms  JUSTIFIED    b disconnects"]
+  text = with_outside_fault("slope 30", [infeed(200ms, 60ms, 600)])
+  expect disconnections_in(text) == ["202.250ms  JUSTIFIED    a", "202.250ms  JUSTIFIED    b"]
 }
 
 test "a fault that the slope hides from the devices is still on the timeline" {
-  lines = with_outside_fault("slope 30", [Infeed { start: 110ms, length: 50ms, amps: 2000 }])
-  expect heads_with("disconnects", lines) == []
-  expect lines.count(line => line.starts_with("110.500ms  fault ")) == 1
-  expect heads_with("MISSED", lines) == [
+  text = with_outside_fault("slope 30", [infeed(110ms, 50ms, 2000)])
+  expect disconnections_in(text) == []
+  expect lines_with(" 110.500ms  fault ", text).size == 1
+  expect lines_with("MISSED", text) == [
     "110.500ms  MISSED       a stays closed for the whole deadline of 40.000ms; the slope restrained it",
     "110.500ms  MISSED       b stays closed for the whole deadline of 40.000ms; the slope restrained it",
   ]
@@ -199,32 +149,26 @@ test "a joined imbalance isn't called restrained if a milder part of it disconne
   // The outside fault makes 690 A and needs 27%. The reroute makes only 618 A, but needs 62%.
   events = "at 0ms delay main b a 900us\nat 200ms reroute b backup"
   link = link_of(script_with("slope {slope}\n{events}", backup: "4500us"))
-  outside = Infeed { start: 100ms, length: 60ms, amps: 10_000 }
-  infeeds: Both<List<Infeed>> = Both { a: [outside], b: [Infeed { ..outside, amps: -10_000 }] }
-  recording = play_both(link, 1000, infeeds, :echo)
-  plain = timeline.build(link, recording)
-  lines = brief.lines(link.terms, plain).map(line => line.text(plain, link, recording))
-  expect heads_with("LINK", lines).size == false_alarms
-  expect lines.filter(line => line.contains("at a:")) == [
-    "     0.750ms  imbalance    at a: 0.900ms to 4.500ms in, 0.500ms out, until 297.750ms; false difference 690 A, {ending}\n",
+  brief = brief_timeline(link, play(link, outside: [infeed(100ms, 60ms, 10_000)]))
+  expect lines_with("LINK", brief).size == false_alarms
+  expect lines_with("at a:", brief) == [
+    "0.750ms  imbalance    at a: 0.900ms to 4.500ms in, 0.500ms out, until 297.750ms; false difference 690 A, {ending}",
   ]
 }
 
-// a's outcomes when a fault's last sample leaves the ring at 120.250ms. It's open from 101.000ms
-// until the sample before `closed_at`, if that's given, and from 150.000ms on.
+// a's misses and verdicts when a fault's last sample leaves the ring at 120.250ms. It's open from
+// 101.000ms until the sample before `closed_at`, if that's given, and from 150.000ms on.
 fn outcomes_at_a(closed_at: Int?) -> List<Text> {
   link = link_of(script_with(""))
-  var from = play(link, 1000, [Infeed { start: 100ms, length: 20ms, amps: 4000 }], :echo).from
+  var from = play(link, [infeed(100ms, 20ms, 4000)]).from
   for number in 0..from.a.size {
     time = number * 250
     is_open = time >= 150_000 or (closed_at is some(closing) and 101_000 <= time < closing)
     from.a[number].breaker = if is_open { :open } else { :closed }
   }
 
-  recording = Recording { from }
-  timeline.build(link, recording)
-    .filter(entry => entry.event is :disconnection(:a, _) | :missed(:a, _))
-    .map(entry => copy entry.line(link, recording).trim())
+  text = plain_timeline(link, Recording { from })
+  lines_with("MISSED       a", text) + lines_with("a disconnects", text)
 }
 
 test "a verdict looks back exactly half a cycle before its breaker closed again" {
@@ -242,7 +186,7 @@ test "a verdict looks back exactly half a cycle before its breaker closed again"
 }
 
 test "a current beyond the protocol's range is an error" {
-  expect play(link_with(""), 999_000, [fault], :echo) fails TooMuchCurrent {}
+  expect play(link_with(""), [fault], load: 999_000) fails TooMuchCurrent {}
 }
 
 // A device at a, which takes a sample each millisecond and disconnects at 300 A.
@@ -375,11 +319,10 @@ test "whatever the ring does, a sound device always has a reason, and GPS is nev
     amps: Int(amps) * 10,
   })
 
-  by_echo = timeline.build(link, play(link, load, infeeds, :echo))
-  expect not by_echo.any(
-    entry => entry.event is :disconnection(_, :unexplained) | :missed(_, :device)
-  )
-  expect outcomes(link, load, infeeds, :gps).all(label => label is not "UNEXPLAINED" | "LINK")
+  by_echo = plain_timeline(link, play(link, infeeds, load: load))
+  expect not by_echo.contains("UNEXPLAINED") and not by_echo.contains("suspect the device")
+  by_gps = plain_timeline(link, play(link, infeeds, load: load, timing: :gps))
+  expect outcomes_in(by_gps).all(label => label is not "UNEXPLAINED" | "LINK")
 }
 
 // A line with no fault. b's load differs from a's by the `tap`, which is below the threshold, and
@@ -389,26 +332,14 @@ type Load = Int where 0 <= it <= 3000
 type Tap = Int where -298 <= it <= 298
 type OutsideFaults = List<(FaultStart, u8, i8)> where it.size <= 70  // More could pass 1,000,000 A.
 
-// Plays it on that link, and returns the lines of its plain and brief timelines.
-fn HealthyLine.timelines(self, link: Link) -> (List<Text>, List<Text>) {
-  inward = @outside.map(((start, length, amps)) => Infeed {
-    start: start * 1ms,
-    length: Int(length) * 1ms,
-    amps: Int(amps) * 100,
-  })
-
-  outward = inward.map(each => Infeed { ..each, amps: -each.amps })
-  recording = play_setups(
-    link,
-    Setup { end: :a, load: @load, infeeds: inward, timing: :echo },
-    Setup { end: :b, load: @load + @tap, infeeds: outward, timing: :echo },
-  )
-  plain = timeline.build(link, recording)
-  expect not plain.any(entry => entry.event is :fault(_))
-  (
-    plain.map(entry => entry.line(link, recording)),
-    brief.lines(link.terms, plain).map(line => line.text(plain, link, recording)),
-  )
+// Plays it on that link, and returns its plain and brief timelines.
+fn HealthyLine.timelines(self, link: Link) -> (Text, Text) {
+  outside =
+    @outside.map(((start, length, amps)) => infeed(start * 1ms, Int(length) * 1ms, Int(amps) * 100))
+  recording = play(link, outside: outside, load: @load, tap: @tap)
+  plain = plain_timeline(link, recording)
+  expect lines_with("  fault  ", plain) == []
+  (plain, brief_timeline(link, recording))
 }
 
 test "with no fault, a device only disconnects if one of its imbalances says that it's enough to" (
@@ -418,17 +349,18 @@ test "with no fault, a device only disconnects if one of its imbalances says tha
 ) {
   (plain, joined) = healthy.timelines(changing_link(each(0, slope), changes))
   for end in End.all {
-    if heads_with("{end} disconnects", plain).is_empty() { continue }
-    for lines in [plain, joined] {
-      expect lines.any(line => line.contains("at {end}:") and line.contains("enough to disconnect"))
+    if not plain.contains("{end} disconnects") { continue }
+    for text in [plain, joined] {
+      expect lines_with("at {end}:", text).any(line => line.contains("enough to disconnect"))
     }
   }
 }
 
-// The steepest slope that those lines ask for, or none if one says that no slope will do.
-fn slope_asked_for(lines: [Text]) -> Slope? {
-  if lines.any(line => line.contains("no slope restrains it")) { return none }
-  named = lines.filter_map(line => (try line.cut_text("needs a slope of ").1).cut('%').0.to_int())
+// The steepest slope that a timeline asks for, or none if it says that no slope will do.
+fn slope_asked_for(text: Str) -> Slope? {
+  if text.contains("no slope restrains it") { return none }
+  named =
+    text.lines().filter_map(line => (try line.cut_text("needs a slope of ").1).cut('%').0.to_int())
   Slope(named.max() else 0)
 }
 
@@ -443,6 +375,6 @@ test "with no fault, both timelines ask for one slope, and it keeps the devices 
   (plain, joined) = healthy.timelines(changing_link(each(0, slope), changes))
   expect slope_asked_for(joined) == slope_asked_for(plain)
   if slope_asked_for(joined) is some(asked) {
-    expect heads_with("disconnects", healthy.timelines(changing_link(asked, changes)).0) == []
+    expect disconnections_in(healthy.timelines(changing_link(asked, changes)).0) == []
   }
 }

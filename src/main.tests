@@ -3,8 +3,8 @@ import tasks
 import server/scenarios { checkpoint, close, send_sigterm, wait, write_bytes, write_bytes_until }
 import ./fixtures { link_of, script_with }
 import ./line { Both, Recording, Sample }
+import ./reading { plain_timeline }
 import ./scenes { with_relay }
-import ./timeline
 
 const short_script = """
   duration 4ms
@@ -183,12 +183,9 @@ fn busy_replies(end: End, remote: [Sample]) -> Text {
 
 // The timeline of those samples, worked out with no connection or bench involved.
 fn busy_timeline(stage: Str, sent: Both<[Sample; 8]>, steps: Size) -> Text {
-  link = link_of(busy_script)
   recording = Recording { from: Both { a: copy sent.a[..steps], b: copy sent.b[..steps] } }
-  entries = timeline.build(link, recording)
   "run {stage}: {steps} of 8 samples, threshold 300 A\n"
-    + entries.map(entry => entry.line(link, recording)).join("")
-    + timeline.totals_line(entries)
+    + plain_timeline(link_of(busy_script), recording)
 }
 
 // In each turn, one device sends that many more bytes, which may end partway through a line.

@@ -1,11 +1,11 @@
 // Compares the whole analysis with a slow model, on small random runs. The model is written from
 // README.md, and calls none of the program's rules.
 import ./alignment { Imbalance }
-import ./brief
 import ./faults { Fault }
 import ./fixtures { link_of }
 import ./line { Both, Breaker, End, Recording, Sample }
 import ./misses { Reason }
+import ./reading { brief_timeline, plain_timeline }
 import ./ring { Fate, Way }
 import ./terms { Slope }
 import ./timeline { Entry }
@@ -470,6 +470,6 @@ test "deliveries and every kind of line on the timeline agree with a slow model"
       == counted.any(number => model.seen(end, number) is some(amps) and amps >= threshold)
   }
 
-  expect brief.lines(link.terms, plain).map(line => words_of(line.text(plain, link, recording)))
-    == model.brief(plain.map(entry => words_of(entry.line(link, recording))))
+  expect brief_timeline(link, recording).lines().map(words_of)
+    == model.brief(plain_timeline(link, recording).lines().map(words_of))
 }

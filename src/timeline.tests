@@ -2,11 +2,7 @@ import ./fixtures {
   healthy, link_of, link_with, script_with, slow_ring, steady, through_at, with_fault, with_open,
 }
 import ./line { Amps, Both, Sample }
-
-fn text_of(link: Link, recording: Recording) -> Text {
-  entries = build(link, recording)
-  entries.map(entry => entry.line(link, recording)).join("") + totals_line(entries)
-}
+import ./reading { lines_with, plain_timeline }
 
 test "every kind of event is worded, in order of time" {
   link = link_with("""
@@ -18,7 +14,7 @@ test "every kind of event is worded, in order of time" {
   var recording = with_fault(with_fault(healthy(1000), 480, 490, 5000), 790, 799, -400)
   recording = with_open(with_open(recording, :a, 70, 80), :a, 484, 500)
   recording = with_open(with_open(recording, :a, 400, 410), :b, 700, 799)
-  expect text_of(link, recording) == """
+  expect plain_timeline(link, recording) == """
          0.000ms  route        a to b: 600 samples by main, delay 0.500ms
          0.000ms  route        b to a: 40 samples by main, delay 0.500ms
         10.000ms  route        b to a: 62 samples by backup, delay 6.500ms
@@ -62,7 +58,7 @@ test "the lines give the script's own threshold, deadline and fibers" {
   from.a[3].amps = 50
   from.b[3].amps = -50
   recording = with_open(with_fault(Recording { from }, 6, 6, 50), :a, 5, 7)
-  expect text_of(link, recording) == """
+  expect plain_timeline(link, recording) == """
          0.000ms  loss         a to b: 1 sample lost on main, cut from a to ford
          0.000ms  route        b to a: 2 samples by main, delay 0.000ms
          1.000ms  route        a to b: 7 samples by main, delay 0.000ms
@@ -75,7 +71,7 @@ test "the lines give the script's own threshold, deadline and fibers" {
     total justified=1 link=0 missed=1 unexplained=0 undecided=0
 
     """
-  without_fault = text_of(link, with_open(Recording { from }, :a, 5, 7))
+  without_fault = plain_timeline(link, with_open(Recording { from }, :a, 5, 7))
   expect without_fault.contains(
     "until 2.000ms; false difference 50 A, enough to disconnect; no slope restrains it\n"
   )
@@ -87,7 +83,7 @@ test "the lines give the script's own threshold, deadline and fibers" {
 test "a false difference that equals the threshold is enough to disconnect" {
   (amps, ending) = each((300, "300 A, enough to disconnect; needs a slope of 24%"), (299, "299 A"))
   surge = steady([(:a, 100, 1000 + amps), (:b, 100, -1000 - amps)])
-  expect text_of(slow_ring("at 0ms delay main b a 12ms"), surge)
+  expect plain_timeline(slow_ring("at 0ms delay main b a 12ms"), surge)
     .contains("false difference {ending}\n")
 }
 
@@ -98,7 +94,7 @@ test "a run with no samples has an empty timeline" {
 // The timeline of a steady 100 ms, in which b opens at 30 ms.
 fn with_b_opening(lines: Str, changes: [(End, Size, Amps)]) -> Text {
   script = script_with("interval 1ms\n{lines}", duration: "100ms", main: "1ms", backup: "2ms")
-  text_of(link_of(script), with_open(steady(changes, samples: 100), :b, 30, 99))
+  plain_timeline(link_of(script), with_open(steady(changes, samples: 100), :b, 30, 99))
 }
 
 fn justified_by(evidence: Str) -> Text {
@@ -134,17 +130,10 @@ test "a verdict names the first faulty sample after it, unless one before it cou
     .contains(justified_by("350 A at 25.000ms"))
 }
 
-// The timeline's lines with those labels, each without its time.
-fn lines_labeled(labels: [Str], link: Link, recording: Recording) -> List<Text> {
-  build(link, recording)
-    .filter(entry => labels.has(entry.event.label()))
-    .map(entry => copy entry.line(link, recording)[12..].trim())
-}
-
-// The verdict on a's opening at that sample, on the slow ring.
+// The verdict on a's opening at that sample, on the slow ring, without its time.
 fn verdict_line(events: Str, recording: Recording, opening: Size) -> Text {
-  opened = with_open(recording, :a, opening, 299)
-  lines_labeled(["JUSTIFIED", "LINK", "UNEXPLAINED"], slow_ring(events), opened).join("\n")
+  text = plain_timeline(slow_ring(events), with_open(recording, :a, opening, 299))
+  lines_with("disconnects", text).join("\n").replace("{opening}.000ms  ", "")
 }
 
 fn blames_loss_of(taken: Str) -> Text {
@@ -179,7 +168,7 @@ test "a sample that meets a cut is due by the delays that it would have met beyo
     """
   expect verdict_line(events, steady([]), 155) == unexplained
   expect verdict_line(events, steady([]), 156) == blames_loss_of("100.000ms")
-  expect text_of(slow_ring(events), steady([]))
+  expect plain_timeline(slow_ring(events), steady([]))
     .contains("100.000ms  loss         b to a: 1 sample lost on backup, cut from b to hill\n")
 }
 
@@ -224,12 +213,13 @@ test "a tie between a lost sample and a misaligned one goes to the later, whiche
 test "samples that are lost alike share a line, however their due times differ" {
   (loss, wording) = each(("drop b", "dropped"), ("cut main b a", "lost on main, cut from b to a"))
   link = slow_ring("at 100ms {loss}\nat 150ms delay main b a 9ms")
-  expect lines_labeled(["loss"], link, steady([])) == ["loss         b to a: 200 samples {wording}"]
+  expect lines_with("loss", plain_timeline(link, steady([])))
+    == ["100.000ms  loss         b to a: 200 samples {wording}"]
 }
 
 // What the imbalance lines on the slow ring say after their delays.
 fn false_differences(events: Str, recording: Recording) -> List<Text> {
-  lines_labeled(["imbalance"], slow_ring(events), recording)
+  lines_with("imbalance", plain_timeline(slow_ring(events), recording))
     .map(line => copy (line.cut(';').1 else panic("it has a second part")).trim())
 }
 
@@ -258,7 +248,7 @@ test "a sample in the middle of a fault counts if no faulty one is within half a
   // a takes sample 113 for 0.4 ms later. b's imbalance is the echo of that, in sample 120.
   events = "frequency 40\nat 113ms delay main b a 6800us\nat 114ms delay main b a 6ms"
   recording = steady(through_at(113, 1400) + [(:b, 100, -500), (:b, 126, -500)])
-  expect lines_labeled(["fault"], slow_ring(events), recording).size == 1
+  expect lines_with("  fault  ", plain_timeline(slow_ring(events), recording)).size == 1
   expect false_differences(events, recording) == ["false difference 160 A", unknown]
 }
 
@@ -344,14 +334,11 @@ test "a sample that's due after the last recorded one has that one's limit, unti
 
 // The time, the device and the reason of each MISSED line, on the slow ring with a slope of 50.
 fn misses_with(events: Str, recording: Recording) -> List<Text> {
-  text_of(slow_ring("slope 50\n{events}"), recording)
-    .lines()
-    .filter(line => line.contains("MISSED"))
-    .map(
-      line => line.trim()
-        .replace("  MISSED      ", "")
-        .replace(" stays closed for the whole deadline of 40.000ms", "")
-    )
+  lines_with("MISSED", plain_timeline(slow_ring("slope 50\n{events}"), recording)).map(
+    line => line
+      .replace("  MISSED      ", "")
+      .replace(" stays closed for the whole deadline of 40.000ms", "")
+  )
 }
 
 fn both_missed(a_reason: Str, b_reason: Str) -> List<Text> {
