@@ -1,5 +1,7 @@
 import math { pi }
-import ./fixtures { EventTime, healthy, link_with, with_fault }
+import ./fixtures { EventTime, healthy, link_with, slow_ring, steady, through_at, with_fault }
+import ./line { Both }
+import ./reading { lines_with, plain_timeline }
 
 test "the current between two samples is interpolated" {
   samples: List<Sample> = [
@@ -108,4 +110,104 @@ test "a real fault never moves an imbalance, or makes it look worse than on the 
       expect before[index].false_difference is some(on_healthy) and amps <= on_healthy
     }
   }
+}
+
+// What the imbalance lines on the slow ring say after their delays.
+fn false_differences(events: Str, recording: Recording) -> List<Text> {
+  lines_with("imbalance", plain_timeline(slow_ring(events), recording))
+    .map(line => copy (line.cut(';').1 else panic("it has a second part")).trim())
+}
+
+const counted = "false difference 400 A, enough to disconnect; needs a slope of 29%"
+const left_out = "false difference 0 A"
+const unknown = "false difference unknown, too near a fault"
+
+test "samples within half a cycle of a faulty one make no false difference" {
+  (surge, ending) = each((89, counted), (90, left_out), (110, left_out), (111, counted))
+  recording = steady(through_at(surge, 1400) + [(:b, 100, -500)])
+  expect false_differences("at 0ms delay main b a 12ms", recording) == [ending, ending]
+}
+
+test "a sample counts if a fault lies between its two instants, but is far from both" {
+  // a takes sample 85 for 115, and b takes 115 for 85. Each also sets the surge against 55 ms, but
+  // the fault there leaves that out.
+  recording = steady(through_at(85, 1400) + [(:b, 55, -500), (:b, 100, -500)])
+
+  // The surge is over a cycle old when either sample is due, so their limits go by 1000 A.
+  ending = "false difference 400 A, enough to disconnect; needs a slope of 41%"
+  expect false_differences("at 0ms delay main b a 66ms", recording) == [ending, ending]
+}
+
+test "a sample in the middle of a fault counts if no faulty one is within half a cycle" {
+  // At 40 Hz, samples 100 and 126 are one fault, and each is just over half a cycle from 113 ms.
+  // a takes sample 113 for 0.4 ms later. b's imbalance is the echo of that, in sample 120.
+  events = "frequency 40\nat 113ms delay main b a 6800us\nat 114ms delay main b a 6ms"
+  recording = steady(through_at(113, 1400) + [(:b, 100, -500), (:b, 126, -500)])
+  expect lines_with("  fault  ", plain_timeline(slow_ring(events), recording)).size == 1
+  expect false_differences(events, recording) == ["false difference 160 A", unknown]
+}
+
+test "the instant that a sample is taken for counts to the microsecond" {
+  // Half a cycle is 8333.3 us at 60 Hz. a takes sample 91 for 666 or 667 us later.
+  (delay, ending) = each((7332, left_out), (7334, unknown))
+  events = "frequency 60\nat 91ms delay main b a {delay}us\nat 92ms drop b"
+  expect false_differences(events, steady([(:b, 100, -500)]))[0] == ending
+}
+
+test "a stretch's last half cycle is left out once a fault is recorded after it" {
+  events = "at 0ms delay main b a 12ms"
+  whole = steady(through_at(95, 1400) + [(:b, 100, -500)])
+  (size, ending) = each((100, counted), (101, left_out))
+  so_far = Recording { from: Both { a: whole.from.a[..size], b: whole.from.b[..size] } }
+  expect false_differences(events, so_far) == [ending, ending]
+}
+
+test "with samples over half a cycle apart, one that counts can be read off a faulty neighbor" {
+  // Half a cycle is 0.5 ms. a takes sample 99 for 0.25 ms later, a quarter of the way to the fault.
+  events = "frequency 1000\nat 99ms delay main b a 6500us\nat 100ms drop b"
+  expect false_differences(events, steady([(:a, 100, 2000)]))[0] == "false difference 250 A"
+}
+
+// a takes only sample 100 for another instant, 103 ms. It's due at 112 ms, and is the last to
+// arrive.
+const one_misaligned = "at 100ms delay main b a 12ms\nat 101ms drop b"
+
+test "the needed slope goes up to 100, and a limit that's just reached isn't enough" {
+  (amps, slope, ending) = each(
+    (1, 100, "999 A, restrained; needs a slope of 100%"),
+    (1, 99, "999 A, enough to disconnect; needs a slope of 100%"),
+    (0, 100, "1000 A, enough to disconnect; no slope restrains it"),
+    (700, 30, "300 A, enough to disconnect; needs a slope of 31%"),
+    (701, 30, "299 A"),
+  )
+  expect false_differences("slope {slope}\n{one_misaligned}", steady(through_at(103, amps)))[0]
+    == "false difference {ending}"
+}
+
+test "no slope restrains a sample that's due after a cycle with no current" {
+  var from = steady([]).from
+  for number in 101..300 { (from.a[number].amps, from.b[number].amps) = (0, 0) }
+  events = "slope 100\nat 100ms delay main b a 21ms\nat 101ms drop b"
+  expect false_differences(events, Recording { from })[0]
+    == "false difference 1000 A, enough to disconnect; no slope restrains it"
+}
+
+test "each sample goes by its own limit, so the largest false difference needn't set the slope" {
+  recording = steady(through_at(100, 500) + through_at(200, 1800))
+  expect false_differences("slope 50\nat 0ms delay main b a 12ms", recording)[0]
+    == "false difference 800 A, enough to disconnect; needs a slope of 51%"
+}
+
+test "a sample that's due after the last recorded one has that one's limit, until more come" {
+  whole = steady(through_at(103, 500) + through_at(112, 2000))
+  (size, needed) = each((112, 51), (113, 26))
+  so_far = Recording { from: Both { a: whole.from.a[..size], b: whole.from.b[..size] } }
+  expect false_differences(one_misaligned, so_far)[0].ends_with("needs a slope of {needed}%")
+}
+
+test "a false difference that equals the threshold is enough to disconnect" {
+  (amps, ending) = each((300, "300 A, enough to disconnect; needs a slope of 24%"), (299, "299 A"))
+  surge = steady([(:a, 100, 1000 + amps), (:b, 100, -1000 - amps)])
+  expect plain_timeline(slow_ring("at 0ms delay main b a 12ms"), surge)
+    .contains("false difference {ending}\n")
 }

@@ -74,3 +74,6 @@ pub fn steady(changes: [(End, Size, Amps)], samples: Size = 300) -> Recording {
 pub fn through_at(number: Size, amps: Amps) -> List<(End, Size, Amps)> {
   [(:a, number, amps), (:b, number, -amps)]
 }
+
+// Loses just b's sample 100 on that ring.
+pub const one_dropped = "at 100ms drop b\nat 101ms resume b"

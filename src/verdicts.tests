@@ -1,4 +1,9 @@
-import ./fixtures { healthy, link_with, with_fault, with_open }
+import ./fixtures {
+  healthy, link_of, link_with, one_dropped, script_with, slow_ring, steady, through_at, with_fault,
+  with_open,
+}
+import ./line { Amps }
+import ./reading { lines_with, plain_timeline }
 
 // The verdict on a's opening at that sample.
 fn verdict(events: Str, recording: Recording, opening: Size) -> Verdict {
@@ -96,4 +101,144 @@ test "each opening is a disconnection, even at the first sample" {
   recording = with_open(with_open(healthy(0), :b, 0, 5), :b, 7, 7)
   expect disconnections(link_with(""), recording, :b).map(each => each.number) == [0, 7]
   expect disconnections(link_with(""), recording, :a) == []
+}
+
+// The timeline of a steady 100 ms, in which b opens at 30 ms.
+fn with_b_opening(lines: Str, changes: [(End, Size, Amps)]) -> Text {
+  script = script_with("interval 1ms\n{lines}", duration: "100ms", main: "1ms", backup: "2ms")
+  plain_timeline(link_of(script), with_open(steady(changes, samples: 100), :b, 30, 99))
+}
+
+fn justified_by(evidence: Str) -> Text {
+  "30.000ms  JUSTIFIED    b disconnects: aligned samples differed by {evidence}\n"
+}
+
+const drop = "at 20ms drop a"
+const blames_the_loss = "30.000ms  LINK         b disconnects: the line was healthy, but the remote sample of 28.000ms was lost\n"
+
+test "a fault up to half a cycle after a disconnection outranks the link" {
+  text = with_b_opening(drop, [(:b, 40, -700)])
+  expect text.contains(justified_by("300 A at 40.000ms"))
+  expect text.ends_with("total justified=1 link=0 missed=1 unexplained=0 undecided=0\n")
+  expect with_b_opening(drop, [(:b, 40, -701)]).contains(blames_the_loss)
+  expect with_b_opening(drop, [(:b, 41, -700)]).contains(blames_the_loss)
+}
+
+test "the half cycle is that of the script's frequency" {
+  lines = "{drop}\nfrequency 60"
+  expect with_b_opening(lines, [(:b, 38, -700)]).contains(justified_by("300 A at 38.000ms"))
+  expect with_b_opening(lines, [(:b, 39, -700)]).contains(blames_the_loss)
+}
+
+test "a fault up to half a cycle later justifies what nothing else explains" {
+  expect with_b_opening("", [(:b, 40, -700)]).contains(justified_by("300 A at 40.000ms"))
+  expect with_b_opening("", [(:b, 41, -700)]).contains("30.000ms  UNEXPLAINED  b disconnects")
+}
+
+test "a verdict names the first faulty sample after it, unless one before it counts" {
+  expect with_b_opening(drop, [(:b, 33, -600), (:b, 35, -500)])
+    .contains(justified_by("400 A at 33.000ms"))
+  expect with_b_opening(drop, [(:b, 25, -650), (:b, 33, -600), (:b, 35, -500)])
+    .contains(justified_by("350 A at 25.000ms"))
+}
+
+// The verdict on a's opening at that sample, on the slow ring, without its time.
+fn verdict_line(events: Str, recording: Recording, opening: Size) -> Text {
+  text = plain_timeline(slow_ring(events), with_open(recording, :a, opening, 299))
+  lines_with("disconnects", text).join("\n").replace("{opening}.000ms  ", "")
+}
+
+fn blames_loss_of(taken: Str) -> Text {
+  "LINK         a disconnects: the line was healthy, but the remote sample of {taken} was lost"
+}
+
+const unexplained = "UNEXPLAINED  a disconnects: neither the line nor the link gave it a reason"
+const on_backup = "at 0ms reroute a backup\nat 0ms reroute b backup"
+
+test "a lost sample explains a disconnection from when it's due until the deadline after" {
+  expect verdict_line(one_dropped, steady([]), each(101, 106, 147)) == unexplained
+  expect verdict_line(one_dropped, steady([]), each(107, 146)) == blames_loss_of("100.000ms")
+}
+
+test "of many lost samples, the last that was due is named" {
+  expect verdict_line("at 100ms drop b", steady([]), 110) == blames_loss_of("103.000ms")
+}
+
+test "a lost sample is due later on a slower way" {
+  events = "{on_backup}\n{one_dropped}"
+  expect verdict_line(events, steady([]), each(101, 150, 191)) == unexplained
+  expect verdict_line(events, steady([]), each(151, 190)) == blames_loss_of("100.000ms")
+}
+
+test "a sample that meets a cut is due by the delays that it would have met beyond it" {
+  events = """
+    {on_backup}
+    at 100ms cut backup b hill
+    at 101ms repair backup b hill
+    at 130ms delay backup hill a 25ms
+    """
+  expect verdict_line(events, steady([]), 155) == unexplained
+  expect verdict_line(events, steady([]), 156) == blames_loss_of("100.000ms")
+  expect plain_timeline(slow_ring(events), steady([]))
+    .contains("100.000ms  loss         b to a: 1 sample lost on backup, cut from b to hill\n")
+}
+
+test "a faulty sample that's lost both ways is on the ring until it's due" {
+  events = "{on_backup}\n{one_dropped}\nat 100ms drop a\nat 101ms resume a"
+  faulty = steady([(:b, 100, -500)])
+  expect verdict_line(events, faulty, each(151, 190))
+    == "JUSTIFIED    a disconnects: aligned samples differed by 500 A at 100.000ms"
+  expect verdict_line(events, faulty, 191) == unexplained
+}
+
+test "a lost sample keeps to the way that it set out on, and later ones can be due before it" {
+  // Sample 100 is due at 150 ms, and samples 101 to 119 are due by 125 ms.
+  events = "at 100ms reroute b backup\nat 101ms reroute b main\nat 100ms drop b\nat 120ms resume b"
+  expect verdict_line(events, steady([]), 150) == blames_loss_of("119.000ms")
+  expect verdict_line(events, steady([]), 151) == blames_loss_of("100.000ms")
+}
+
+test "of two lost samples that are due at once, the later is named" {
+  // Sample 100 takes that long, and sample 101 takes 6 ms.
+  (delay, named) = each((6999, "101.000ms"), (7000, "101.000ms"), (7001, "100.000ms"))
+  events = """
+    at 100ms drop b
+    at 102ms resume b
+    at 100ms delay main b a {delay}us
+    at 101ms delay main b a 6ms
+    """
+  expect verdict_line(events, steady([]), 110) == blames_loss_of(named)
+}
+
+test "a tie between a lost sample and a misaligned one goes to the later, whichever was lost" {
+  // Samples 100 and 101 are both due at 111 ms. If it arrives, a takes 100 for 102.5 ms, and 101
+  // for 103 ms, when the load is briefly much higher.
+  tied = "at 100ms delay main b a 11ms\nat 101ms delay main b a 10ms\nat 102ms delay main b a 6ms"
+  surge = steady([(:a, 103, 2000), (:b, 103, -2000)])
+  expect verdict_line("{tied}\n{one_dropped}", surge, 112)
+    .contains("misaligned samples differed by 1000 A at 101.000ms")
+  expect verdict_line("{tied}\nat 101ms drop b\nat 102ms resume b", surge, 112)
+    == blames_loss_of("101.000ms")
+}
+
+test "a lost sample only explains a disconnection if the device's own reaches its limit" {
+  // Sample 100 is due at 106 ms, so its limit goes by samples 86 to 106.
+  events = "slope 50\n{one_dropped}"
+  expect verdict_line(events, steady(through_at(each(86, 106), -2001)), 107) == unexplained
+  (number, amps) = each((85, -2001), (107, -2001), (86, -2000), (106, -2000))
+  expect verdict_line(events, steady(through_at(number, amps)), 107) == blames_loss_of("100.000ms")
+}
+
+test "a misaligned sample only explains a disconnection if its difference reaches the limit" {
+  // a takes sample 100 for 103 ms, when the load is 2000 A, and so sees a difference of 1000 A.
+  events = "at 100ms delay main b a 12ms\nat 101ms delay main b a 6ms"
+  surge = steady(through_at(103, 2000))
+  expect verdict_line("slope 50\n{events}", surge, 113)
+    .contains("misaligned samples differed by 1000 A at 100.000ms")
+  expect verdict_line("slope 51\n{events}", surge, 113) == unexplained
+}
+
+test "a fault that's below the limit still justifies a disconnection" {
+  expect verdict_line("slope 50\n{each("", one_dropped)}", steady([(:b, 100, -501)]), 107)
+    == "JUSTIFIED    a disconnects: aligned samples differed by 499 A at 100.000ms"
 }
