@@ -1,6 +1,9 @@
 import math { pi }
-import ./fixtures { EventTime, healthy, link_with, slow_ring, steady, through_at, with_fault }
-import ./line { Both }
+import ./fixtures {
+  EventTime, healthy, link_of, link_with, script_with, slow_ring, steady, through_at, with_fault,
+}
+import ./line { Amps, Both }
+import ./playing { infeed, play, with_outside_fault }
 import ./reading { lines_with, plain_timeline }
 
 test "the current between two samples is interpolated" {
@@ -210,4 +213,66 @@ test "a false difference that equals the threshold is enough to disconnect" {
   surge = steady([(:a, 100, 1000 + amps), (:b, 100, -1000 - amps)])
   expect plain_timeline(slow_ring("at 0ms delay main b a 12ms"), surge)
     .contains("false difference {ending}\n")
+}
+
+// The timeline of a 300 ms run, in which a feeds a fault with that peak from 100 ms to 160 ms.
+fn with_real_fault(backup: Str, events: Str, amps: Amps) -> Text {
+  link = link_of(script_with(events, backup: backup))
+  plain_timeline(link, play(link, [infeed(100ms, 60ms, amps)]))
+}
+
+const rerouted = "at 0ms reroute b backup"
+
+test "a real fault doesn't inflate a harmless imbalance" {
+  harmless: List<Text> = [
+    "0.750ms  imbalance    at a: 0.900ms in, 0.500ms out, until 299.500ms; false difference 62 A",
+    "1.000ms  imbalance    at b: 0.500ms in, 0.900ms out, until 299.750ms; false difference 63 A",
+  ]
+  (clean, faulty) =
+    (with_real_fault("900us", rerouted, 0), with_real_fault("900us", rerouted, 4000))
+  expect lines_with("imbalance", clean) == harmless
+  expect lines_with("imbalance", faulty) == harmless
+  expect lines_with("disconnects", clean) == []
+  expect lines_with("disconnects", faulty) == [
+    "101.000ms  JUSTIFIED    a disconnects: aligned samples differed by 1236 A at 101.000ms",
+    "101.000ms  JUSTIFIED    b disconnects: aligned samples differed by 1236 A at 101.000ms",
+  ]
+}
+
+test "a false difference is the healthy line's, unless the fault is too weak to show" {
+  (backup, amps, ending) = each(
+    ("6500us", 4000, "false difference 908 A, enough to disconnect; needs a slope of 91%"),
+    ("2ms", 400, "false difference 234 A"),
+    ("2ms", 200, "false difference 282 A, enough to disconnect; needs a slope of 32%"),
+  )
+  expect lines_with("at a:", with_real_fault(backup, rerouted, amps))[0].ends_with(ending)
+}
+
+test "an imbalance that lasts only during a fault is listed, but not measured" {
+  events = "at 110ms reroute b backup\nat 150ms reroute b main"
+  expect lines_with("imbalance", with_real_fault("900us", events, 4000)) == [
+    "110.000ms  imbalance    at a: 0.900ms in, 0.500ms out, until 149.750ms; false difference unknown, too near a fault",
+    "111.000ms  imbalance    at b: 0.500ms in, 0.900ms out, until 150.750ms; false difference unknown, too near a fault",
+  ]
+}
+
+test "an imbalance names the least slope that rides through the outside fault" {
+  (slope_line, effect) = each(
+    ("slope 27", "restrained"),
+    ("slope 100", "restrained"),
+    ("slope 26", "enough to disconnect"),
+    ("slope 0", "enough to disconnect"),
+    ("", "enough to disconnect"),
+  )
+  expect lines_with("imbalance", with_outside_fault(slope_line, [])) == [
+    "0.750ms  imbalance    at a: 0.900ms in, 0.500ms out, until 299.500ms; false difference 690 A, {effect}; needs a slope of 27%",
+    "1.000ms  imbalance    at b: 0.500ms in, 0.900ms out, until 299.750ms; false difference 691 A, {effect}; needs a slope of 27%",
+  ]
+}
+
+test "an outside fault that starts or ends away from a zero crossing needs a larger slope" {
+  (start, length) = each((105ms, 55ms), (100ms, 55ms))
+  link = link_with("at 0ms delay main b a 900us")
+  recording = play(link, outside: [infeed(start, length, 10_000)])
+  expect imbalances(link, recording, each(End.all)).map(found => found.needed_slope) == [73]
 }

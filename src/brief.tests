@@ -1,4 +1,5 @@
-import ./fixtures { healthy, link_with }
+import ./fixtures { healthy, link_of, link_with, script_with }
+import ./playing { infeed, play }
 import ./reading { brief_timeline, lines_with }
 import ./terms { Slope }
 
@@ -135,5 +136,23 @@ test "imbalances join across a loss and a reroute, with a range for each of thei
     """)
   expect lines_with("at a:", brief_timeline(link, healthy(1000))) == [
     "10.000ms  imbalance    at a: 0.900ms to 6.500ms in, 0.400ms to 0.500ms out, until 99.750ms; false difference 921 A, enough to disconnect; needs a slope of 93%",
+  ]
+}
+
+test "a joined imbalance isn't called restrained if a milder part of it disconnects the line" {
+  (slope, ending, false_alarms) = each(
+    (26, "enough to disconnect; needs a slope of 62%", 4),
+    (27, "enough to disconnect; needs a slope of 62%", 2),
+    (61, "enough to disconnect; needs a slope of 62%", 2),
+    (62, "restrained; needs a slope of 62%", 0),
+  )
+
+  // The outside fault makes 690 A and needs 27%. The reroute makes only 618 A, but needs 62%.
+  events = "at 0ms delay main b a 900us\nat 200ms reroute b backup"
+  link = link_of(script_with("slope {slope}\n{events}", backup: "4500us"))
+  brief = brief_timeline(link, play(link, outside: [infeed(100ms, 60ms, 10_000)]))
+  expect lines_with("LINK", brief).size == false_alarms
+  expect lines_with("at a:", brief) == [
+    "0.750ms  imbalance    at a: 0.900ms to 4.500ms in, 0.500ms out, until 297.750ms; false difference 690 A, {ending}",
   ]
 }

@@ -1,6 +1,7 @@
 import ./fixtures { one_dropped, slow_ring, steady, with_open }
 import ./line { Amps }
-import ./reading { lines_with, plain_timeline }
+import ./playing { infeed, with_outside_fault }
+import ./reading { disconnections_in, lines_with, plain_timeline }
 
 // The time, the device and the reason of each MISSED line, on the slow ring with a slope of 50.
 fn misses_with(events: Str, recording: Recording) -> List<Text> {
@@ -77,4 +78,14 @@ test "a reason leaves out the next fault's samples, though they're within the de
     == both_missed(suspect, suspect)
   expect misses_with("", steady([(:b, 100, -501), (:b, 122, -500)]))
     == both_missed(restrained, restrained) + ["122.000ms a; {suspect}", "122.000ms b; {suspect}"]
+}
+
+test "a fault that the slope hides from the devices is still on the timeline" {
+  text = with_outside_fault("slope 30", [infeed(110ms, 50ms, 2000)])
+  expect disconnections_in(text) == []
+  expect lines_with(" 110.500ms  fault ", text).size == 1
+  expect lines_with("MISSED", text) == [
+    "110.500ms  MISSED       a stays closed for the whole deadline of 40.000ms; the slope restrained it",
+    "110.500ms  MISSED       b stays closed for the whole deadline of 40.000ms; the slope restrained it",
+  ]
 }

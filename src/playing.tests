@@ -1,7 +1,9 @@
 // Plays the two simulated devices against each other, with no relay between them.
 import ./device { Device, Infeed, Setup, Timing }
+import ./fixtures { link_of, script_with }
 import ./line { Amps, Both, End, Recording, Sample }
 import ./link { Delivery, Link }
+import ./reading { plain_timeline }
 
 // a feeds the `faults`. Each `outside` fault flows in at a and out at b, and b's load is `tap` more
 // than a's.
@@ -40,4 +42,11 @@ pub fn play(
 // As with the option `--fault START LENGTH AMPS`.
 pub fn infeed(start: Duration, length: Duration, amps: Amps) -> Infeed {
   Infeed { start, length, amps }
+}
+
+// The timeline of a route with 0.4 ms of imbalance, when 10 kA more flows through it from 100 ms to
+// 160 ms. a feeds the real faults.
+pub fn with_outside_fault(slope_line: Str, real_faults: [Infeed]) -> Text {
+  link = link_of(script_with("at 0ms reroute b backup\n{slope_line}", backup: "900us"))
+  plain_timeline(link, play(link, real_faults, outside: [infeed(100ms, 60ms, 10_000)]))
 }

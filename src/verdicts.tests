@@ -3,7 +3,8 @@ import ./fixtures {
   with_open,
 }
 import ./line { Amps }
-import ./reading { lines_with, plain_timeline }
+import ./playing { infeed, play }
+import ./reading { lines_with, outcomes_in, plain_timeline }
 
 // The verdict on a's opening at that sample.
 fn verdict(events: Str, recording: Recording, opening: Size) -> Verdict {
@@ -241,4 +242,55 @@ test "a misaligned sample only explains a disconnection if its difference reache
 test "a fault that's below the limit still justifies a disconnection" {
   expect verdict_line("slope 50\n{each("", one_dropped)}", steady([(:b, 100, -501)]), 107)
     == "JUSTIFIED    a disconnects: aligned samples differed by 499 A at 100.000ms"
+}
+
+// This imbalance is too small to disconnect a healthy line, but lets a device see a fault early.
+fn slightly_unbalanced() -> Link {
+  link_of(script_with("at 0ms delay main b a 2ms", duration: "200ms", backup: "2ms"))
+}
+
+test "a fault justifies the disconnections that come before its samples reach the threshold" {
+  link = slightly_unbalanced()
+  text = plain_timeline(link, play(link, [infeed(100ms, 60ms, 400)]))
+  expect lines_with("disconnects", text) == [
+    "101.500ms  JUSTIFIED    b disconnects: aligned samples differed by 305 A at 102.750ms",
+    "102.250ms  JUSTIFIED    a disconnects: aligned samples differed by 305 A at 102.750ms",
+  ]
+  expect text.ends_with("\ntotal justified=2 link=0 missed=0 unexplained=0 undecided=0\n")
+}
+
+test "the link isn't blamed for a fault, wherever in the cycle it begins" {
+  link = slightly_unbalanced()
+  expect outcomes_in(plain_timeline(link, play(link))) == []
+  recording = play(link, [infeed(each(100..120) * 1ms, 60ms, 400)])
+  expect outcomes_in(plain_timeline(link, recording)) == ["JUSTIFIED", "JUSTIFIED"]
+}
+
+// a's misses and verdicts when a fault's last sample leaves the ring at 120.250ms. It's open from
+// 101.000ms until the sample before `closed_at`, if that's given, and from 150.000ms on.
+fn outcomes_at_a(closed_at: Int?) -> List<Text> {
+  link = link_of(script_with(""))
+  var from = play(link, [infeed(100ms, 20ms, 4000)]).from
+  for number in 0..from.a.size {
+    time = number * 250
+    is_open = time >= 150_000 or (closed_at is some(closing) and 101_000 <= time < closing)
+    from.a[number].breaker = if is_open { :open } else { :closed }
+  }
+
+  text = plain_timeline(link, Recording { from })
+  lines_with("MISSED       a", text) + lines_with("a disconnects", text)
+}
+
+test "a verdict looks back exactly half a cycle before its breaker closed again" {
+  first = "101.000ms  JUSTIFIED    a disconnects: aligned samples differed by 1236 A at 101.000ms"
+  late = "150.000ms  JUSTIFIED    a disconnects: aligned samples differed by 314 A at 119.750ms"
+  expect outcomes_at_a(130_250) == [first, late]
+  expect outcomes_at_a(130_500) == [
+    first,
+    "150.000ms  UNEXPLAINED  a disconnects: neither the line nor the link gave it a reason",
+  ]
+  expect outcomes_at_a(none) == [
+    "100.250ms  MISSED       a stays closed for the whole deadline of 40.000ms; suspect the device",
+    late,
+  ]
 }
