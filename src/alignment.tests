@@ -276,3 +276,22 @@ test "an outside fault that starts or ends away from a zero crossing needs a lar
   recording = play(link, outside: [infeed(start, length, 10_000)])
   expect imbalances(link, recording, each(End.all)).map(found => found.needed_slope) == [73]
 }
+
+test "an imbalance needs more slope at the start of a run, with no earlier current to restrain it" {
+  (start, needed) = each(("0ms", 14), ("100ms", 7))
+  script = script_with("at {start} reroute b backup", backup: "900us")
+  link = link_of(script.replace("threshold 300", "threshold 50"))
+  lines = lines_with("imbalance", plain_timeline(link, play(link)))
+  expect lines.map(line => line.ends_with("needs a slope of {needed}%")) == [true, true]
+}
+
+test "an imbalance needs less slope at the end of a run, which cuts it short" {
+  late = "at 295ms reroute b backup"
+  (short, long) = (link_of(script_with(late)), link_of(script_with(late, duration: "400ms")))
+  text = plain_timeline(short, play(short))
+  expect lines_with("disconnects", text) == []
+  expect lines_with("imbalance", text) == [
+    "295.000ms  imbalance    at a: 6.500ms in, 0.500ms out, until 296.750ms; false difference 775 A, enough to disconnect; needs a slope of 78%",
+  ]
+  expect lines_with("at a:", plain_timeline(long, play(long)))[0].ends_with("needs a slope of 91%")
+}

@@ -156,3 +156,13 @@ test "a joined imbalance isn't called restrained if a milder part of it disconne
     "0.750ms  imbalance    at a: 0.900ms to 4.500ms in, 0.500ms out, until 297.750ms; false difference 690 A, {ending}",
   ]
 }
+
+test "a joined imbalance doesn't show that part of it was unknown" {
+  events = "at 50ms delay main b a 700us\nat 100ms reroute b backup\nat 130ms reroute b main"
+  link = link_of(script_with(events))
+  expect lines_with("imbalance", brief_timeline(link, play(link, [infeed(100ms, 60ms, 4000)]))) == [
+    "50.000ms  imbalance    at a: 0.700ms to 6.500ms in, 0.500ms out, until 299.500ms; false difference 31 A",
+    "50.750ms  imbalance    at b: 0.500ms in, 0.700ms to 6.500ms out, until 299.750ms; false difference 32 A",
+  ]
+  expect lines_with("at a:", brief_timeline(link, play(link)))[0].contains("false difference 908 A")
+}

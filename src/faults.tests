@@ -1,4 +1,6 @@
-import ./fixtures { healthy, link_with, with_fault, with_open }
+import ./fixtures { healthy, link_of, link_with, script_with, with_fault, with_open }
+import ./playing { infeed, play }
+import ./reading { disconnections_in, plain_timeline }
 
 fn usual_terms() -> Terms { link_with("").terms }
 
@@ -46,4 +48,25 @@ test "each of two faults is missed by itself" {
 test "a fault isn't called missed if the recording ends before its deadline" {
   expect responses_at_a(with_fault(healthy(1000), 639, 700, 5000)) == [:missed(639)]
   expect responses_at_a(with_fault(healthy(1000), 640, 700, 5000)) == [:undecided]
+}
+
+test "a breaker that's open from a false alarm hasn't missed a fault" {
+  link = link_of(script_with("at 0ms reroute b backup\nat 100ms drop b"))
+  text = plain_timeline(link, play(link, [infeed(105ms, 10ms, 4000)]))
+  expect disconnections_in(text) == ["7.500ms  LINK         a", "8.500ms  LINK         b"]
+  expect text.ends_with("""
+       105.000ms  fault        aligned samples differ by up to 4000 A, until 114.750ms
+    total justified=0 link=2 missed=0 unexplained=0 undecided=0
+
+    """)
+}
+
+test "a fault between two samples doesn't show" {
+  link = link_of(script_with(""))
+  expect plain_timeline(link, play(link, [infeed(105_100us, 60us, 4000)])) == """
+         0.000ms  route        a to b: 1,200 samples by main, delay 0.500ms
+         0.000ms  route        b to a: 1,200 samples by main, delay 0.500ms
+    total justified=0 link=0 missed=0 unexplained=0 undecided=0
+
+    """
 }

@@ -27,9 +27,9 @@ pub type EventTime = Int where 0 <= it <= 200
 pub type FaultStart = Int where 0 <= it < 200
 
 // A healthy line that carries a load with this peak, and whose breakers stay closed.
-pub fn healthy(peak: Amps) -> Recording {
+pub fn healthy(peak: Amps, samples: Size = 800) -> Recording {
   wave = List.filled_by(
-    800,
+    samples,
     number => (F64(peak) * (tau * F64(number) / 80.0).sin()).round().to_int()
       else panic("it's finite"),
   )

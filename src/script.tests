@@ -1,3 +1,7 @@
+import ./fixtures { link_of, script_with }
+import ./playing { play }
+import ./reading { lines_with, plain_timeline }
+
 const ring_lines = "main a 500us b\nbackup a 2ms hill 3ms mill 1.5ms b\n"
 const base = "duration 1s\nthreshold 300\n{ring_lines}"
 
@@ -102,6 +106,13 @@ test "a route has to lead from a to b through new sites" {
     problem: :bad_site,
     ..,
   }
+}
+
+test "a site may be named like a delay" {
+  link = link_of(script_with("at 0ms reroute b backup", backup: "2ms 3ms 1500us"))
+  expect link.ring.a.backup.map(fiber => copy fiber.to) == ["3ms", "b"]
+  expect lines_with("b to a", plain_timeline(link, play(link)))
+    == ["0.000ms  route        b to a: 1,200 samples by backup, delay 3.500ms"]
 }
 
 // A way with that many spans of 1 s.

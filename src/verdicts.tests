@@ -294,3 +294,41 @@ test "a verdict looks back exactly half a cycle before its breaker closed again"
     late,
   ]
 }
+
+test "a breaker that really stops the current clears the link" {
+  link = link_of(script_with("at 100ms reroute b backup"))
+
+  // The link opens a at 106.750ms, and b at 108.500ms.
+  var from = healthy(1000, samples: 1200).from
+  for number in 427..1200 { from.a[number] = Sample { amps: 0, breaker: :open } }
+  for number in 434..1200 { from.b[number] = Sample { amps: 0, breaker: :open } }
+  text = plain_timeline(link, Recording { from })
+  expect lines_with("aligned samples differ", text) == [
+    "106.750ms  fault        aligned samples differ by up to 853 A, until 108.250ms",
+    "106.750ms  JUSTIFIED    a disconnects: aligned samples differed by 853 A at 106.750ms",
+    "108.500ms  JUSTIFIED    b disconnects: aligned samples differed by 522 A at 108.250ms",
+  ]
+  expect lines_with("imbalance", text).map(line => line.ends_with("false difference 0 A"))
+    == [true, true]
+  expect text.contains("total justified=2 link=0 ")
+}
+
+test "one lost sample explains any disconnection for a deadline" {
+  link = link_of(script_with("at 105ms drop b\nat 105250us resume b"))
+  recording = with_open(healthy(1000, samples: 1200), :a, 580, 1199)
+  expect lines_with("disconnects", plain_timeline(link, recording)) == [
+    "145.000ms  LINK         a disconnects: the line was healthy, but the remote sample of 105.000ms was lost",
+  ]
+}
+
+test "with a deadline under half a cycle, a LINK can come from a sample that no imbalance counts" {
+  events = "at 0ms reroute b backup\ndeadline 5ms\nat 90ms drop b\nat 95ms resume b"
+  link = link_of(script_with(events, backup: "900us"))
+  recording = play(link, [infeed(92ms, 2ms, 4000)], outside: [infeed(100ms, 3ms, 10_000)])
+  text = plain_timeline(link, recording)
+  expect lines_with("at a:", text).map(line => line.ends_with("false difference 62 A"))
+    == [true, true]
+  expect lines_with("a disconnects", text) == [
+    "101.000ms  LINK         a disconnects: misaligned samples differed by 690 A at 100.000ms; aligned, they differ by 0 A",
+  ]
+}
