@@ -21,16 +21,20 @@ def exchange(request):
             return reply.result().splitlines()
 
 
-def read_timeline(request, between_reads=lambda: None):
-    """Reads to the end, with the sending side open. Returns the number of lines, and the last."""
+def read_timeline(request, after_read=lambda lines: None):
+    """Reads to the end, with the sending side open. Returns the number of lines, and the last.
+
+    Each read passes the lines that it completes to after_read, so no timeline is held whole.
+    """
     with socket.create_connection(("127.0.0.1", PORT), timeout=300) as connection:
         connection.sendall(request.encode())
-        count, tail = 0, b""
+        count, last, unfinished = 0, None, ""
         while chunk := connection.recv(1 << 16):
-            count += chunk.count(b"\n")
-            tail = (tail + chunk)[-200:]
-            between_reads()
-        return count, tail.decode().splitlines()[-1]
+            *lines, unfinished = (unfinished + chunk.decode()).split("\n")
+            count += len(lines)
+            last = lines[-1] if lines else last
+            after_read(lines)
+        return count, unfinished or last
 
 
 def amps(end, number):

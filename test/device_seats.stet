@@ -1,4 +1,5 @@
-// Checks the built relay over real sockets.
+// Checks over real sockets that the built relay refuses a device that hangs up after a bad sample,
+// and seats just one of a hundred that dial in for one end.
 import exec
 import io
 import net

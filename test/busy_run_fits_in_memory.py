@@ -1,5 +1,5 @@
 #!/usr/bin/env python3
-"""Reads a very busy run's timelines from the built relay, under memory limits."""
+"""The built relay serves a very busy run's timelines within the memory limits that should be enough."""
 import sys
 from concurrent.futures import ThreadPoolExecutor
 

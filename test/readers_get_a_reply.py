@@ -37,7 +37,7 @@ def play(samples):
 
 def read_after(delay, request, pause):
     time.sleep(delay)
-    return read_timeline(request, lambda: time.sleep(pause))
+    return read_timeline(request, lambda _: time.sleep(pause))
 
 
 ring = busiest_ring(SAMPLES)
@@ -67,7 +67,7 @@ for request in REQUESTS:
         play(SAMPLES)
         signals = [relay.terminate]
 
-        def dawdle():
+        def dawdle(_):
             if signals:
                 signals.pop()()
             time.sleep(0.1)
