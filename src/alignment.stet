@@ -1,6 +1,7 @@
 // How unequal delays make a false difference. A device that times the link by echo takes each
 // direction to be half of the round trip. If they're unequal, it's wrong about when a remote sample
 // was taken by half of the imbalance, and compares it with its own current from another instant.
+import ./faults { is_faulty }
 import ./line { End, Recording, Sample }
 import ./link { Link }
 import ./restraint { Restraint, is_enough, reaches, reaches_limit, steeper, through_current_at }
@@ -109,7 +110,7 @@ pub data Imbalance {
 spec fn is_clear(terms: Terms, recording: Recording, time: Int) -> Bool {
   every number in 0..recording.size() {
     if 2 * (number * terms.interval - time).abs() * terms.frequency <= 1_000_000 {
-      recording.aligned_difference(number) < terms.threshold
+      not is_faulty(terms, recording, number)
     }
   }
 }
@@ -140,7 +141,7 @@ spec fn is_enough_to_disconnect(
   opaque
   if not (0 <= number < recording.size() <= link.terms.samples) { return false }
   found = counted(link, recording, receiver, number) else return false
-  due = link.ring.at(receiver.other()).due_at(number * link.terms.interval)
+  due = link.due_at(receiver.other(), number)
   reaches(
     link.terms,
     slope,
@@ -167,14 +168,14 @@ spec fn is_needed(
 }
 
 spec fn has_no_fault(terms: Terms, recording: Recording) -> Bool {
-  every number in 0..recording.size() { recording.aligned_difference(number) < terms.threshold }
+  every number in 0..recording.size() { not is_faulty(terms, recording, number) }
 }
 
 // Whether the receiver compares that sample across unequal delays, and finds its limit reached.
 spec fn trips(link: Link, recording: Recording, receiver: End, number: Int) -> Bool {
   if not (0 <= number < recording.size() <= link.terms.samples) { return false }
   found = compare(link, recording, receiver, number) else return false
-  due = number * link.terms.interval + found.delay
+  due = link.due_at(receiver.other(), number)
   found.delay != found.echo
     and reaches_limit(link.terms, recording.from.at(receiver), due, found.seen)
 }
@@ -320,14 +321,12 @@ proof fn one_more_sample(
 fn faulty_times(terms: Terms, recording: Recording) -> List<Int> {
   claim result.is_sorted()
   claim every number in 0..recording.size() {
-    if recording.aligned_difference(number) >= terms.threshold {
-      result.has(number * terms.interval)
-    }
+    if is_faulty(terms, recording, number) { result.has(number * terms.interval) }
   }
 
   claim every time in result {
     any number in 0..recording.size() {
-      time == number * terms.interval and recording.aligned_difference(number) >= terms.threshold
+      time == number * terms.interval and is_faulty(terms, recording, number)
     }
   }
 
@@ -335,9 +334,7 @@ fn faulty_times(terms: Terms, recording: Recording) -> List<Int> {
   for number in 0..recording.size() {
     invariant times.is_sorted() and every time in times { time < number * terms.interval }
 
-    if recording.aligned_difference(number) >= terms.threshold {
-      times.push(number * terms.interval)
-    }
+    if is_faulty(terms, recording, number) { times.push(number * terms.interval) }
   }
 
   times

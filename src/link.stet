@@ -88,6 +88,11 @@ fn latest_delays(incoming: Lane) -> List<Size?> {
   delays
 }
 
+// When the sender's sample with that number is due, by the script's own fibers.
+pub spec fn Link.due_at(self, sender: End, number: Int) -> Int {
+  @ring.at(sender).due_at(number * @terms.interval)
+}
+
 // The delay of the sample that the sender's one echoes, which is the other half of the round trip.
 // It's none until the sender has heard from the other end.
 pub fn Link.echo(self, sender: End, number: Size) -> Size? {

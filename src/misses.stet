@@ -21,7 +21,7 @@ spec fn is_chance(link: Link, recording: Recording, first: Int, number: Int) -> 
 spec fn steps_passed(link: Link, recording: Recording, end: End, first: Int, number: Int) -> Int {
   if not (0 <= number < recording.size() <= link.terms.samples) { return 0 }
   (terms, own) = (link.terms, recording.from.at(end))
-  due = link.ring.at(end.other()).due_at(number * terms.interval)
+  due = link.due_at(end.other(), number)
   if not reaches_limit(terms, own, due, recording.aligned_difference(number)) { return 0 }
   last_chance = first + terms.deadline / terms.interval
   if link.from.at(end.other()).heard_at(number, last_chance) is none { return 1 }

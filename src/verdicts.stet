@@ -1,5 +1,6 @@
 // Decides why each disconnection happened.
 import ./alignment { Comparison, compare }
+import ./faults { is_faulty }
 import ./line { End, Recording, Sample }
 import ./link { Link }
 import ./restraint { Restraint, reaches_limit }
@@ -46,15 +47,10 @@ spec fn looks_back_to(terms: Terms, samples: [Sample], opening: Int) -> Int {
   max(by_deadline, closing * terms.interval - terms.half_cycle())
 }
 
-// When the sender's sample with that number is due, by the script's own fibers.
-spec fn due_at(link: Link, sender: End, number: Int) -> Int {
-  link.ring.at(sender).due_at(number * link.terms.interval)
-}
-
 // When the two samples with that number have both left the ring. A lost one leaves when it's due.
 fn settled_at(link: Link, number: Size) -> Int {
   require number < link.terms.samples
-  claim result == max(due_at(link, :a, number), due_at(link, :b, number))
+  claim result == max(link.due_at(:a, number), link.due_at(:b, number))
 
   max(link.from.a.due_at(number), link.from.b.due_at(number))
 }
@@ -64,7 +60,7 @@ fn settled_at(link: Link, number: Size) -> Int {
 // half a cycle after.
 spec fn justifies(link: Link, recording: Recording, end: End, number: Int, opening: Int) -> Bool {
   0 <= number < recording.size() <= link.terms.samples
-    and recording.aligned_difference(number) >= link.terms.threshold
+    and is_faulty(link.terms, recording, number)
     and if number <= opening {
       settled_at(link, number) >= looks_back_to(link.terms, recording.from.at(end), opening)
     } else {
@@ -114,7 +110,7 @@ spec fn misleads(link: Link, recording: Recording, end: End, cause: Cause) -> Bo
       and reaches_limit(
         link.terms,
         recording.from.at(end),
-        due_at(link, end.other(), number),
+        link.due_at(end.other(), number),
         comparison.seen,
       )
     :lost(number) => number < recording.size() <= link.terms.samples
@@ -122,7 +118,7 @@ spec fn misleads(link: Link, recording: Recording, end: End, cause: Cause) -> Bo
       and reaches_limit(
         link.terms,
         recording.from.at(end),
-        due_at(link, end.other(), number),
+        link.due_at(end.other(), number),
         recording.from.at(end)[number].amps.abs(),
       )
   }
@@ -138,7 +134,7 @@ spec fn Cause.number(self) -> Int {
 // whether or not it arrives.
 spec fn misled_at(link: Link, recording: Recording, end: End, number: Int) -> Int? {
   if not (0 <= number < recording.size() <= link.terms.samples) { return none }
-  due = due_at(link, end.other(), number)
+  due = link.due_at(end.other(), number)
   if misleads(link, recording, end, :lost(number)) { return due }
   comparison = try compare(link, recording, end, number)
   if misleads(link, recording, end, :misaligned(number, comparison)) { due } else { none }
@@ -161,7 +157,7 @@ spec fn is_last_to_explain(
 ) -> Bool {
   every number in 0..recording.size() {
     if explains(link, recording, end, number, opening) {
-      (due_at(link, end.other(), number), number) <= (due_at(link, end.other(), named), named)
+      (link.due_at(end.other(), number), number) <= (link.due_at(end.other(), named), named)
     }
   }
 }
@@ -169,8 +165,8 @@ spec fn is_last_to_explain(
 // When the sample that a verdict names left the ring, or misled the device.
 spec fn mattered_until(link: Link, end: End, verdict: Verdict) -> Int? {
   match verdict {
-    :justified(number) => max(due_at(link, :a, number), due_at(link, :b, number))
-    :link(cause) => due_at(link, end.other(), cause.number())
+    :justified(number) => max(link.due_at(:a, number), link.due_at(:b, number))
+    :link(cause) => link.due_at(end.other(), cause.number())
     :unexplained => none
   }
 }
@@ -205,8 +201,8 @@ pub fn disconnections(link: Link, recording: Recording, end: End) -> List<Discon
   // And a broken device is never cleared by a sample that it couldn't yet have received or missed.
   claim every each in result {
     if each.verdict is :link(cause) {
-      recording.aligned_difference(cause.number()) < link.terms.threshold
-        and due_at(link, end.other(), cause.number()) < each.number * link.terms.interval
+      not is_faulty(link.terms, recording, cause.number())
+        and link.due_at(end.other(), cause.number()) < each.number * link.terms.interval
     }
   }
 
@@ -233,28 +229,26 @@ pub fn disconnections(link: Link, recording: Recording, end: End) -> List<Discon
         == if number < step and opens(own, number) { 1 } else { 0 }
     }
 
-    invariant if fault is some(known) {
-      known < step and recording.aligned_difference(known) >= link.terms.threshold
-    }
+    invariant if fault is some(known) { known < step and is_faulty(link.terms, recording, known) }
 
     invariant every number in 0..step {
-      if recording.aligned_difference(number) >= link.terms.threshold {
+      if is_faulty(link.terms, recording, number) {
         fault is some(known) and settled_at(link, number) <= settled_at(link, known)
       }
     }
 
     invariant if coming is some(next) {
-      step <= next < recording.size() and recording.aligned_difference(next) >= link.terms.threshold
+      step <= next < recording.size() and is_faulty(link.terms, recording, next)
     }
 
     invariant every number in step..(coming else recording.size()) {
-      recording.aligned_difference(number) < link.terms.threshold
+      not is_faulty(link.terms, recording, number)
     }
 
     invariant is_latest(clue, link, recording, end, 0, step)
     invariant closed_again == last_closing(own, step)
 
-    if recording.aligned_difference(step) >= link.terms.threshold
+    if is_faulty(link.terms, recording, step)
         and not (fault is some(known) and settled_at(link, known) > settled_at(link, step)) {
       fault = step
     }
@@ -300,7 +294,7 @@ fn earliest_time(terms: Terms, opening: Size, closed_again: Size?) -> Int {
 
 fn first_fault_from(link: Link, recording: Recording, from: Size) -> Size? {
   for number in from..recording.size() {
-    if recording.aligned_difference(number) >= link.terms.threshold { return number }
+    if is_faulty(link.terms, recording, number) { return number }
   }
 
   none
