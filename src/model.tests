@@ -446,7 +446,7 @@ test "deliveries and every kind of line on the timeline agree with a slow model"
   plain = timeline.build(link, recording)
   var causes = List<Entry>(), outcomes = List<(Int, End, Text)>()
   for entry in plain {
-    if entry.event is :disconnection(end, :link(:lost(named) | :misaligned(named, _))) {
+    if entry.event is :disconnection(end, :link(named, _)) {
       outcomes.push((entry.number, end, "LINK for sample {named}"))
     } else if entry.event is :missed(end, reason) {
       outcomes.push((entry.number, end, "MISSED for {reason}"))

@@ -196,7 +196,7 @@ pub table Event.label(self) -> Str {
   :imbalance(_, _)                 => "imbalance"
   :fault(_)                        => "fault"
   :disconnection(_, :justified(_)) => "JUSTIFIED"
-  :disconnection(_, :link(_))      => "LINK"
+  :disconnection(_, :link(_, _))   => "LINK"
   :disconnection(_, :unexplained)  => "UNEXPLAINED"
   :missed(_, _)                    => "MISSED"
   :undecided(_)                    => "UNDECIDED"
@@ -270,11 +270,11 @@ fn describe_samples(from: End, count: Size) -> Text {
 fn describe_verdict(link: Link, recording: Recording, verdict: Verdict) -> Text {
   match verdict {
     :justified(number) => "aligned samples differed by {recording.aligned_difference(number)} A at {taken_at(link, number)}"
-    :link(:misaligned(number, comparison)) => {
+    :link(number, :misaligned(comparison)) => {
       truth = "aligned, they differ by {recording.aligned_difference(number)} A"
       "misaligned samples differed by {comparison.seen} A at {taken_at(link, number)}; {truth}"
     }
-    :link(:lost(number)) =>
+    :link(number, :lost) =>
       "the line was healthy, but the remote sample of {taken_at(link, number)} was lost"
     :unexplained => "neither the line nor the link gave it a reason"
   }

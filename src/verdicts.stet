@@ -6,11 +6,12 @@ import ./link { Link }
 import ./restraint { Restraint, reaches_limit }
 import ./terms { Terms }
 
-// How the link could have misled a device about the remote sample with that number.
-pub type Cause = misaligned(number: Size, comparison: Comparison) | lost(number: Size)
+// How the link could have misled a device about a remote sample.
+pub type Cause = misaligned(Comparison) | lost
 
-// A justified disconnection names a sample whose aligned difference reached the threshold.
-pub type Verdict = justified(number: Size) | link(Cause) | unexplained
+// A justified disconnection names a faulty sample, and one that's blamed on the link names the
+// remote sample that misled the device.
+pub type Verdict = justified(number: Size) | link(number: Size, cause: Cause) | unexplained
 
 pub data Disconnection { number: Size, verdict: Verdict }
 
@@ -80,9 +81,9 @@ pub spec fn is_sound(
     // A sample from after the opening is only named if it's the first that counts.
     :justified(number) => justifies(link, recording, end, number, opening)
       and (number <= opening or none_justifies(link, recording, end, opening, number))
-    :link(cause) => misleads(link, recording, end, cause)
-      and explains(link, recording, end, cause.number(), opening)
-      and is_last_to_explain(link, recording, end, cause.number(), opening)
+    :link(number, cause) => misleads(link, recording, end, number, cause)
+      and explains(link, recording, end, number, opening)
+      and is_last_to_explain(link, recording, end, number, opening)
       and none_justifies(link, recording, end, opening, recording.size())
     :unexplained => none_justifies(link, recording, end, opening, recording.size())
       and every number in 0..recording.size() {
@@ -102,31 +103,15 @@ spec fn none_justifies(
 }
 
 // A lost sample misleads a device that reads the gap as no current.
-spec fn misleads(link: Link, recording: Recording, end: End, cause: Cause) -> Bool {
+spec fn misleads(link: Link, recording: Recording, end: End, number: Int, cause: Cause) -> Bool {
+  if not (0 <= number < recording.size() <= link.terms.samples) { return false }
+  (own, due) = (recording.from.at(end), link.due_at(end.other(), number))
   match cause {
-    :misaligned(number, comparison) => number < recording.size() <= link.terms.samples
-      and compare(link, recording, end, number) == comparison
+    :misaligned(comparison) => compare(link, recording, end, number) == comparison
       and comparison.delay != comparison.echo
-      and reaches_limit(
-        link.terms,
-        recording.from.at(end),
-        link.due_at(end.other(), number),
-        comparison.seen,
-      )
-    :lost(number) => number < recording.size() <= link.terms.samples
-      and link.from.at(end.other()).fates[number] is not :arrives(_, _)
-      and reaches_limit(
-        link.terms,
-        recording.from.at(end),
-        link.due_at(end.other(), number),
-        recording.from.at(end)[number].amps.abs(),
-      )
-  }
-}
-
-spec fn Cause.number(self) -> Int {
-  match self {
-    :misaligned(number, _) | :lost(number) => number
+      and reaches_limit(link.terms, own, due, comparison.seen)
+    :lost => link.from.at(end.other()).fates[number] is not :arrives(_, _)
+      and reaches_limit(link.terms, own, due, own[number].amps.abs())
   }
 }
 
@@ -135,9 +120,9 @@ spec fn Cause.number(self) -> Int {
 spec fn misled_at(link: Link, recording: Recording, end: End, number: Int) -> Int? {
   if not (0 <= number < recording.size() <= link.terms.samples) { return none }
   due = link.due_at(end.other(), number)
-  if misleads(link, recording, end, :lost(number)) { return due }
+  if misleads(link, recording, end, number, :lost) { return due }
   comparison = try compare(link, recording, end, number)
-  if misleads(link, recording, end, :misaligned(number, comparison)) { due } else { none }
+  if misleads(link, recording, end, number, :misaligned(comparison)) { due } else { none }
 }
 
 // Whether that sample misled the device before it opened, as far back as the verdict looks.
@@ -166,7 +151,7 @@ spec fn is_last_to_explain(
 spec fn mattered_until(link: Link, end: End, verdict: Verdict) -> Int? {
   match verdict {
     :justified(number) => max(link.due_at(:a, number), link.due_at(:b, number))
-    :link(cause) => link.due_at(end.other(), cause.number())
+    :link(number, _) => link.due_at(end.other(), number)
     :unexplained => none
   }
 }
@@ -187,7 +172,7 @@ pub fn disconnections(link: Link, recording: Recording, end: End) -> List<Discon
   // as far back as the verdict looks to half a cycle after the disconnection.
   claim every each in result {
     every number in 0..recording.size() {
-      if each.verdict is :link(_)
+      if each.verdict is :link(_, _)
           and number * link.terms.interval >= looks_back_to(link.terms, own, each.number)
           and 2 * (number - each.number) * link.terms.interval * link.terms.frequency <= 1_000_000 {
         -link.terms.threshold
@@ -200,9 +185,9 @@ pub fn disconnections(link: Link, recording: Recording, end: End) -> List<Discon
   // Nor is the link blamed for a sample that showed a real fault, however long it was on the ring.
   // And a broken device is never cleared by a sample that it couldn't yet have received or missed.
   claim every each in result {
-    if each.verdict is :link(cause) {
-      not is_faulty(link.terms, recording, cause.number())
-        and link.due_at(end.other(), cause.number()) < each.number * link.terms.interval
+    if each.verdict is :link(named, _) {
+      not is_faulty(link.terms, recording, named)
+        and link.due_at(end.other(), named) < each.number * link.terms.interval
     }
   }
 
@@ -264,7 +249,7 @@ pub fn disconnections(link: Link, recording: Recording, end: End) -> List<Discon
         // Misaligned samples can show a fault before the aligned ones reach the threshold.
         :justified(next)
       } else if clue is some(known) and known.time >= since {
-        :link(known.cause)
+        :link(known.number, known.cause)
       } else {
         :unexplained
       }
@@ -300,6 +285,7 @@ fn first_fault_from(link: Link, recording: Recording, from: Size) -> Size? {
   none
 }
 
+// The remote sample with that number misled the device at that time.
 data Clue { time: Int, number: Size, cause: Cause }
 
 // Whether the clue is the last thing that misled the device in the steps from `from` up to `until`.
@@ -314,13 +300,13 @@ spec fn is_latest(
 ) -> Bool {
   (start, stop) = (from * link.terms.interval, until * link.terms.interval)
   (if clue is some(known) {
-    misleads(link, recording, end, known.cause)
-      and misled_at(link, recording, end, known.cause.number()) == known.time
+    misleads(link, recording, end, known.number, known.cause)
+      and misled_at(link, recording, end, known.number) == known.time
       and start <= known.time < stop
   })
     and every number in 0..recording.size() {
       if misled_at(link, recording, end, number) is some(time) and start <= time < stop {
-        clue is some(known) and (time, number) <= (known.time, known.cause.number())
+        clue is some(known) and (time, number) <= (known.time, known.number)
       }
     }
 }
@@ -349,8 +335,7 @@ fn latest_clue(
 
   clues = due.filter_map(number => clue_from(link, recording, end, restraint, number))
   prove every clue in clues {
-    clue.cause.number() == clue.number
-      and misleads(link, recording, end, clue.cause)
+    misleads(link, recording, end, clue.number, clue.cause)
       and misled_at(link, recording, end, clue.number) == clue.time
       and step * link.terms.interval <= clue.time < (step + 1) * link.terms.interval
   }
@@ -363,7 +348,7 @@ fn latest_clue(
 
   latest = clues.max_by(clue => (clue.time, clue.number))
   prove every clue in clues {
-    latest is some(known) and (clue.time, clue.number) <= (known.time, known.cause.number())
+    latest is some(known) and (clue.time, clue.number) <= (known.time, known.number)
   }
 
   prove if latest is some(known) { clues.has(known) }
@@ -382,19 +367,17 @@ fn clue_from(
   proved require restraint.follows(link.terms, recording.from.at(end))
   claim result?.time == misled_at(link, recording, end, number)
   claim if result is some(clue) {
-    clue.number == number
-      and clue.cause.number() == number
-      and misleads(link, recording, end, clue.cause)
+    clue.number == number and misleads(link, recording, end, number, clue.cause)
   }
 
   incoming = link.from.at(end.other())
   time = incoming.due_at(number)
   if incoming.fates[number] is not :arrives(_, _) {
     if recording.from.at(end)[number].amps.abs() < restraint.limit(time) { return none }
-    return Clue { time, number, cause: :lost(number) }
+    return Clue { time, number, cause: :lost }
   }
 
   comparison = try compare(link, recording, end, number)
   if comparison.delay == comparison.echo or comparison.seen < restraint.limit(time) { return none }
-  Clue { time, number, cause: :misaligned(number, comparison) }
+  Clue { time, number, cause: :misaligned(comparison) }
 }

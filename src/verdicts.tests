@@ -17,7 +17,7 @@ const unbalanced = "at 0ms reroute b backup"
 
 test "the link is blamed when its imbalance reaches the threshold on a healthy line" {
   expect verdict(unbalanced, healthy(1000), 400)
-    is :link(:misaligned(_, Comparison { delay: 6500, echo: 500, .. }))
+    is :link(_, :misaligned(Comparison { delay: 6500, echo: 500, .. }))
   expect verdict(unbalanced, healthy(300), 400) == :unexplained
   expect verdict("", healthy(1000), 400) == :unexplained
 }
@@ -28,7 +28,7 @@ test "a real fault justifies a disconnection, however bad the link is" {
     with_fault(healthy(1000), 390, 390, each(300, -300)),
     400,
   ) == :justified(390)
-  expect verdict(unbalanced, with_fault(healthy(1000), 390, 390, 299), 400) is :link(_)
+  expect verdict(unbalanced, with_fault(healthy(1000), 390, 390, 299), 400) is :link(_, _)
 }
 
 test "a fault counts from half a cycle before it until the deadline after its samples arrive" {
@@ -61,12 +61,12 @@ test "each disconnection looks ahead to its own next fault" {
 test "an imbalance explains nothing before its samples arrive, or long after it's gone" {
   events = "at 50ms reroute b backup\nat 50.25ms reroute b main"
   expect verdict(events, healthy(1000), 226) == :unexplained
-  expect verdict(events, healthy(1000), each(227, 386)) is :link(:misaligned(200, _))
+  expect verdict(events, healthy(1000), each(227, 386)) is :link(200, :misaligned(_))
   expect verdict(events, healthy(1000), 500) == :unexplained
 }
 
 test "lost samples explain a disconnection if the load reaches the threshold" {
-  expect verdict("at 50ms drop b", healthy(1000), 221) == :link(:lost(218))
+  expect verdict("at 50ms drop b", healthy(1000), 221) == :link(218, :lost)
   expect verdict("at 50ms drop b", healthy(299), 221) == :unexplained
   expect verdict("at 50ms drop a", healthy(1000), 221) == :unexplained
 }
@@ -78,7 +78,7 @@ test "a lost sample counts from when it's due, however far it got" {
     at 25.25ms reroute b main
     at 0ms cut backup hill a
     """
-  expect verdict(events, healthy(1000), each(127, 286)) == :link(:lost(100))
+  expect verdict(events, healthy(1000), each(127, 286)) == :link(100, :lost)
   expect verdict(events, healthy(1000), each(101, 126, 287)) == :unexplained
 
   // If it's faulty, it's on the ring until then, though a's sample of that instant takes 500 us.
@@ -90,12 +90,12 @@ test "a lost sample counts from when it's due, however far it got" {
 test "a lost sample doesn't explain an opening after the breaker has long since closed again" {
   // Sample 100 is due when sample 102 is taken, and half a cycle is 40 samples.
   link = link_with("at 25ms drop b\nat 25.25ms resume b")
-  (closed_at, second) = each((142, Verdict.link(:lost(100))), (143, Verdict.unexplained))
+  (closed_at, second) = each((142, Verdict.link(100, :lost)), (143, Verdict.unexplained))
   recording = with_open(with_open(healthy(1000), :a, 103, closed_at - 1), :a, 200, 799)
 
   // The other breaker has no part in it.
   expect disconnections(link, with_open(recording, :b, 103, 190), :a).map(each => each.verdict)
-    == [:link(:lost(100)), second]
+    == [:link(100, :lost), second]
 }
 
 test "each opening is a disconnection, even at the first sample" {
