@@ -23,6 +23,13 @@ pub fn opens(samples: [Sample], number: Size) -> Bool {
   samples[number].breaker is :open and (number == 0 or samples[number - 1].breaker is :closed)
 }
 
+fn closes(samples: [Sample], number: Size) -> Bool {
+  require number < samples.size
+  claim result == closes_again(samples, number)
+
+  samples[number].breaker is :closed and number > 0 and samples[number - 1].breaker is :open
+}
+
 spec fn closes_again(samples: [Sample], number: Int) -> Bool {
   0 < number < samples.size
     and samples[number - 1].breaker is :open
@@ -156,6 +163,16 @@ spec fn mattered_until(link: Link, end: End, verdict: Verdict) -> Int? {
   }
 }
 
+// Whether the sample that a verdict names still mattered half a cycle before each time that the
+// breaker had closed again.
+spec fn is_recent(link: Link, own: [Sample], end: End, opening: Int, verdict: Verdict) -> Bool {
+  every closing in 0..opening {
+    if closes_again(own, closing) and mattered_until(link, end, verdict) is some(time) {
+      2 * (closing * link.terms.interval - time) * link.terms.frequency <= 1_000_000
+    }
+  }
+}
+
 pub fn disconnections(link: Link, recording: Recording, end: End) -> List<Disconnection> {
   require recording.size() <= link.terms.samples
   spec own = recording.from.at(end)
@@ -191,82 +208,139 @@ pub fn disconnections(link: Link, recording: Recording, end: End) -> List<Discon
     }
   }
 
-  // Nothing that's over and done with excuses a disconnection: the sample that a verdict names
-  // still mattered half a cycle before each time that the breaker had closed again.
-  claim every each in result {
-    every closing in 0..each.number {
-      if closes_again(own, closing) and mattered_until(link, end, each.verdict) is some(time) {
-        2 * (closing * link.terms.interval - time) * link.terms.frequency <= 1_000_000
-      }
-    }
-  }
+  // Nothing that's over and done with excuses a disconnection.
+  claim every each in result { is_recent(link, own, end, each.number, each.verdict) }
 
   samples = recording.from.at(end)
   restraint = Restraint.of(link.terms, samples)
   var found = List<Disconnection>()
-  var fault: Size? = none  // Of the faulty samples so far, the one that settles last.
-  var coming = first_fault_from(link, recording, 0)  // The first that's still to come.
-  var clue: Clue? = none
-  var closed_again: Size? = none  // The last sample at which the breaker did.
+  var evidence = Evidence { next_fault: first_fault_from(link, recording, 0) }
   for step in 0..recording.size() {
+    invariant evidence.covers(link, recording, end, step)
     invariant every number: Size {
       found.count(each => each.number == number)
         == if number < step and opens(own, number) { 1 } else { 0 }
     }
 
-    invariant if fault is some(known) { known < step and is_faulty(link.terms, recording, known) }
+    evidence.take_in(link, recording, end, restraint, step)
+    if opens(samples, step) {
+      verdict = evidence.verdict(link, recording, end, step)
+      proof sound_is_recent(link, recording, end, step, verdict)
+      found.push(Disconnection { number: step, verdict })
+    }
+  }
 
-    invariant every number in 0..step {
+  found
+}
+
+proof fn sound_is_recent(
+  link: Link,
+  recording: Recording,
+  end: End,
+  opening: Int,
+  verdict: Verdict,
+) {
+  spec own = recording.from.at(end)
+
+  require is_sound(link, recording, end, opening, verdict)
+
+  claim is_recent(link, own, end, opening, verdict)
+
+  prove if mattered_until(link, end, verdict) is some(time) {
+    time >= looks_back_to(link.terms, own, opening)
+  }
+
+  prove every closing in 0..opening {
+    if closes_again(own, closing) {
+      closing * link.terms.interval - looks_back_to(link.terms, own, opening)
+        <= link.terms.half_cycle()
+    }
+  }
+}
+
+// All that a verdict goes by, if the breaker opens at the latest sample that's been taken in.
+data Evidence {
+  past_fault: Size? = none,    // of the faulty samples so far, the one that settles last
+  next_fault: Size?,           // the first faulty sample that's still to come
+  clue: Clue? = none,          // the last thing to mislead the device before the latest sample
+  closed_again: Size? = none,  // the last sample at which the breaker closed again
+}
+
+// Whether it has taken in just the first `count` samples.
+spec fn Evidence.covers(self, link: Link, recording: Recording, end: End, count: Int) -> Bool {
+  settles_last(@past_fault, link, recording, count)
+    and is_first_fault(@next_fault, link.terms, recording, count)
+    and is_latest(@clue, link, recording, end, 0, count - 1)
+    and @closed_again == last_closing(recording.from.at(end), count)
+}
+
+// Whether that's the faulty sample that settles last, of those before `until`.
+spec fn settles_last(fault: Size?, link: Link, recording: Recording, until: Int) -> Bool {
+  until <= recording.size() <= link.terms.samples
+    and (if fault is some(known) { known < until and is_faulty(link.terms, recording, known) })
+    and every number in 0..until {
       if is_faulty(link.terms, recording, number) {
         fault is some(known) and settled_at(link, number) <= settled_at(link, known)
       }
     }
+}
 
-    invariant if coming is some(next) {
-      step <= next < recording.size() and is_faulty(link.terms, recording, next)
+// Whether that's the first faulty sample from `from` on.
+spec fn is_first_fault(fault: Size?, terms: Terms, recording: Recording, from: Int) -> Bool {
+  from >= 0
+    and (if fault is some(next) {
+      from <= next < recording.size() and is_faulty(terms, recording, next)
+    })
+    and every number in from..(fault else recording.size()) {
+      not is_faulty(terms, recording, number)
     }
+}
 
-    invariant every number in step..(coming else recording.size()) {
-      not is_faulty(link.terms, recording, number)
+fn Evidence.take_in(
+  edit self,
+  link: Link,
+  recording: Recording,
+  end: End,
+  restraint: Restraint,
+  number: Size,
+) {
+  require number < recording.size() <= link.terms.samples
+  proved require restraint.follows(link.terms, recording.from.at(end))
+  proved require @covers(link, recording, end, number)
+  claim @covers(link, recording, end, number + 1)
+
+  if @next_fault == number {
+    @next_fault = first_fault_from(link, recording, number + 1)
+    if not (@past_fault is some(known) and settled_at(link, known) > settled_at(link, number)) {
+      @past_fault = number
     }
-
-    invariant is_latest(clue, link, recording, end, 0, step)
-    invariant closed_again == last_closing(own, step)
-
-    if is_faulty(link.terms, recording, step)
-        and not (fault is some(known) and settled_at(link, known) > settled_at(link, step)) {
-      fault = step
-    }
-
-    if coming == step { coming = first_fault_from(link, recording, step + 1) }
-
-    if opens(samples, step) {
-      since = earliest_time(link.terms, step, closed_again)
-      prove since == looks_back_to(link.terms, own, step)
-      verdict: Verdict = if fault is some(known) and settled_at(link, known) >= since {
-        :justified(known)
-      } else if coming is some(next) and next - step <= link.terms.half_cycle_steps() {
-        // Misaligned samples can show a fault before the aligned ones reach the threshold.
-        :justified(next)
-      } else if clue is some(known) and known.time >= since {
-        :link(known.number, known.cause)
-      } else {
-        :unexplained
-      }
-
-      prove is_sound(link, recording, end, step, verdict)
-      found.push(Disconnection { number: step, verdict })
-    }
-
-    if step > 0 and samples[step - 1].breaker is :open and samples[step].breaker is :closed {
-      closed_again = step
-    }
-
-    // A breaker is reported at the start of its step, so this only counts for later ones.
-    clue = latest_clue(link, recording, end, restraint, step) else clue
   }
 
-  found
+  // A breaker is reported at the start of its step, so the latest clue is from the step before.
+  if number > 0 {
+    @clue = latest_clue(link, recording, end, restraint, number - 1) else @clue
+  }
+
+  if closes(recording.from.at(end), number) { @closed_again = number }
+}
+
+fn Evidence.verdict(self, link: Link, recording: Recording, end: End, opening: Size) -> Verdict {
+  require opening < recording.size() <= link.terms.samples
+  proved require opens(recording.from.at(end), opening)
+  proved require @covers(link, recording, end, opening + 1)
+  claim is_sound(link, recording, end, opening, result)
+
+  since = earliest_time(link.terms, opening, @closed_again)
+  prove since == looks_back_to(link.terms, recording.from.at(end), opening)
+  if @past_fault is some(fault) and settled_at(link, fault) >= since { return :justified(fault) }
+
+  // Misaligned samples can show a fault before the aligned ones reach the threshold.
+  if @next_fault is some(fault) and fault - opening <= link.terms.half_cycle_steps() {
+    return :justified(fault)
+  }
+
+  if @clue is some(clue) and clue.time >= since { return :link(clue.number, clue.cause) }
+  :unexplained
 }
 
 // How far a verdict looks back. What's over half a cycle old when the breaker closes again is done
@@ -278,6 +352,8 @@ fn earliest_time(terms: Terms, opening: Size, closed_again: Size?) -> Int {
 }
 
 fn first_fault_from(link: Link, recording: Recording, from: Size) -> Size? {
+  claim is_first_fault(result, link.terms, recording, from)
+
   for number in from..recording.size() {
     if is_faulty(link.terms, recording, number) { return number }
   }
