@@ -93,18 +93,28 @@ pub fn compare(link: Link, recording: Recording, receiver: End, number: Size) ->
   }
 }
 
-// A stretch of remote samples that share the same unequal delays. Its false difference is the
-// largest of those that aren't near a fault, or none if they all are. `needed_slope` is the least
-// that keeps what the device sees in each of those below its own limit, or none if no slope does.
-// So it's 0 exactly when that never reaches the threshold.
-pub data Imbalance {
-  first: Size,
-  last: Size,
-  delay: Size,
-  echo: Size,
-  false_difference: Size?,
-  needed_slope: Slope?,
+// How bad some misaligned remote samples are, up to the one numbered `last`. The false difference
+// is the largest of those that aren't near a fault, or none if they all are. `needed_slope` is the
+// least that keeps what the device sees in each of those below its own limit, or none if no slope
+// does.
+pub data Measure { last: Size, false_difference: Size?, needed_slope: Slope? }
+
+// Takes in later samples. The largest false difference and the steepest slope may be from different
+// ones.
+pub fn Measure.extend(edit self, later: Measure) {
+  @last = later.last
+  @needed_slope = steeper(@needed_slope, later.needed_slope)
+  if later.false_difference is some(amps) {
+    @false_difference = max(@false_difference else 0, amps)
+  }
 }
+
+// Whether the device sees the threshold in any of those samples. With a slope of 0 its limit is
+// just the threshold, so that slope is enough exactly when it doesn't.
+pub fn Measure.reaches_threshold(self) -> Bool { not is_enough(0, @needed_slope) }
+
+// A stretch of remote samples that share the same unequal delays.
+pub data Imbalance { first: Size, delay: Size, echo: Size, measure: Measure }
 
 // Whether no faulty sample was taken within half a cycle of that time, before or after.
 spec fn is_clear(terms: Terms, recording: Recording, time: Int) -> Bool {
@@ -167,6 +177,10 @@ spec fn is_needed(
   }
 }
 
+spec fn has_needed_slope(link: Link, recording: Recording, end: End, stretch: Imbalance) -> Bool {
+  is_needed(link, recording, end, stretch.first, stretch.measure.last, stretch.measure.needed_slope)
+}
+
 spec fn has_no_fault(terms: Terms, recording: Recording) -> Bool {
   every number in 0..recording.size() { not is_faulty(terms, recording, number) }
 }
@@ -186,8 +200,8 @@ spec fn fits(comparison: Comparison?, stretch: Imbalance) -> Bool {
 }
 
 spec fn are_apart(earlier: Imbalance, later: Imbalance) -> Bool {
-  earlier.last < later.first
-    and (earlier.last + 1 < later.first
+  earlier.measure.last < later.first
+    and (earlier.measure.last + 1 < later.first
       or earlier.delay != later.delay
       or earlier.echo != later.echo)
 }
@@ -198,23 +212,23 @@ pub fn imbalances(link: Link, recording: Recording, receiver: End) -> List<Imbal
   // Every sample that's compared across unequal delays is in a stretch.
   claim every number in 0..recording.size() {
     if compare(link, recording, receiver, number) is some(found) and found.delay != found.echo {
-      result.any(stretch => stretch.first <= number <= stretch.last)
+      result.any(stretch => stretch.first <= number <= stretch.measure.last)
     }
   }
 
   // A stretch has no gap and no change of either delay.
   claim every stretch in result {
-    stretch.first <= stretch.last < recording.size()
+    stretch.first <= stretch.measure.last < recording.size()
       and stretch.delay != stretch.echo
-      and every number in stretch.first..=stretch.last {
+      and every number in stretch.first..=stretch.measure.last {
         fits(compare(link, recording, receiver, number), stretch)
       }
   }
 
   // The harm of too high a figure: a good route is rejected. So it comes from a sample that counts.
   claim every stretch in result {
-    if stretch.false_difference is some(largest) {
-      any number in stretch.first..=stretch.last {
+    if stretch.measure.false_difference is some(largest) {
+      any number in stretch.first..=stretch.measure.last {
         counted(link, recording, receiver, number)?.false_difference == largest
       }
     }
@@ -223,26 +237,24 @@ pub fn imbalances(link: Link, recording: Recording, receiver: End) -> List<Imbal
   // The harm of too low a figure, or none: a bad route is accepted. So no sample that counts has a
   // larger one.
   claim every stretch in result {
-    every number in stretch.first..=stretch.last {
+    every number in stretch.first..=stretch.measure.last {
       if counted(link, recording, receiver, number) is some(found) {
-        stretch.false_difference is some(largest) and found.false_difference <= largest
+        stretch.measure.false_difference is some(largest) and found.false_difference <= largest
       }
     }
   }
 
   // The harm of too low a slope is a false alarm, and of too high a one, a fault that's missed for
   // nothing. So the needed slope and all above it restrain every sample, and no lower one does.
-  claim every stretch in result {
-    is_needed(link, recording, receiver, stretch.first, stretch.last, stretch.needed_slope)
-  }
+  claim every stretch in result { has_needed_slope(link, recording, receiver, stretch) }
 
   // The harm, from the device's side: on a line with no fault, nothing that unequal delays can open
   // it on is in a stretch that the script's slope is enough for.
   claim every number in 0..recording.size() {
     if has_no_fault(link.terms, recording) and trips(link, recording, receiver, number) {
       result.any(stretch => {
-        stretch.first <= number <= stretch.last
-          and not is_enough(link.terms.slope, stretch.needed_slope)
+        stretch.first <= number <= stretch.measure.last
+          and not is_enough(link.terms.slope, stretch.measure.needed_slope)
       })
     }
   }
@@ -255,16 +267,14 @@ pub fn imbalances(link: Link, recording: Recording, receiver: End) -> List<Imbal
   var found = List<Imbalance>()
   for number in 0..recording.size() {
     // The claims hold of the samples so far.
-    invariant every stretch in found { stretch.first <= stretch.last < number }
+    invariant every stretch in found { stretch.first <= stretch.measure.last < number }
     invariant every earlier in 0..number {
       if compare(link, recording, receiver, earlier) is some(each) and each.delay != each.echo {
-        found.any(stretch => stretch.first <= earlier <= stretch.last)
+        found.any(stretch => stretch.first <= earlier <= stretch.measure.last)
       }
     }
 
-    invariant every stretch in found {
-      is_needed(link, recording, receiver, stretch.first, stretch.last, stretch.needed_slope)
-    }
+    invariant every stretch in found { has_needed_slope(link, recording, receiver, stretch) }
 
     Comparison { delay, echo, seen, false_difference } =
       compare(link, recording, receiver, number) else continue
@@ -272,30 +282,24 @@ pub fn imbalances(link: Link, recording: Recording, receiver: End) -> List<Imbal
     taken = number * link.terms.interval
     is_left_out = is_near(link.terms, faulty, taken)
       or is_near(link.terms, faulty, assumed_time(taken + delay, delay + echo))
-    amps: Size? = if is_left_out { none } else { false_difference }
-    prove amps == counted(link, recording, receiver, number)?.false_difference
-    needed_slope: Slope? = if is_left_out { 0 } else { restraint.needed_slope(taken + delay, seen) }
-
-    prove is_needed(link, recording, receiver, number, number, needed_slope)
-    if edit found.last() is some(open)
-        and (open.last + 1, open.delay, open.echo) == (number, delay, echo) {
-      proof one_more_sample(
-        link, recording, receiver, open.first, number, open.needed_slope, needed_slope,
-      )
-      open.last = number
-      open.needed_slope = steeper(open.needed_slope, needed_slope)
-      if not is_left_out {
-        open.false_difference = max(open.false_difference else 0, false_difference)
-      }
+    measure = if is_left_out {
+      Measure { last: number, false_difference: none, needed_slope: 0 }
     } else {
-      found.push(Imbalance {
-        first: number,
-        last: number,
-        delay,
-        echo,
-        false_difference: amps,
-        needed_slope,
-      })
+      needed_slope = restraint.needed_slope(taken + delay, seen)
+      Measure { last: number, false_difference, needed_slope }
+    }
+
+    prove measure.false_difference == counted(link, recording, receiver, number)?.false_difference
+    prove is_needed(link, recording, receiver, number, number, measure.needed_slope)
+    if edit found.last() is some(open)
+        and (open.measure.last + 1, open.delay, open.echo) == (number, delay, echo) {
+      proof one_more_sample(
+        link, recording, receiver, open.first, number, open.measure.needed_slope,
+        measure.needed_slope,
+      )
+      open.measure.extend(measure)
+    } else {
+      found.push(Imbalance { first: number, delay, echo, measure })
     }
   }
 

@@ -23,7 +23,7 @@ test "the false difference is the textbook's 2 I sin(pi f imbalance / 2)" {
   expect (found.delay - found.echo).abs() == imbalance
 
   // Sampling 80 times a cycle can miss the crest, and interpolation cuts it, by 0.08% each.
-  measured = found.false_difference else panic("there's no fault")
+  measured = found.measure.false_difference else panic("there's no fault")
   expect (F64(measured) - expected).abs() <= 0.002 * expected + 2.0
 }
 
@@ -39,24 +39,22 @@ test "rerouting both directions at once is unbalanced until the echo catches up"
   expect imbalances(link, healthy(1000), each(End.all)) == [
     Imbalance {
       first: 400,
-      last: 426,
       delay: 6500,
       echo: 500,
-      false_difference: 809,
-      needed_slope: 81,
+      measure: Measure { last: 426, false_difference: 809, needed_slope: 81 },
     },
   ]
 }
 
 test "a lost sample ends an imbalance, though the delays after it are the same" {
   link = link_with("at 0ms delay main b a 700us\nat 50ms drop b\nat 50.25ms resume b")
-  expect imbalances(link, healthy(1000), :a).map(each => (each.first, each.last))
+  expect imbalances(link, healthy(1000), :a).map(each => (each.first, each.measure.last))
     == [(3, 199), (201, 798)]
 }
 
 test "a change in the outgoing delay alone ends an imbalance" {
   link = link_with("at 0ms reroute b backup\nat 50ms delay main a b 1ms")
-  expect imbalances(link, healthy(1000), :a).map(each => (each.first, each.last, each.echo))
+  expect imbalances(link, healthy(1000), :a).map(each => (each.first, each.measure.last, each.echo))
     == [(3, 204, 500), (205, 788, 1000)]
 }
 
@@ -65,19 +63,15 @@ test "each imbalance is measured by itself" {
   expect imbalances(link, healthy(1000), :a) == [
     Imbalance {
       first: 200,
-      last: 399,
       delay: 700,
       echo: 500,
-      false_difference: 31,
-      needed_slope: 0,
+      measure: Measure { last: 399, false_difference: 31, needed_slope: 0 },
     },
     Imbalance {
       first: 400,
-      last: 599,
       delay: 6500,
       echo: 500,
-      false_difference: 908,
-      needed_slope: 91,
+      measure: Measure { last: 599, false_difference: 908, needed_slope: 91 },
     },
   ]
 }
@@ -103,14 +97,11 @@ test "a real fault never moves an imbalance, or makes it look worse than on the 
   (before, after) = (imbalances(link, healthy(load), end), imbalances(link, recording, end))
   expect after.size == before.size
   for index, found in after {
-    expect found == Imbalance {
-      ..before[index],
-      false_difference: found.false_difference,
-      needed_slope: found.needed_slope,
-    }
+    expect found == Imbalance { ..before[index], measure: found.measure }
+    expect found.measure.last == before[index].measure.last
 
-    if found.false_difference is some(amps) {
-      expect before[index].false_difference is some(on_healthy) and amps <= on_healthy
+    if found.measure.false_difference is some(amps) {
+      expect before[index].measure.false_difference is some(on_healthy) and amps <= on_healthy
     }
   }
 }
@@ -274,7 +265,7 @@ test "an outside fault that starts or ends away from a zero crossing needs a lar
   (start, length) = each((105ms, 55ms), (100ms, 55ms))
   link = link_with("at 0ms delay main b a 900us")
   recording = play(link, outside: [infeed(start, length, 10_000)])
-  expect imbalances(link, recording, each(End.all)).map(found => found.needed_slope) == [73]
+  expect imbalances(link, recording, each(End.all)).map(found => found.measure.needed_slope) == [73]
 }
 
 test "an imbalance needs more slope at the start of a run, with no earlier current to restrain it" {

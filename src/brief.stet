@@ -1,9 +1,9 @@
 // The brief timeline, which joins the many lines that a jittering delay puts on the plain one.
 // A place is an index into the plain timeline.
-import ./alignment { Imbalance }
+import ./alignment { Imbalance, Measure }
 import ./line { End, Recording }
 import ./link { Link }
-import ./restraint { is_enough, steeper }
+import ./restraint { is_enough }
 import ./ring { Way }
 import ./terms { Slope, Terms }
 import ./timeline { Entry, Event, ms }
@@ -37,7 +37,7 @@ spec fn is_next_in_series(plain: [Entry], earlier: Int, later: Int) -> Bool {
 
 spec fn may_join(terms: Terms, earlier: Entry, later: Entry) -> Bool {
   if earlier.event is :imbalance(_, one) and later.event is :imbalance(_, next) {
-    return (next.first - one.last - 1) * terms.interval * terms.frequency <= 1_000_000
+    return (next.first - one.measure.last - 1) * terms.interval * terms.frequency <= 1_000_000
   }
 
   earlier.event is :samples(_, :arrives(way, _), count)
@@ -120,7 +120,8 @@ fn joins(terms: Terms, earlier: Entry, later: Entry) -> Bool {
     // Any sample between two route lines was lost.
     (:samples(_, :arrives(way, _), count), :samples(_, :arrives(next_way, _), _)) =>
       way == next_way and earlier.number + count == later.number
-    (:imbalance(_, one), :imbalance(_, next)) => next.first - one.last - 1 <= terms.cycle_steps()
+    (:imbalance(_, one), :imbalance(_, next)) =>
+      next.first - one.measure.last - 1 <= terms.cycle_steps()
     else => false
   }
 }
@@ -144,12 +145,11 @@ fn Route.add(edit self, event: Event) {
   }
 }
 
-// `whole` runs to the end of the last imbalance, and has the largest false difference and the
-// steepest needed slope of them all. Those two may come from different ones.
-data JoinedImbalance { at: End, delays: Delays, echoes: Delays, whole: Imbalance }
+data JoinedImbalance { at: End, delays: Delays, echoes: Delays, measure: Measure }
 
 fn JoinedImbalance.new(at: End, first: Imbalance) -> JoinedImbalance {
-  JoinedImbalance { at, delays: Delays(first.delay), echoes: Delays(first.echo), whole: first }
+  Imbalance { delay, echo, measure, .. } = first
+  JoinedImbalance { at, delays: Delays(delay), echoes: Delays(echo), measure }
 }
 
 // Adds the event, if it's one of this device's imbalances.
@@ -157,11 +157,7 @@ fn JoinedImbalance.add(edit self, event: Event) {
   if event is :imbalance(at, next) and at == @at {
     @delays.take_in(next.delay)
     @echoes.take_in(next.echo)
-    @whole.last = next.last
-    @whole.needed_slope = steeper(@whole.needed_slope, next.needed_slope)
-    if next.false_difference is some(amps) {
-      @whole.false_difference = max(@whole.false_difference else 0, amps)
-    }
+    @measure.extend(next.measure)
   }
 }
 
@@ -180,7 +176,7 @@ spec fn Content.covers(self, entry: Entry) -> Bool {
       and joined.at == at
       and joined.delays.has(found.delay)
       and joined.echoes.has(found.echo)
-      and (found.false_difference else -1) <= (joined.whole.false_difference else -1)
+      and (found.measure.false_difference else -1) <= (joined.measure.false_difference else -1)
     else => self is :unchanged(same) and same == entry
   }
 }
@@ -189,7 +185,7 @@ spec fn Content.covers(self, entry: Entry) -> Bool {
 spec fn restrains_all(slope: Slope, plain: [Entry], first: Int, last: Int, end: End) -> Bool {
   every place in max(first, 0)..min(last + 1, plain.size) {
     if plain[place].event is :imbalance(at, found) and at == end {
-      slope >= (found.needed_slope else 101)
+      found.measure.needed_slope is some(needed) and slope >= needed
     }
   }
 }
@@ -208,7 +204,7 @@ fn Line.content(self, plain: [Entry]) -> Content {
   // The slope that it names is the least that restrains all of its lines.
   claim if result is :imbalance(joined) {
     every slope: Slope {
-      is_enough(slope, joined.whole.needed_slope)
+      is_enough(slope, joined.measure.needed_slope)
         == restrains_all(slope, plain, @first, @last, joined.at)
     }
   }
@@ -236,7 +232,7 @@ pub fn Line.text(self, plain: [Entry], link: Link, recording: Recording) -> Text
     :imbalance(joined) => timeline.describe_imbalance(
       link,
       joined.at,
-      joined.whole,
+      joined.measure,
       joined.delays.text(),
       joined.echoes.text(),
     )

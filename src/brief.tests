@@ -54,7 +54,8 @@ test "one lost sample parts two route lines, but only in its own direction" {
 
 // One of a's imbalances, from sample `first` to `last`.
 fn stretch(first: Size, last: Size, false_difference: Size?, needed_slope: Slope?) -> Entry {
-  found = Imbalance { first, last, delay: 900, echo: 500, false_difference, needed_slope }
+  measure = Measure { last, false_difference, needed_slope }
+  found = Imbalance { first, delay: 900, echo: 500, measure }
   Entry { number: first, event: :imbalance(:a, found) }
 }
 

@@ -1,6 +1,6 @@
 // Compares the whole analysis with a slow model, on small random runs. The model is written from
 // README.md, and calls none of the program's rules.
-import ./alignment { Imbalance }
+import ./alignment { Imbalance, Measure }
 import ./faults { Fault }
 import ./fixtures { link_of }
 import ./line { Both, Breaker, End, Recording, Sample }
@@ -279,11 +279,8 @@ const slopes: List<Slope> = List.filled_by(101, percent => Slope(percent))
 fn Model.imbalance(self, end: End, stretch: [Int]) -> Imbalance? {
   (delay, echo) = try @unequal_delays(end, stretch[0])
   counted = stretch.filter(number => not @is_left_out(end, number))
-  Imbalance {
-    first: stretch[0],
+  measure = Measure {
     last: try stretch.last(),
-    delay,
-    echo,
     false_difference: counted.map(number => @shift(end, number)).max(),
     needed_slope: slopes.first_where(
       slope => counted.all(
@@ -291,6 +288,8 @@ fn Model.imbalance(self, end: End, stretch: [Int]) -> Imbalance? {
       )
     ),
   }
+
+  Imbalance { first: stretch[0], delay, echo, measure }
 }
 
 // The timeline's route, loss, imbalance and fault lines.
@@ -465,7 +464,8 @@ test "deliveries and every kind of line on the timeline agree with a slow model"
   // An imbalance has an ending exactly when the device sees the threshold in a sample that counts.
   for entry in plain {
     :imbalance(end, found) = entry.event else continue
-    counted = numbers[found.first..=found.last].filter(number => not model.is_left_out(end, number))
+    counted =
+      numbers[found.first..=found.measure.last].filter(number => not model.is_left_out(end, number))
     expect entry.line(link, recording).contains(" A, ")
       == counted.any(number => model.seen(end, number) is some(amps) and amps >= threshold)
   }

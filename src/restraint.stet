@@ -158,8 +158,9 @@ pub fn Restraint.needed_slope(self, due: Size, difference: Size) -> Slope? {
   if current == 0 { none } else { Slope.of(100 * difference / current + 1) }
 }
 
+// `needed` is none if no slope will do.
 pub fn is_enough(slope: Slope, needed: Slope?) -> Bool {
-  claim result == (slope >= (needed else 101))
+  claim if needed is some(least) { result == (slope >= least) } else { not result }
 
   needed is some(least) and slope >= least
 }

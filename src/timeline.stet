@@ -1,5 +1,5 @@
 // Puts everything that happened in a run in order, and words it for engineers.
-import ./alignment { Imbalance }
+import ./alignment { Imbalance, Measure }
 import ./faults { Fault, is_one_fault, is_rest_of_fault, sat_through }
 import ./line { End, Recording }
 import ./link { Link }
@@ -222,7 +222,8 @@ pub fn totals_line(entries: [Entry]) -> Text {
 fn describe(link: Link, recording: Recording, event: Event) -> Text {
   match event {
     :samples(from, fate, count) => describe_fate(link, from, fate, count)
-    :imbalance(at, found) => describe_imbalance(link, at, found, ms(found.delay), ms(found.echo))
+    :imbalance(at, found) =>
+      describe_imbalance(link, at, found.measure, ms(found.delay), ms(found.echo))
     :fault(fault) =>
       "aligned samples differ by up to {fault.peak} A, until {taken_at(link, fault.last)}"
     :disconnection(at, verdict) => "{at} disconnects: {describe_verdict(link, recording, verdict)}"
@@ -232,14 +233,14 @@ fn describe(link: Link, recording: Recording, event: Event) -> Text {
 }
 
 // The delays come already worded, since a brief line may give a range of them.
-pub fn describe_imbalance(link: Link, at: End, found: Imbalance, delay: Str, echo: Str) -> Text {
-  size = match found.false_difference {
+pub fn describe_imbalance(link: Link, at: End, measure: Measure, delay: Str, echo: Str) -> Text {
+  size = match measure.false_difference {
     none => "unknown, too near a fault"
-    some(amps) if found.needed_slope == 0 => "{amps} A"
-    some(amps) => "{amps} A, {describe_need(link.terms.slope, found.needed_slope)}"
+    some(amps) if not measure.reaches_threshold() => "{amps} A"
+    some(amps) => "{amps} A, {describe_need(link.terms.slope, measure.needed_slope)}"
   }
 
-  "at {at}: {delay} in, {echo} out, until {taken_at(link, found.last)}; false difference {size}"
+  "at {at}: {delay} in, {echo} out, until {taken_at(link, measure.last)}; false difference {size}"
 }
 
 fn describe_need(slope: Slope, needed: Slope?) -> Text {
