@@ -6,7 +6,8 @@ import ./link { Link }
 import ./restraint { is_enough }
 import ./ring { Way }
 import ./terms { Slope, Terms }
-import ./timeline { Entry, Event, ms }
+import ./timeline { Entry, Event }
+import ./wording { ms }
 
 // Lines can only join others of their own series.
 type Series = routes(from: End) | imbalances(at: End)
@@ -227,19 +228,18 @@ fn Line.content(self, plain: [Entry]) -> Content {
 
 pub fn Line.text(self, plain: [Entry], link: Link, recording: Recording) -> Text {
   description = match @content(plain) {
-    :route(route) =>
-      timeline.describe_route(route.from, route.way, route.count, route.delays.text())
-    :imbalance(joined) => timeline.describe_imbalance(
+    :route(route) => wording.describe_route(route.from, route.way, route.count, route.delays.text())
+    :imbalance(joined) => wording.describe_imbalance(
       link,
       joined.at,
       joined.measure,
       joined.delays.text(),
       joined.echoes.text(),
     )
-    :unchanged(entry) => return entry.line(link, recording)
+    :unchanged(entry) => return wording.line_for(link, recording, entry)
   }
 
-  plain[@first].line_saying(link, description)
+  wording.line_saying(link, plain[@first], description)
 }
 
 fn Delays.text(self) -> Text {

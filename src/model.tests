@@ -9,6 +9,7 @@ import ./reading { brief_timeline, plain_timeline }
 import ./ring { Fate, Way }
 import ./terms { Slope }
 import ./timeline { Entry }
+import ./wording
 
 const frequency = 1000
 const samples = 24
@@ -450,7 +451,7 @@ test "deliveries and every kind of line on the timeline agree with a slow model"
     } else if entry.event is :missed(end, reason) {
       outcomes.push((entry.number, end, "MISSED for {reason}"))
     } else if entry.event is :disconnection(end, _) | :undecided(end) {
-      outcomes.push((entry.number, end, entry.event.label()))
+      outcomes.push((entry.number, end, wording.kind_of(entry.event).label))
     } else {
       causes.push(entry)
     }
@@ -466,7 +467,7 @@ test "deliveries and every kind of line on the timeline agree with a slow model"
     :imbalance(end, found) = entry.event else continue
     counted =
       numbers[found.first..=found.measure.last].filter(number => not model.is_left_out(end, number))
-    expect entry.line(link, recording).contains(" A, ")
+    expect wording.line_for(link, recording, entry).contains(" A, ")
       == counted.any(number => model.seen(end, number) is some(amps) and amps >= threshold)
   }
 

@@ -3,17 +3,19 @@ import ./brief
 import ./line { Recording }
 import ./link { Link }
 import ./timeline
+import ./wording
 
 // This is what a reader is sent, after the line about the run.
 pub fn plain_timeline(link: Link, recording: Recording) -> Text {
   entries = timeline.build(link, recording)
-  entries.map(entry => entry.line(link, recording)).join("") + timeline.totals_line(entries)
+  entries.map(entry => wording.line_for(link, recording, entry)).join("")
+    + wording.totals_line(entries)
 }
 
 pub fn brief_timeline(link: Link, recording: Recording) -> Text {
   plain = timeline.build(link, recording)
   brief.lines(link.terms, plain).map(line => line.text(plain, link, recording)).join("")
-    + timeline.totals_line(plain)
+    + wording.totals_line(plain)
 }
 
 // The lines that have those words, without their margins.

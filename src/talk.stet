@@ -12,6 +12,7 @@ import ./line { Amps, End, Recording }
 import ./link { Link }
 import ./timeline { Entry }
 import ./wire { max_line_size }
+import ./wording
 
 const max_wait_for_other_device = 10m
 
@@ -97,11 +98,11 @@ fn send_timeline(edit connection: listener.Connection, link: Link, form: Form) {
     "run {stage}: {recording.size()} of {link.terms.samples} samples, threshold {link.terms.threshold} A\n"
   )
   match joined {
-    none => send_lines(edit connection, entries, entry => entry.line(link, recording))
+    none => send_lines(edit connection, entries, entry => wording.line_for(link, recording, entry))
     some(lines) => send_lines(edit connection, lines, line => line.text(entries, link, recording))
   }
 
-  connection.send(timeline.totals_line(entries))
+  connection.send(wording.totals_line(entries))
 }
 
 fn send_lines<T>(edit connection: listener.Connection, lines: [T], text_of: fn(T) -> Text) {
