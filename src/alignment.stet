@@ -303,6 +303,12 @@ pub fn imbalances(link: Link, recording: Recording, receiver: End) -> List<Imbal
     }
   }
 
+  prove every number in 0..recording.size() {
+    if has_no_fault(link.terms, recording) and trips(link, recording, receiver, number) {
+      is_enough_to_disconnect(link, recording, receiver, number, link.terms.slope)
+    }
+  }
+
   found
 }
 

@@ -306,8 +306,9 @@ fn Evidence.take_in(
 ) {
   require number < recording.size() <= link.terms.samples
   proved require restraint.follows(link.terms, recording.from.at(end))
-  proved require @covers(link, recording, end, number)
-  claim @covers(link, recording, end, number + 1)
+  claim if (old self).covers(link, recording, end, number) {
+    @covers(link, recording, end, number + 1)
+  }
 
   if @next_fault == number {
     @next_fault = first_fault_from(link, recording, number + 1)
@@ -326,12 +327,15 @@ fn Evidence.take_in(
 
 fn Evidence.verdict(self, link: Link, recording: Recording, end: End, opening: Size) -> Verdict {
   require opening < recording.size() <= link.terms.samples
-  proved require opens(recording.from.at(end), opening)
-  proved require @covers(link, recording, end, opening + 1)
-  claim is_sound(link, recording, end, opening, result)
+  claim if opens(recording.from.at(end), opening) and @covers(link, recording, end, opening + 1) {
+    is_sound(link, recording, end, opening, result)
+  }
 
   since = earliest_time(link.terms, opening, @closed_again)
-  prove since == looks_back_to(link.terms, recording.from.at(end), opening)
+  prove if @closed_again == last_closing(recording.from.at(end), opening) {
+    since == looks_back_to(link.terms, recording.from.at(end), opening)
+  }
+
   if @past_fault is some(fault) and settled_at(link, fault) >= since { return :justified(fault) }
 
   // Misaligned samples can show a fault before the aligned ones reach the threshold.
