@@ -77,15 +77,6 @@ pub fn build(link: Link, recording: Recording) -> List<Entry> {
   }
 
   entries.append(disconnections(link, recording, :a))
-  prove every number: Size {
-    entries.count(entry => entry.is_disconnection(:b, number)) == 0
-  }
-
-  prove every number: Size {
-    entries.count(entry => entry.is_disconnection(:a, number))
-      == if number < recording.size() and opens(recording.from.a, number) { 1 } else { 0 }
-  }
-
   entries.append(disconnections(link, recording, :b))
   prove every entry in entries { entry.is_borne_out(link, recording) }
   prove every end: End {

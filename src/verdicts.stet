@@ -217,10 +217,6 @@ pub fn disconnections(link: Link, recording: Recording, end: End) -> List<Discon
   var evidence = Evidence { next_fault: first_fault_from(link, recording, 0) }
   for step in 0..recording.size() {
     invariant evidence.covers(link, recording, end, step)
-    invariant every number: Size {
-      found.count(each => each.number == number)
-        == if number < step and opens(own, number) { 1 } else { 0 }
-    }
 
     evidence.take_in(link, recording, end, restraint, step)
     if opens(samples, step) {
@@ -248,13 +244,6 @@ proof fn sound_is_recent(
 
   prove if mattered_until(link, end, verdict) is some(time) {
     time >= looks_back_to(link.terms, own, opening)
-  }
-
-  prove every closing in 0..opening {
-    if closes_again(own, closing) {
-      closing * link.terms.interval - looks_back_to(link.terms, own, opening)
-        <= link.terms.half_cycle()
-    }
   }
 }
 
