@@ -34,18 +34,16 @@ README.md explains the terms that these rules use.
 ### Devices and runs
 
 - A device learns of a change in its outgoing delay only when that's echoed. So rerouting both directions at once still makes a short imbalance.
-- The simulated device opens on a single sample whose difference reaches its limit, closes again after a quiet cycle, and ignores lost samples.
-- A disconnection doesn't stop the current, so one run can hold many events. A device that drops its own current to zero while the other plays on looks like a fault.
+- The simulated device closes again after a quiet cycle, and ignores lost samples.
+- A simulated device's disconnection doesn't stop the current, so one run can hold many events.
 - A run starts once both devices have sent sample 0. A device that leaves after that stops the run, and the timeline stays until a reset. A reset is refused while a device is connected.
 - A device may be silent for a minute, and waits up to ten for the other. One that hangs up after sending a whole sample ahead, or its whole run, keeps its seat until the other dials in or that wait ends. One that has sent less gives it up, and is told which sample was expected.
 
 ### The timeline
 
-- Faulty samples belong to one fault until more than a whole cycle is quiet. One sample is enough to make a fault.
-- If several earlier samples could be named, a JUSTIFIED line names the last to leave the ring, and a LINK line the last to mislead the device. A tie goes to the later sample, and either line gives the time at which its sample was taken.
+- If several earlier samples justify a disconnection, its line names the last to leave the ring, or the later of two that tie. A JUSTIFIED or LINK line gives the time at which its sample was taken.
 - An UNDECIDED line has the time at which its fault began, even if the breaker opened and closed again since.
-- Breakers start closed. One that's already open when a fault comes hasn't missed it, and one that opens late gets both MISSED and a verdict.
-- A joined imbalance's delays in and out are ranged separately, and leave out the samples between its lines.
+- Breakers start closed. One that opens late gets both MISSED and a verdict.
 
 ### Readers, shutdowns and exit codes
 

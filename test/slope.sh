@@ -45,6 +45,13 @@ has_lines "MISSED|total" <<END
 total justified=0 link=0 missed=2 unexplained=0 undecided=0
 END
 
+play "$outside_a --fault 110ms 50ms 2000 --fault 200ms 60ms 600" "$outside_b"
+has_lines "a (stays|disconnects)|total" <<END
+   110.500ms  MISSED       a stays closed for the whole deadline of 40.000ms; the slope restrained it
+   202.250ms  JUSTIFIED    a disconnects: aligned samples differed by 390 A at 202.250ms
+total justified=2 link=0 missed=2 unexplained=0 undecided=0
+END
+
 faults="--fault 600ms 60ms 4000 --fault 800ms 60ms 4000"
 { cat "$scripts/reroute.txt"; echo "slope 91"; } > ring.txt
 play "$faults" ""
