@@ -37,7 +37,7 @@ README.md explains the terms that these rules use.
 - The simulated device closes again after a quiet cycle, and ignores lost samples.
 - A simulated device's disconnection doesn't stop the current, so one run can hold many events.
 - A run starts once both devices have sent sample 0. A device that leaves after that stops the run, and the timeline stays until a reset. A reset is refused while a device is connected.
-- A device may be silent for a minute, and waits up to ten for the other. One that hangs up after sending a whole sample ahead, or its whole run, keeps its seat until the other dials in or that wait ends. One that has sent less gives it up, and is told which sample was expected.
+- A device may be silent for a minute, and waits up to ten for the other. One that hangs up after sending a whole sample ahead, or its whole run, keeps its seat until the other dials in or that wait ends. Until then it counts as connected, so a reset and a new device at that end are refused. One that has sent less gives it up, and is told which sample was expected.
 
 ### The timeline
 
@@ -49,6 +49,8 @@ README.md explains the terms that these rules use.
 
 - Four timelines, plain or brief, are sent at once. Other readers wait up to 30 s, and are then told that the relay is full.
 - A timeline waits for room for 400 bytes a sample, and a very busy run's takes more. Its reader is told that the relay is full if there isn't enough, before any line is sent. That can also happen to readers who ask at once for a very busy run that would fit for one.
+- A reader that closes its sending side doesn't wait for that room. If there's none yet, it's told at once that the relay is full. The `timeline` command does wait.
+- Rule 15's limit cuts off a reader that pauses for over a minute in a long timeline, as a pager may. The `timeline` command then exits with 1.
 - The longest run's timelines are served under a memory limit of 256 MB if the plain one has up to a million lines, and never under 160 MB. One of 1,242,006 lines is served under 300 MB, but not 280 MB. The busiest that's been tried has 1,360,670, and is served under 340 MB, but not 300 MB.
 - A shutdown is reported as one, and never as a full relay or as the other device leaving. A timeline that's being sent has 2 s to finish, and then ends with that error.
 - The exit code is 2 for a bad option or script, 101 if the output can't be written, 141 if its pipe is closed, and 1 for any other failure.
