@@ -22,7 +22,7 @@ const ring = """
 const relay = "--relay 127.0.0.1:8090"
 
 // Plays both devices to the end of the run, and returns its timeline.
-fn play(options: Str) -> Text {
+fn timeline_after(options: Str) -> Text {
   a = start_command("device a {relay} {options}")
   expect run_command("device b {relay} {options}") == CommandResult {}
   expect a.wait_for_exit(1s) == 0
@@ -34,10 +34,10 @@ fn play(options: Str) -> Text {
 test "the devices play the load that they're given, at the script's frequency" with scenarios {
   with_relay(ring, () => {
     // 2 × 2000 A × sin(π × 60 Hz × 3 ms) is 2143 A, whose crest falls between two samples.
-    expect play("--load 2000")
+    expect timeline_after("--load 2000")
       .contains("at a: 6.500ms in, 0.500ms out, until 46.000ms; false difference 2140 A")
     expect run_command("reset {relay}") == CommandResult {}
-    expect play("--load 2000 --timing gps")
+    expect timeline_after("--load 2000 --timing gps")
       .ends_with("total justified=0 link=0 missed=0 unexplained=0 undecided=0\n")
   })
 }
@@ -46,7 +46,7 @@ test "the devices and the timeline use the script's threshold" with scenarios {
   // The usual load of 1000 A makes a false difference of 1070 A.
   (threshold, false_alarms) = each((1000, "link=2"), (1100, "link=0"))
   with_relay(ring.replace("threshold 300", "threshold {threshold}"), () => {
-    text = play("")
+    text = timeline_after("")
     expect text.starts_with("run finished: 50 of 50 samples, threshold {threshold} A\n")
     expect text.ends_with("total justified=0 {false_alarms} missed=0 unexplained=0 undecided=0\n")
   })
@@ -57,7 +57,7 @@ test "the timeline is printed whole, however long a site's name is" with scenari
   with_relay(
     ring.replace("500us b\nb", "0us {site} 500us b\nb") + "\nat 0s cut main a {site}",
     () => {
-      expect play("").contains("50 samples lost on main, cut from a to {site}\n")
+      expect timeline_after("").contains("50 samples lost on main, cut from a to {site}\n")
     },
   )
 }
